@@ -1,0 +1,45 @@
+// The state of the interface, and what the manager can do to it. This module knows nothing about
+// keys or drawing.
+import ./clock { Hour }
+import ./forecast { Field, Forecast }
+
+// While `is_typing`, a digit adds to the number under the cursor. Otherwise it replaces it.
+pub data ForecastCursor { hour: Hour = 0, field: Field = :customers, is_typing: Bool = false }
+
+pub data App {
+  forecast: Forecast = Forecast.weekday(),
+  forecast_cursor: ForecastCursor = ForecastCursor {},
+  // Says why the last key was refused.
+  notice: Text = "",
+}
+
+pub fn App.move_in_forecast(edit self, hours: Int, field: Field) {
+  hour = (@forecast_cursor.hour + hours).floor_mod(clock.open_hours)
+  @forecast_cursor = ForecastCursor { hour, field }
+}
+
+fn App.entry(self) -> Int { @forecast.get(@forecast_cursor.hour, @forecast_cursor.field) }
+
+fn App.set_entry(edit self, value: Int) -> Bool {
+  field = @forecast_cursor.field
+  if @forecast.set(@forecast_cursor.hour, field, value) { return true }
+  @notice = "{field.title} can be from {field.lowest} to {field.highest}."
+  false
+}
+
+pub fn App.type_digit(edit self, digit: Int) {
+  value = if @forecast_cursor.is_typing { @entry() * 10 + digit } else { digit }
+  if @set_entry(value) { @forecast_cursor.is_typing = true }
+}
+
+// Erasing the only digit leaves the lowest value, which the next digit replaces.
+pub fn App.erase_digit(edit self) {
+  rest = @entry() / 10
+  _ = @set_entry(if rest > 0 { rest } else { @forecast_cursor.field.lowest })
+  @forecast_cursor.is_typing = rest > 0
+}
+
+pub fn App.adjust_entry(edit self, change: Int) {
+  _ = @set_entry(@entry() + change)
+  @forecast_cursor.is_typing = false
+}

@@ -1,0 +1,17 @@
+// The shop's day. A time is a count of seconds since the doors opened.
+
+pub const minute = 60
+pub const hour = 60 * minute
+pub const opening_hour = 8
+pub const open_hours = 12
+
+// One of the hours that the shop is open, counted from its first.
+pub type Hour = Int where 0 <= it < open_hours
+
+// The time as the clock on the wall shows it.
+pub fn time_of_day(time: Int) -> Text {
+  "{opening_hour + time / hour}:{(time % hour / minute).zero_pad(2)}"
+}
+
+expect time_of_day(0) == "8:00"
+expect time_of_day(12 * hour + 5 * minute + 59) == "20:05"

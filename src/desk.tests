@@ -1,0 +1,34 @@
+// Runs the interface with no terminal, for the screens' tests.
+import extra/term_ui as ui
+import ./app { App }
+import ./view
+
+pub const up = "\x1b[A"
+pub const down = "\x1b[B"
+pub const right = "\x1b[C"
+pub const left = "\x1b[D"
+pub const backspace = "\x7f"
+
+pub data Desk { app: App = App {}, session: ui.Session = ui.Session.new((80, 24)) }
+
+pub fn Desk.screen(edit self) -> Text {
+  edit state = @app
+  @session.render((edit provider) => with ui.View = edit provider { view.show(edit state) }).text()
+}
+
+// Types these keys, and returns what the screen then shows.
+pub fn Desk.press(edit self, keys: Str) -> Text {
+  @session.send_keys(keys)
+  @screen()
+}
+
+pub fn after_typing(keys: Str) -> Desk {
+  var desk = Desk {}
+  _ = desk.press(keys)
+  desk
+}
+
+pub fn screen_after(keys: Str) -> Text {
+  var desk = Desk {}
+  desk.press(keys)
+}

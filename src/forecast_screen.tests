@@ -1,0 +1,33 @@
+import ./desk { after_typing, backspace, down, right, screen_after, up }
+import ./forecast { Demand }
+
+fn demand_after(keys: Str, hour: Hour) -> Demand { after_typing(keys).app.forecast.hours[hour] }
+
+test "the first digit replaces a number, and the rest add to it" {
+  expect demand_after("125{right}30", 0) == Demand { customers: 125, basket: 30 }
+  expect demand_after("7\r12", 1).customers == 12
+  expect demand_after("7{down}{up}2", 0).customers == 2
+  expect screen_after("140").contains("1,230")
+}
+
+test "the cursor goes round from the first hour to the last" {
+  expect demand_after("{up}3", 11).customers == 3
+}
+
+test "Backspace takes a digit off" {
+  expect demand_after("125{backspace}7", 0).customers == 127
+  expect demand_after("{right}{backspace}", 0).basket == 1
+  expect demand_after("{right}{backspace}5", 0).basket == 5
+}
+
+test "a number that's out of range is refused, and the reason shows until the next key" {
+  expect demand_after("1000", 0).customers == 100
+  expect demand_after("0-", 0).customers == 0
+  expect demand_after("{right}0", 0).basket == 8
+  expect screen_after("{right}99+").contains("Typical basket can be from 1 to 99.")
+  expect not screen_after("{right}99+-").contains("can be from")
+}
+
+test "a day with no customers can be drawn" {
+  expect screen_after("0\r".repeat(12)).contains("Day          0")
+}
