@@ -1,0 +1,75 @@
+// The aisles, and what's on their shelves.
+
+// `share` is the percentage of all items that shoppers want from this aisle. They walk the aisles
+// in this order.
+pub table Aisle | title: Str | share: Int | capacity: Int {
+  produce       | "Produce"  | 24         | 360
+  bakery        | "Bakery"   | 12         | 180
+  pantry        | "Pantry"   | 22         | 600
+  drinks        | "Drinks"   | 12         | 300
+  dairy         | "Dairy"    | 20         | 320
+  frozen        | "Frozen"   | 10         | 280
+}
+
+pub const aisle_count = 6
+
+// What a worker brings from the stockroom in one trip.
+pub const case_size = 24
+
+pub type Shelf {
+  pub readonly capacity: Size,
+  pub readonly stock: Size,
+  // Items that shoppers wanted and didn't find.
+  pub readonly missed: Size = 0,
+  pub readonly seconds_empty: Size = 0,
+  pub readonly first_empty: Int? = none,
+}
+  claim @stock <= @capacity
+
+pub fn Shelf.full(aisle: Aisle) -> Shelf {
+  Shelf { capacity: aisle.capacity, stock: aisle.capacity }
+}
+
+// Returns how many items the shopper gets.
+pub fn Shelf.pick(edit self, wanted: Size) -> Size {
+  claim result == min(wanted, old @stock)
+  claim @stock == old @stock - result
+  claim @missed == old @missed + wanted - result
+
+  found = min(wanted, @stock)
+  @stock -= found
+  @missed += wanted - found
+  found
+}
+
+pub fn Shelf.has_room_for_case(self) -> Bool { @stock + case_size <= @capacity }
+
+pub fn Shelf.add_case(edit self) {
+  require @has_room_for_case()
+
+  claim @stock == old @stock + case_size
+
+  @stock += case_size
+}
+
+pub fn Shelf.percent_full(self) -> Int { @stock * 100 / @capacity }
+
+// Call this once for each second that the doors are open.
+pub fn Shelf.note_if_empty(edit self, now: Int) {
+  if @stock > 0 { return }
+  @seconds_empty += 1
+  if @first_empty is none { @first_empty = now }
+}
+
+expect Aisle.all.size == aisle_count and Aisle.all.sum(aisle => aisle.share) == 100
+
+test "a shelf gives what it has, and records the rest and how long it stood empty" {
+  var shelf = Shelf.full(:bakery)
+  shelf.note_if_empty(5)
+  expect shelf.pick(170) == 170 and shelf.pick(25) == 10
+  shelf.note_if_empty(6)
+  shelf.note_if_empty(7)
+  shelf.add_case()
+  shelf.note_if_empty(8)
+  expect shelf == Shelf { capacity: 180, stock: 24, missed: 15, seconds_empty: 2, first_empty: 6 }
+}
