@@ -1,0 +1,105 @@
+// Everyone who has entered the shop. Only this module can add or remove a shopper, and it's proved
+// never to lose one or count one twice.
+import ./layout { Line, Station }
+import ./shelves { Aisle }
+import ./shoppers { Habits, Trouble }
+
+// A checkout that has stopped. `helped` is the seconds that a worker has spent on it so far. How
+// many it needs is part of the shopper's luck, which is kept out of the crowd.
+pub data Stall { trouble: Trouble, since: Int, helped: Int = 0 }
+
+pub data Checkout { station: Station, effort: Int = 0, stall: Stall? = none }
+
+pub type Place =
+  | browsing(aisle: Aisle, until: Int)
+  | stranded                         // ready to pay, with no open line that they can use
+  | queued(line: Line, ticket: Int)  // the lowest ticket is at the front
+  | paying(Checkout)
+
+pub data Visit {
+  place: Place,
+  habits: Habits,
+  items: Size = 0,
+  // The seconds spent stranded, in a line, or at a self-checkout that's calling for help.
+  waited: Size = 0,
+  switches: Size = 0,
+}
+
+// `id` is the shopper's position in the day's stream.
+pub data Customer { id: Size, visit: Visit }
+
+pub type Outcome = served | gave_up | found_nothing
+
+// `visit` is as it was when they left.
+pub data Departure { id: Size, visit: Visit, outcome: Outcome, time: Int }
+
+pub type Crowd {
+  pub readonly entered: Size = 0,
+  pub readonly inside: List<Customer> = [],
+  pub readonly departed: List<Departure> = [],
+}
+  // Everyone who entered is counted exactly once, and nobody else is counted.
+  claim every id: Int {
+    @inside.count(customer => customer.id == id) + @departed.count(gone => gone.id == id)
+      == if 0 <= id < @entered { 1 } else { 0 }
+  }
+  claim @inside.size + @departed.size == @entered
+
+pub fn Crowd.new() -> Crowd { Crowd {} }
+
+pub fn Crowd.enter(edit self, visit: Visit) {
+  claim @inside == old @inside + [Customer { id: old @entered, visit }]
+  claim @departed == old @departed
+
+  @inside.push(Customer { id: @entered, visit })
+  @entered += 1
+}
+
+// `at` is a position in `inside`.
+pub fn Crowd.update(edit self, at: Size, visit: Visit) {
+  require at < @inside.size
+
+  claim @entered == old @entered and @departed == old @departed
+
+  @inside[at].visit = visit
+}
+
+pub fn Crowd.leave(edit self, at: Size, outcome: Outcome, time: Int) {
+  require at < @inside.size
+
+  spec leaver = (old @inside)[at]
+  claim @entered == old @entered
+  claim @departed
+    == old @departed + [Departure { id: leaver.id, visit: leaver.visit, outcome, time }]
+
+  customer = @inside.remove(at)
+  @departed.push(Departure { id: customer.id, visit: customer.visit, outcome, time })
+}
+
+pub data Tally { entered: Size, inside: Size, served: Size, gone_without_buying: Size }
+
+pub fn Crowd.tally(self) -> Tally {
+  claim result.entered == @entered and result.inside == @inside.size
+  claim result.served == @departed.count(gone => gone.outcome is :served)
+  claim result.inside + result.served + result.gone_without_buying == result.entered
+
+  Tally {
+    entered: @entered,
+    inside: @inside.size,
+    served: @departed.count(gone => gone.outcome is :served),
+    gone_without_buying: @departed.count(gone => gone.outcome is not :served),
+  }
+}
+
+test "a shopper is inside until they leave, and then is served or gone without buying" {
+  var crowd = Crowd.new()
+  visit = Visit { place: :stranded, habits: Habits { patience: 60, uses_kiosks: false } }
+  for _ in 0..4 { crowd.enter(visit) }
+  crowd.update(2, Visit { ..visit, items: 7 })
+  crowd.leave(1, :gave_up, 10)
+  crowd.leave(1, :served, 20)
+  crowd.leave(0, :found_nothing, 30)
+  expect crowd.tally() == Tally { entered: 4, inside: 1, served: 1, gone_without_buying: 2 }
+  expect crowd.departed.map(gone => (gone.id, gone.visit.items)) == [(1, 0), (2, 7), (0, 0)]
+  expect crowd.inside[0].id == 3
+}
