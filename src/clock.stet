@@ -4,6 +4,7 @@ pub const minute = 60
 pub const hour = 60 * minute
 pub const opening_hour = 8
 pub const open_hours = 12
+pub const closing_time = open_hours * hour
 
 // One of the hours that the shop is open, counted from its first.
 pub type Hour = Int where 0 <= it < open_hours

@@ -10,6 +10,16 @@ pub data Stall { trouble: Trouble, since: Int, helped: Int = 0 }
 
 pub data Checkout { station: Station, effort: Int = 0, stall: Stall? = none }
 
+// A fresh cashier takes 2.5 seconds over an item, and 35 over the payment.
+const effort_per_item = 10
+const effort_to_pay = 140
+
+pub fn Checkout.unscanned(self, items: Size) -> Size { max(items - @effort / effort_per_item, 0) }
+
+pub fn Checkout.is_paid(self, items: Size) -> Bool {
+  @effort >= items * effort_per_item + effort_to_pay
+}
+
 pub type Place =
   | browsing(aisle: Aisle, until: Int)
   | stranded                         // ready to pay, with no open line that they can use

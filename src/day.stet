@@ -1,0 +1,69 @@
+// One day in the shop, played a second at a time. Nothing here is left to chance: a day follows
+// from its shoppers, its plan and the manager's orders.
+part day_shopping, day_lines, day_work
+
+import arrays
+import ./choice { Chooser, Sight }
+import ./clock
+import ./crowd { Checkout, Crowd, Visit }
+import ./layout { Layout, Line, Register, Station }
+import ./plan { Plan }
+import ./posts { Post, Posts, WorkerId, crew_size }
+import ./shelves { Aisle, Shelf, aisle_count }
+import ./shoppers { Shopper }
+import ./worker { Job, Worker }
+
+pub type Day {
+  // Only an arrival, a shopping list or a delay that has come due may be read from here.
+  stream: Frozen<List<Shopper>>,
+  pub readonly plan: Plan,
+  pub readonly now: Size = 0,
+  pub readonly layout: Layout,
+  pub readonly posts: Posts,
+  pub readonly workers: [Worker; crew_size],
+  pub readonly shelves: [Shelf; aisle_count],
+  pub readonly crowd: Crowd = Crowd.new(),
+  next_ticket: Int = 0,
+}
+
+// The shoppers must be in the order that they arrive.
+pub fn Day.new(take stream: List<Shopper>, chosen: Plan) -> Day {
+  first_posts = chosen.roster[0]
+  Day {
+    stream: Frozen.of(stream),
+    plan: chosen,
+    layout: chosen.layout,
+    posts: first_posts,
+    workers: arrays.map(first_posts.of, post => Worker { job: Job.at(post) }),
+    shelves: arrays.map(Aisle.all, aisle => Shelf.full(aisle)),
+  }
+}
+
+pub fn Day.are_doors_open(self) -> Bool { @now < clock.closing_time }
+
+// Those who are inside at closing time still finish their shopping.
+pub fn Day.is_over(self) -> Bool { not @are_doors_open() and @crowd.inside.is_empty() }
+
+// Plays this many seconds, or as many as the day has left.
+pub fn Day.advance(edit self, seconds: Int) {
+  for _ in 0..seconds {
+    if @is_over() { return }
+    @step()
+  }
+}
+
+fn Day.step(edit self) {
+  @admit_arrivals()
+  @move_shoppers()
+  for id in 0..crew_size { @work(id) }
+  @now += 1
+  if @are_doors_open() and @now % plan.slot_length == 0 { @follow_roster() }
+}
+
+fn Day.follow_roster(edit self) {
+  for id in 0..crew_size {
+    if @plan.move_at(plan.slot_at(@now), id) is some(post) { @posts.assign(id, post) }
+  }
+
+  @clear_closed_lines()
+}

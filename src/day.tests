@@ -1,0 +1,79 @@
+import ./sample { day_of, one_register, play_until, ready_at, two_registers }
+
+// Where the shopper with a basket of this size is, in a word or two.
+fn Day.find(self, items: Int) -> Text {
+  if @crowd.departed.first_where(gone => gone.visit.items == items) is some(gone) {
+    return gone.outcome.name
+  }
+
+  customer = @crowd.inside.first_where(inside => inside.visit.items == items) else return "absent"
+  match customer.visit.place {
+    :browsing(_, _) => "browsing"
+    :stranded => "stranded"
+    :queued(:lane(number), _) => "lane {number + 1}"
+    :queued(:merged, _) => "merged line"
+    :queued(:kiosks, _) => "kiosk line"
+    :paying(Checkout { station: :register(number), .. }) => "register {number + 1}"
+    :paying(Checkout { station: :kiosk(number), .. }) => "kiosk {number + 1}"
+  }
+}
+
+// The items, the wait and the time of leaving of each who has left.
+fn Day.exits(self) -> List<(Int, Int, Int)> {
+  @crowd.departed.map(gone => (gone.visit.items, gone.visit.waited, gone.time))
+}
+
+test "a register takes 2.5 seconds an item and 35 to pay, and serves its line in order" {
+  var today = day_of([ready_at(1000, 10), ready_at(1001, 2), ready_at(1002, 20)], one_register)
+  play_until(edit today, 2000)
+  expect today.exits() == [(10, 0, 1060), (2, 60, 1101), (20, 100, 1187)]
+  expect today.shelves[Int(Aisle.pantry)].stock == 600 - 32
+}
+
+test "a shopper joins the line that looks shortest" {
+  var today = day_of([ready_at(1000, 30), ready_at(1001, 4), ready_at(1002, 5)], two_registers)
+  play_until(edit today, 1003)
+  expect [30, 4, 5].map(items => today.find(items)) == ["register 1", "register 2", "lane 2"]
+}
+
+test "a cashier finishes with a shopper before a break, and the line goes elsewhere" {
+  all = [ready_at(1780, 20), ready_at(1781, 40), ready_at(1782, 3)]
+  var today = day_of(all, ["1b", "2", "b", "b", "b"])
+  play_until(edit today, 1799)
+  expect today.find(3) == "lane 1"
+  play_until(edit today, 1830)
+  expect today.find(20) == "register 1" and today.find(3) == "lane 2"
+  play_until(edit today, 1900)
+  expect today.find(20) == "served" and today.workers[0].job == :resting
+}
+
+test "a line stays while one cashier relieves another, who waits for the register" {
+  var today = day_of([ready_at(1790, 40), ready_at(1791, 3)], ["1b", "b1", "b", "b", "b"])
+  play_until(edit today, 1900)
+  expect today.find(3) == "lane 1"
+  expect today.workers[0].job == :checking(0) and today.workers[1].job == :walking(:register(0), 0)
+  play_until(edit today, 1930)
+  expect today.find(3) == "register 1" and today.workers[1].job == :checking(0)
+}
+
+test "with no register open, a shopper waits for one until their patience runs out" {
+  var hasty = ready_at(1600, 4)
+  hasty.habits.patience = 100
+  var today = day_of([hasty, ready_at(1600, 2)], ["b1", "b", "b", "b", "b"])
+  play_until(edit today, 1799)
+  expect today.find(4) == "gave_up" and today.find(2) == "stranded"
+  play_until(edit today, 2000)
+  expect today.exits() == [(4, 100, 1701), (2, 230, 1870)]
+}
+
+test "a shopper who finds nothing leaves without lining up" {
+  var today = day_of([ready_at(10_000, 600), ready_at(10_001, 5)], one_register)
+  play_until(edit today, 10_002)
+  expect today.find(0) == "found_nothing"
+}
+
+test "whoever is inside at closing time is still served" {
+  var today = day_of([ready_at(clock.closing_time + 60, 10)], one_register)
+  today.advance(24 * clock.hour)
+  expect today.is_over() and today.now == clock.closing_time + 121 and today.find(10) == "served"
+}

@@ -1,0 +1,57 @@
+// What the shoppers do each second. `at` is always a position in `crowd.inside`.
+part of day
+
+const seconds_per_aisle = 20
+const seconds_per_pick = 15
+
+fn Day.admit_arrivals(edit self) {
+  while @stream.get(@crowd.entered) is some(shopper) and shopper.arrival <= @now {
+    place = next_stop(shopper, 0, @now) else panic("every shopper wants something")
+    @crowd.enter(Visit { place, habits: shopper.habits })
+  }
+}
+
+// The next aisle on the shopper's list, starting from the one at this position.
+fn next_stop(shopper: Shopper, first: Int, now: Int) -> crowd.Place? {
+  aisle = try Aisle.all.first_where(later => Int(later) >= first and shopper.wants[Int(later)] > 0)
+  :browsing(aisle, now + seconds_per_aisle + seconds_per_pick * shopper.wants[Int(aisle)])
+}
+
+fn Day.move_shoppers(edit self) {
+  var at = 0
+  while at < @crowd.inside.size {
+    if @move_shopper(at) is some(outcome) { @crowd.leave(at, outcome, @now) } else { at += 1 }
+  }
+}
+
+// Returns why the shopper leaves, if they do.
+fn Day.move_shopper(edit self, at: Size) -> crowd.Outcome? {
+  match @crowd.inside[at].visit.place {
+    :browsing(aisle, until) => if @now >= until { @finish_aisle(at, aisle) } else { none }
+    :stranded => {
+      @join_best_line(at)
+      @wait(at)
+    }
+    :queued(_, _) => @wait(at)
+    :paying(_) => none
+  }
+}
+
+fn Day.finish_aisle(edit self, at: Size, aisle: Aisle) -> crowd.Outcome? {
+  shopper = @stream[@crowd.inside[at].id]
+  var visit = copy @crowd.inside[at].visit
+  visit.items += @shelves[Int(aisle)].pick(shopper.wants[Int(aisle)])
+  visit.place = next_stop(shopper, Int(aisle) + 1, @now) else :stranded
+  @crowd.update(at, visit)
+  if visit.place is :browsing(_, _) { return none }
+  if visit.items == 0 { return :found_nothing }
+  @join_best_line(at)
+  none
+}
+
+fn Day.wait(edit self, at: Size) -> crowd.Outcome? {
+  visit = @crowd.inside[at].visit
+  if visit.waited >= visit.habits.patience { return :gave_up }
+  @crowd.update(at, Visit { ..visit, waited: visit.waited + 1 })
+  none
+}

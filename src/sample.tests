@@ -1,0 +1,28 @@
+// Made-up shoppers and plans for tests.
+import ./clock
+import ./day { Day }
+import ./layout { Layout }
+import ./plan { Plan }
+import ./shoppers { Habits, Shopper }
+
+pub const no_kiosks = Layout { kiosks: 0 }
+
+// A patient shopper who has filled a basket from the pantry at this time, 10 minutes or more after
+// opening, and who won't use a self-checkout.
+pub fn ready_at(time: Int, items: Size) -> Shopper {
+  Shopper {
+    arrival: time - 20 - 15 * items,
+    wants: [0, 0, items, 0, 0, 0],
+    habits: Habits { patience: clock.hour, uses_kiosks: false },
+  }
+}
+
+// The shoppers' ids follow the order in which they arrive.
+pub fn day_of(all: [Shopper], rows: [Str; 5], chosen: Layout = no_kiosks) -> Day {
+  Day.new(all.sorted_by(shopper => shopper.arrival), Plan.of_rows(rows, chosen))
+}
+
+pub fn play_until(edit played: Day, time: Int) { played.advance(time - played.now) }
+
+pub const one_register: [Str; 5] = ["1", "b", "b", "b", "b"]
+pub const two_registers: [Str; 5] = ["1", "2", "b", "b", "b"]
