@@ -16,6 +16,9 @@ const effort_to_pay = 140
 
 pub fn Checkout.unscanned(self, items: Size) -> Size { max(items - @effort / effort_per_item, 0) }
 
+// A delay begins when half of the basket has been scanned.
+pub fn Checkout.is_half_done(self, items: Size) -> Bool { 2 * @effort >= items * effort_per_item }
+
 pub fn Checkout.is_paid(self, items: Size) -> Bool {
   @effort >= items * effort_per_item + effort_to_pay
 }

@@ -5,12 +5,12 @@ part day_shopping, day_lines, day_work
 import arrays
 import ./choice { Chooser, Sight }
 import ./clock
-import ./crowd { Checkout, Crowd, Visit }
+import ./crowd { Checkout, Crowd, Stall, Visit }
 import ./layout { Layout, Line, Register, Station }
 import ./plan { Plan }
 import ./posts { Post, Posts, WorkerId, crew_size }
 import ./shelves { Aisle, Shelf, aisle_count }
-import ./shoppers { Shopper }
+import ./shoppers { Delay, Shopper }
 import ./worker { Job, Worker }
 
 pub type Day {

@@ -1,4 +1,4 @@
-import ./sample { day_of, one_register, play_until, ready_at, two_registers }
+import ./sample { day_of, one_register, play_until, ready_at, two_registers, with_price_check }
 
 // Where the shopper with a basket of this size is, in a word or two.
 fn Day.find(self, items: Int) -> Text {
@@ -76,4 +76,38 @@ test "whoever is inside at closing time is still served" {
   var today = day_of([ready_at(clock.closing_time + 60, 10)], one_register)
   today.advance(24 * clock.hour)
   expect today.is_over() and today.now == clock.closing_time + 121 and today.find(10) == "served"
+}
+
+test "a price check holds up the register and its line for just as long as it takes" {
+  all = [with_price_check(ready_at(1000, 10), 90), ready_at(1001, 2)]
+  var today = day_of(all, one_register)
+  play_until(edit today, 2000)
+  expect today.exits() == [(10, 0, 1150), (2, 150, 1191)]
+}
+
+test "a shopper walks into a delay that they can't foresee, and switches once it stalls" {
+  all = [with_price_check(ready_at(1000, 4), 200), ready_at(1000, 14), ready_at(1002, 3)]
+  var today = day_of(all, two_registers)
+  play_until(edit today, 1020)
+  expect today.find(4) == "register 2" and today.find(3) == "lane 2"
+  play_until(edit today, 1035)
+  expect today.find(14) == "register 1" and today.find(3) == "lane 1"
+  play_until(edit today, 1200)
+  expect today.crowd.departed.map(gone => (gone.visit.items, gone.visit.switches))
+    == [(14, 0), (3, 1)]
+}
+
+test "people move over when another register opens" {
+  all = [ready_at(1790, 40), ready_at(1791, 30), ready_at(1792, 20), ready_at(1793, 10)]
+  var today = day_of(all, ["1", "b2", "b", "b", "b"])
+  play_until(edit today, 1820)
+  expect [30, 20, 10].map(items => today.find(items)) == ["lane 2", "lane 1", "lane 2"]
+}
+
+test "a shopper abandons their cart when a line outlasts their patience" {
+  var hasty = ready_at(1001, 2)
+  hasty.habits.patience = 120
+  var today = day_of([with_price_check(ready_at(1000, 10), 200), hasty], one_register)
+  play_until(edit today, 2000)
+  expect today.find(2) == "gave_up" and today.exits()[0] == (2, 120, 1122)
 }

@@ -18,8 +18,8 @@ fn Day.payer_at(self, station: Station) -> Size? {
   )
 }
 
-// What a shopper sees of each open line.
-fn Day.sights(self) -> List<Sight> {
+// What a shopper in this place sees of each open line. Of their own, that's the part ahead of them.
+fn Day.sights(self, viewer: crowd.Place) -> List<Sight> {
   open = @open_stations()
   var seen = List<Sight>()
   for station in open {
@@ -34,10 +34,12 @@ fn Day.sights(self) -> List<Sight> {
   for customer in @crowd.inside {
     visit = customer.visit
     match visit.place {
-      :queued(line, _) => sight_of(edit seen, line).baskets.push(visit.items)
+      :queued(line, ticket) if viewer is :queued(own, turn) and own == line and ticket >= turn => {}
+      :queued(line, _) => seen[position_of(seen, line)].baskets.push(visit.items)
       :paying(checkout) if open.has(checkout.station) => {
-        edit sight = sight_of(edit seen, @layout.line_to(checkout.station))
+        edit sight = seen[position_of(seen, @layout.line_to(checkout.station))]
         sight.baskets.push(checkout.unscanned(visit.items))
+        if checkout.stall is some(stall) { sight.stalled_for += @now - stall.since }
       }
       :paying(_) | :browsing(_, _) | :stranded => {}
     }
@@ -46,8 +48,8 @@ fn Day.sights(self) -> List<Sight> {
   seen
 }
 
-fn sight_of(edit seen: [Sight], line: Line) -> edit Sight {
-  seen[seen.find_where(sight => sight.line == line) else panic("nobody is left in a closed line")]
+fn position_of(seen: [Sight], line: Line) -> Size {
+  seen.find_where(sight => sight.line == line) else panic("nobody is left in a closed line")
 }
 
 fn chooser(visit: Visit) -> Chooser {
@@ -55,9 +57,17 @@ fn chooser(visit: Visit) -> Chooser {
 }
 
 fn Day.join_best_line(edit self, at: Size) {
-  if choice.best_line(@sights(), chooser(@crowd.inside[at].visit)) is some(best) {
-    @join(at, best.line)
-  }
+  visit = @crowd.inside[at].visit
+  if choice.best_line(@sights(visit.place), chooser(visit)) is some(best) { @join(at, best.line) }
+}
+
+fn Day.consider_switching(edit self, at: Size, line: Line) {
+  visit = @crowd.inside[at].visit
+  var others = @sights(visit.place)
+  own = others.remove(position_of(others, line))
+  better = choice.better_line(own, others, chooser(visit)) else return
+  @crowd.update(at, Visit { ..visit, switches: visit.switches + 1 })
+  @join(at, better)
 }
 
 fn Day.join(edit self, at: Size, line: Line) {

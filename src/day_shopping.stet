@@ -4,6 +4,9 @@ part of day
 const seconds_per_aisle = 20
 const seconds_per_pick = 15
 
+// How often someone in a line looks at the others.
+const glance_interval = 15
+
 fn Day.admit_arrivals(edit self) {
   while @stream.get(@crowd.entered) is some(shopper) and shopper.arrival <= @now {
     place = next_stop(shopper, 0, @now) else panic("every shopper wants something")
@@ -32,7 +35,13 @@ fn Day.move_shopper(edit self, at: Size) -> crowd.Outcome? {
       @join_best_line(at)
       @wait(at)
     }
-    :queued(_, _) => @wait(at)
+    :queued(line, _) => {
+      if (@crowd.inside[at].visit.waited + 1) % glance_interval == 0 {
+        @consider_switching(at, line)
+      }
+
+      @wait(at)
+    }
     :paying(_) => none
   }
 }

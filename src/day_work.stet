@@ -28,6 +28,7 @@ fn Day.walk(self, to: Post, seconds_left: Int) -> Job {
 
 fn Day.run_register(edit self, number: Register, pace: Int) {
   at = @payer_at(:register(number)) else return @call_next(:register(number))
+  if @checkout_of(at).stall is not none { return @sort_out(at) }
   if @scan(at, pace) is some(outcome) { @crowd.leave(at, outcome, @now) }
 }
 
@@ -42,8 +43,32 @@ fn Day.set_checkout(edit self, at: Size, checkout: Checkout) {
 
 // Puts a second's effort into a checkout, and returns `:served` if that finishes it.
 fn Day.scan(edit self, at: Size, pace: Int) -> crowd.Outcome? {
-  var checkout = @checkout_of(at)
-  checkout.effort += pace
-  @set_checkout(at, checkout)
-  if checkout.is_paid(@crowd.inside[at].visit.items) { :served } else { none }
+  items = @crowd.inside[at].visit.items
+  before = @checkout_of(at)
+  var after = Checkout { ..before, effort: before.effort + pace }
+  if after.is_half_done(items) and not before.is_half_done(items) and @delay_of(at) is some(delay) {
+    after.stall = Stall { trouble: delay.trouble, since: @now }
+  }
+
+  @set_checkout(at, after)
+  if after.is_paid(items) { :served } else { none }
+}
+
+// This is the only place that looks at a shopper's luck.
+fn Day.delay_of(self, at: Size) -> Delay? {
+  luck = @stream[@crowd.inside[at].id].luck
+  match @checkout_of(at).station {
+    :register(_) => luck.at_register
+    :kiosk(_) => luck.at_kiosk
+  }
+}
+
+// Spends a second of a worker's time on a stalled checkout.
+fn Day.sort_out(edit self, at: Size) {
+  checkout = @checkout_of(at)
+  stall = checkout.stall else panic("this checkout isn't stalled")
+  delay = @delay_of(at) else panic("a stall comes from a delay")
+  helped = stall.helped + 1
+  remaining: Stall? = if helped < delay.seconds { Stall { ..stall, helped } } else { none }
+  @set_checkout(at, Checkout { ..checkout, stall: remaining })
 }

@@ -3,7 +3,7 @@ import ./clock
 import ./day { Day }
 import ./layout { Layout }
 import ./plan { Plan }
-import ./shoppers { Habits, Shopper }
+import ./shoppers { Delay, Habits, Luck, Shopper }
 
 pub const no_kiosks = Layout { kiosks: 0 }
 
@@ -15,6 +15,10 @@ pub fn ready_at(time: Int, items: Size) -> Shopper {
     wants: [0, 0, items, 0, 0, 0],
     habits: Habits { patience: clock.hour, uses_kiosks: false },
   }
+}
+
+pub fn with_price_check(shopper: Shopper, seconds: Int) -> Shopper {
+  Shopper { ..shopper, luck: Luck { at_register: Delay { trouble: :price_check, seconds } } }
 }
 
 // The shoppers' ids follow the order in which they arrive.
