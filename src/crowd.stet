@@ -14,6 +14,15 @@ pub data Checkout { station: Station, effort: Int = 0, stall: Stall? = none }
 const effort_per_item = 10
 const effort_to_pay = 140
 
+// A self-checkout calls until a worker begins to help.
+pub fn Checkout.calling_since(self) -> Int? {
+  if @station is :kiosk(_) and @stall is some(stall) and stall.helped == 0 {
+    stall.since
+  } else {
+    none
+  }
+}
+
 pub fn Checkout.unscanned(self, items: Size) -> Size { max(items - @effort / effort_per_item, 0) }
 
 // A delay begins when half of the basket has been scanned.

@@ -6,7 +6,7 @@ import arrays
 import ./choice { Chooser, Sight }
 import ./clock
 import ./crowd { Checkout, Crowd, Stall, Visit }
-import ./layout { Layout, Line, Register, Station }
+import ./layout { Kiosk, Layout, Line, Register, Station }
 import ./plan { Plan }
 import ./posts { Post, Posts, WorkerId, crew_size }
 import ./shelves { Aisle, Shelf, aisle_count }
@@ -55,6 +55,7 @@ pub fn Day.advance(edit self, seconds: Int) {
 fn Day.step(edit self) {
   @admit_arrivals()
   @move_shoppers()
+  @fill_kiosks()
   for id in 0..crew_size { @work(id) }
   @now += 1
   if @are_doors_open() and @now % plan.slot_length == 0 { @follow_roster() }

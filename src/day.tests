@@ -1,4 +1,6 @@
-import ./sample { day_of, one_register, play_until, ready_at, two_registers, with_price_check }
+import ./sample {
+  day_of, needing_help, one_register, play_until, ready_at, two_registers, with_price_check,
+}
 
 // Where the shopper with a basket of this size is, in a word or two.
 fn Day.find(self, items: Int) -> Text {
@@ -110,4 +112,45 @@ test "a shopper abandons their cart when a line outlasts their patience" {
   var today = day_of([with_price_check(ready_at(1000, 10), 200), hasty], one_register)
   play_until(edit today, 2000)
   expect today.find(2) == "gave_up" and today.exits()[0] == (2, 120, 1122)
+}
+
+test "a self-checkout needs no worker, and takes twice as long as a cashier" {
+  var shopper = ready_at(1000, 10)
+  shopper.habits.uses_kiosks = true
+  var today = day_of([shopper, ready_at(1000, 2)], ["b"; 5], Layout {})
+  play_until(edit today, 2000)
+  expect today.exits() == [(10, 0, 1120)] and today.find(2) == "stranded"
+}
+
+test "an attendant helps one self-checkout at a time, and the longest call first" {
+  all = [(1000, 2), (1001, 6), (1002, 4)].map(
+    ((time, items)) => needing_help(ready_at(time, items), 30)
+  )
+  var today = day_of(all, ["h", "b", "b", "b", "b"], Layout {})
+  play_until(edit today, 2000)
+  expect today.exits() == [(2, 0, 1109), (4, 23, 1144), (6, 49, 1179)]
+}
+
+test "two attendants never help the same self-checkout" {
+  var today = day_of([needing_help(ready_at(1000, 2), 30)], ["h", "h", "b", "b", "b"], Layout {})
+  play_until(edit today, 1010)
+  expect today.workers[0].job == :helping(0) and today.workers[1].job == :attending
+}
+
+test "with no attendant, one restocker comes after a minute, and then goes back" {
+  var today = day_of([needing_help(ready_at(1000, 2), 30)], ["s", "s", "b", "b", "b"], Layout {})
+  play_until(edit today, 1065)
+  expect today.workers[1].job.post() == :shelves
+  play_until(edit today, 1100)
+  expect today.workers[0].job.post() == :shelves and today.workers[1].job == :helping(0)
+  play_until(edit today, 2000)
+  expect today.exits() == [(2, 90, 1199)] and today.workers[1].job.post() == :shelves
+}
+
+test "a cashier doesn't leave a register to help, and a shopper whom nobody helps gives up" {
+  var shopper = needing_help(ready_at(1000, 2), 30)
+  shopper.habits.patience = 200
+  var today = day_of([ready_at(999, 40), shopper], one_register, Layout {})
+  play_until(edit today, 2000)
+  expect today.find(2) == "gave_up" and today.exits() == [(40, 0, 1134), (2, 200, 1206)]
 }

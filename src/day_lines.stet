@@ -8,6 +8,7 @@ fn Day.open_stations(self) -> List<Station> {
     if @posts.is_open(number) { open.push(:register(number)) }
   }
 
+  for number in 0..@layout.kiosks { open.push(:kiosk(number)) }
   open
 }
 
@@ -95,6 +96,12 @@ fn Day.clear_closed_lines(edit self) {
   }
 
   for (at, _) in turned_away { @join_best_line(at) }
+}
+
+fn Day.fill_kiosks(edit self) {
+  for number in 0..@layout.kiosks {
+    if @payer_at(:kiosk(number)) is none { @call_next(:kiosk(number)) }
+  }
 }
 
 // Brings the first in line to a free station.

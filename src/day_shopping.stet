@@ -4,6 +4,9 @@ part of day
 const seconds_per_aisle = 20
 const seconds_per_pick = 15
 
+// Shoppers scan and pay at half a cashier's pace.
+const kiosk_pace = 2
+
 // How often someone in a line looks at the others.
 const glance_interval = 15
 
@@ -42,7 +45,9 @@ fn Day.move_shopper(edit self, at: Size) -> crowd.Outcome? {
 
       @wait(at)
     }
-    :paying(_) => none
+    :paying(checkout) if checkout.calling_since() is not none => @wait(at)
+    :paying(Checkout { station: :kiosk(_), stall: none, .. }) => @scan(at, kiosk_pace)
+    :paying(_) => none  // It's up to a worker.
   }
 }
 

@@ -1,8 +1,11 @@
 // What the workers do each second.
 part of day
 
+// How long a self-checkout calls before someone in the aisles notices.
+const heard_in_aisles = 60
+
 fn Day.work(edit self, id: WorkerId) {
-  goal = @posts.of[id]
+  goal = if @is_called_from_aisles(id) { Post.kiosks } else { @posts.of[id] }
   if @workers[id].job.post() != goal and not @is_with_shopper(@workers[id].job) {
     @workers[id].job = :walking(goal, worker.walk_seconds)
   }
@@ -10,13 +13,46 @@ fn Day.work(edit self, id: WorkerId) {
   match @workers[id].job {
     :walking(to, seconds_left) => @workers[id].job = @walk(to, seconds_left)
     :checking(number) => @run_register(number, worker.full_pace)
-    :attending | :tidying | :resting => {}
+    :attending => if @longest_call() is some((number, _)) { @workers[id].job = @help(number) }
+    :helping(number) => @workers[id].job = @help(number)
+    :tidying | :resting => {}
   }
+}
+
+// The self-checkout that has been calling for longest, and since when.
+fn Day.longest_call(self) -> (Kiosk, Int)? {
+  var longest: (Kiosk, Int)? = none
+  for customer in @crowd.inside {
+    :paying(checkout) = customer.visit.place else continue
+    :kiosk(number) = checkout.station else continue
+    since = checkout.calling_since() else continue
+    if (longest?.1 else @now + 1) > since { longest = (number, since) }
+  }
+
+  longest
+}
+
+// With nobody posted at the self-checkouts, the last of the restockers answers a call that they
+// hear, and stays until all of them are quiet.
+fn Day.is_called_from_aisles(self, id: WorkerId) -> Bool {
+  if @posts.of.has(:kiosks) or @posts.of.find_last_where(post => post is :shelves) != id {
+    return false
+  }
+
+  (_, since) = @longest_call() else return false
+  @workers[id].job.post() is :kiosks or @now - since >= heard_in_aisles
+}
+
+// Returns the helper's next job.
+fn Day.help(edit self, number: Kiosk) -> Job {
+  at = @payer_at(:kiosk(number)) else panic("nobody leaves while they're being helped")
+  @sort_out(at)
+  if @checkout_of(at).stall is none { :attending } else { :helping(number) }
 }
 
 // Nobody walks away from a shopper whom they've begun to serve.
 fn Day.is_with_shopper(self, job: Job) -> Bool {
-  job is :checking(number) and @payer_at(:register(number)) is not none
+  job is :helping(_) or (job is :checking(number) and @payer_at(:register(number)) is not none)
 }
 
 // A cashier who comes to relieve another waits until the register is free.

@@ -21,6 +21,15 @@ pub fn with_price_check(shopper: Shopper, seconds: Int) -> Shopper {
   Shopper { ..shopper, luck: Luck { at_register: Delay { trouble: :price_check, seconds } } }
 }
 
+// A shopper who'll use a self-checkout, and will need this many seconds of help there.
+pub fn needing_help(shopper: Shopper, seconds: Int) -> Shopper {
+  Shopper {
+    ..shopper,
+    habits: Habits { ..shopper.habits, uses_kiosks: true },
+    luck: Luck { at_kiosk: Delay { trouble: :bagging_area, seconds } },
+  }
+}
+
 // The shoppers' ids follow the order in which they arrive.
 pub fn day_of(all: [Shopper], rows: [Str; 5], chosen: Layout = no_kiosks) -> Day {
   Day.new(all.sorted_by(shopper => shopper.arrival), Plan.of_rows(rows, chosen))

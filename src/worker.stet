@@ -1,5 +1,5 @@
 // What a worker is doing.
-import ./layout { Register }
+import ./layout { Kiosk, Register }
 import ./posts { Post }
 
 // How long it takes to get from one post to another.
@@ -9,7 +9,8 @@ pub type Job =
   | walking(to: Post, seconds_left: Int)
   | checking(Register)
   | attending  // standing by at the self-checkouts
-  | tidying    // in the aisles, with no case in hand
+  | helping(Kiosk)
+  | tidying  // in the aisles, with no case in hand
   | resting
 
 // The job that a worker begins on reaching a post.
@@ -27,7 +28,7 @@ pub fn Job.post(self) -> Post {
   match self {
     :walking(to, _) => to
     :checking(number) => :register(number)
-    :attending => :kiosks
+    :attending | :helping(_) => :kiosks
     :tidying => :shelves
     :resting => :rest
   }
