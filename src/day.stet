@@ -57,6 +57,11 @@ fn Day.step(edit self) {
   @move_shoppers()
   @fill_kiosks()
   for id in 0..crew_size { @work(id) }
+  for edit each_worker in @workers { each_worker.pass_second() }
+  if @are_doors_open() {
+    for edit shelf in @shelves { shelf.note_if_empty(@now) }
+  }
+
   @now += 1
   if @are_doors_open() and @now % plan.slot_length == 0 { @follow_roster() }
 }

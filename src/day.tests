@@ -75,7 +75,8 @@ test "a shopper who finds nothing leaves without lining up" {
 }
 
 test "whoever is inside at closing time is still served" {
-  var today = day_of([ready_at(clock.closing_time + 60, 10)], one_register)
+  fresh_cashier = "b".repeat(23) + "1"
+  var today = day_of([ready_at(clock.closing_time + 60, 10)], [fresh_cashier, "b", "b", "b", "b"])
   today.advance(24 * clock.hour)
   expect today.is_over() and today.now == clock.closing_time + 121 and today.find(10) == "served"
 }
@@ -153,4 +154,39 @@ test "a cashier doesn't leave a register to help, and a shopper whom nobody help
   var today = day_of([ready_at(999, 40), shopper], one_register, Layout {})
   play_until(edit today, 2000)
   expect today.find(2) == "gave_up" and today.exits() == [(40, 0, 1134), (2, 200, 1206)]
+}
+
+fn Day.pantry(self) -> Shelf { @shelves[Int(Aisle.pantry)] }
+
+test "a restocker shelves a case every two minutes, and never overfills a shelf" {
+  var today = day_of([ready_at(2000, 90)], ["1", "s", "s", "b", "b"])
+  play_until(edit today, 2120)
+  expect today.pantry().stock == 510
+  play_until(edit today, 2121)
+  expect today.pantry().stock == 546
+  play_until(edit today, 3000)
+  expect today.pantry().stock == 582
+}
+
+test "the emptiest shelf is restocked first" {
+  shopper = Shopper { ..ready_at(1000, 30), arrival: 0, wants: [0, 40, 50, 0, 0, 0] }
+  var today = day_of([shopper], ["1", "bs", "b", "b", "b"])
+  play_until(edit today, 1900)
+  expect today.stocker_of(:bakery) == 1
+}
+
+test "a shelf's time empty runs from its last item until closing, if nobody restocks it" {
+  var today = day_of([ready_at(10_000, 610), ready_at(clock.closing_time + 60, 5)], one_register)
+  today.advance(24 * clock.hour)
+  expect today.pantry().first_empty == 10_000 and today.pantry().missed == 15
+  expect today.pantry().seconds_empty == clock.closing_time - 10_000
+}
+
+test "a tired cashier takes a third longer, unless they've had a break" {
+  late = 4 * clock.hour
+  var unrested = day_of([ready_at(late, 10)], one_register)
+  var rested = day_of([ready_at(late, 10)], ["1111b1", "b", "b", "b", "b"])
+  play_until(edit unrested, late + 100)
+  play_until(edit rested, late + 100)
+  expect unrested.exits() == [(10, 0, late + 80)] and rested.exits() == [(10, 0, late + 60)]
 }

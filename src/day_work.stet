@@ -4,6 +4,9 @@ part of day
 // How long a self-checkout calls before someone in the aisles notices.
 const heard_in_aisles = 60
 
+// A fresh worker takes two minutes to fetch and shelve a case.
+const effort_per_case = 480
+
 fn Day.work(edit self, id: WorkerId) {
   goal = if @is_called_from_aisles(id) { Post.kiosks } else { @posts.of[id] }
   if @workers[id].job.post() != goal and not @is_with_shopper(@workers[id].job) {
@@ -12,11 +15,32 @@ fn Day.work(edit self, id: WorkerId) {
 
   match @workers[id].job {
     :walking(to, seconds_left) => @workers[id].job = @walk(to, seconds_left)
-    :checking(number) => @run_register(number, worker.full_pace)
+    :checking(number) => @run_register(number, @workers[id].pace())
     :attending => if @longest_call() is some((number, _)) { @workers[id].job = @help(number) }
     :helping(number) => @workers[id].job = @help(number)
-    :tidying | :resting => {}
+    :tidying => if @neediest_aisle() is some(aisle) { @workers[id].job = :stocking(aisle, 0) }
+    :stocking(aisle, effort) => @workers[id].job = @stock(aisle, effort + @workers[id].pace())
+    :resting => {}
   }
+}
+
+// The emptiest aisle that has room for a case, and that nobody is fetching one for.
+fn Day.neediest_aisle(self) -> Aisle? {
+  Aisle.all
+    .filter(aisle => @shelves[Int(aisle)].has_room_for_case() and @stocker_of(aisle) is none)
+    .min_by(aisle => @shelves[Int(aisle)].percent_full())
+}
+
+pub fn Day.stocker_of(self, aisle: Aisle) -> WorkerId? {
+  try @workers.find_where(other => other.job is :stocking(taken, _) and taken == aisle)
+}
+
+// Returns the restocker's next job. A case only reaches the shelf when it's finished, so pulling
+// someone away wastes the trip.
+fn Day.stock(edit self, aisle: Aisle, effort: Int) -> Job {
+  if effort < effort_per_case { return :stocking(aisle, effort) }
+  @shelves[Int(aisle)].add_case()
+  :tidying
 }
 
 // The self-checkout that has been calling for longest, and since when.

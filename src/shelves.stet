@@ -3,18 +3,18 @@
 // `share` is the percentage of all items that shoppers want from this aisle. They walk the aisles
 // in this order.
 pub table Aisle | title: Str | share: Int | capacity: Int {
-  produce       | "Produce"  | 24         | 360
+  produce       | "Produce"  | 24         | 720
   bakery        | "Bakery"   | 12         | 180
   pantry        | "Pantry"   | 22         | 600
-  drinks        | "Drinks"   | 12         | 300
-  dairy         | "Dairy"    | 20         | 320
-  frozen        | "Frozen"   | 10         | 280
+  drinks        | "Drinks"   | 12         | 500
+  dairy         | "Dairy"    | 20         | 540
+  frozen        | "Frozen"   | 10         | 460
 }
 
 pub const aisle_count = 6
 
 // What a worker brings from the stockroom in one trip.
-pub const case_size = 24
+pub const case_size = 36
 
 pub type Shelf {
   pub readonly capacity: Size,
@@ -71,5 +71,5 @@ test "a shelf gives what it has, and records the rest and how long it stood empt
   shelf.note_if_empty(7)
   shelf.add_case()
   shelf.note_if_empty(8)
-  expect shelf == Shelf { capacity: 180, stock: 24, missed: 15, seconds_empty: 2, first_empty: 6 }
+  expect shelf == Shelf { capacity: 180, stock: 36, missed: 15, seconds_empty: 2, first_empty: 6 }
 }

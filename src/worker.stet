@@ -1,6 +1,8 @@
-// What a worker is doing.
+// What a worker is doing, and how tired they are.
+import ./clock { hour, minute }
 import ./layout { Kiosk, Register }
 import ./posts { Post }
+import ./shelves { Aisle }
 
 // How long it takes to get from one post to another.
 pub const walk_seconds = 30
@@ -11,6 +13,7 @@ pub type Job =
   | attending  // standing by at the self-checkouts
   | helping(Kiosk)
   | tidying  // in the aisles, with no case in hand
+  | stocking(aisle: Aisle, effort: Int)
   | resting
 
 // The job that a worker begins on reaching a post.
@@ -29,14 +32,28 @@ pub fn Job.post(self) -> Post {
     :walking(to, _) => to
     :checking(number) => :register(number)
     :attending | :helping(_) => :kiosks
-    :tidying => :shelves
+    :tidying | :stocking(_, _) => :shelves
     :resting => :rest
   }
 }
 
-pub data Worker { job: Job }
-
-// The effort that a worker puts in each second.
-pub const full_pace = 4
-
 claim every post: Post { Job.at(post).post() == post }
+
+// `fatigue` is the seconds of work that a break hasn't yet made up for.
+pub data Worker { job: Job, fatigue: Size = 0 }
+
+pub const tired_after = 3 * hour + 30 * minute
+
+// A second of rest makes up for this many of work.
+const recovery = 10
+
+pub fn Worker.is_tired(self) -> Bool { @fatigue >= tired_after }
+
+// The effort that the worker puts in each second.
+pub fn Worker.pace(self) -> Int {
+  if @is_tired() { 3 } else { 4 }
+}
+
+pub fn Worker.pass_second(edit self) {
+  @fatigue = if @job is :resting { max(@fatigue - recovery, 0) } else { @fatigue + 1 }
+}
