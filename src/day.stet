@@ -1,6 +1,6 @@
 // One day in the shop, played a second at a time. Nothing here is left to chance: a day follows
 // from its shoppers, its plan and the manager's orders.
-part day_shopping, day_lines, day_work
+part day_shopping, day_lines, day_work, day_orders
 
 import arrays
 import ./choice { Chooser, Sight }
@@ -23,6 +23,8 @@ pub type Day {
   pub readonly workers: [Worker; crew_size],
   pub readonly shelves: [Shelf; aisle_count],
   pub readonly crowd: Crowd = Crowd.new(),
+  pub readonly orders_given: Size = 0,
+  breaks: [Break?; crew_size] = [none; crew_size],
   next_ticket: Int = 0,
 }
 
@@ -63,13 +65,5 @@ fn Day.step(edit self) {
   }
 
   @now += 1
-  if @are_doors_open() and @now % plan.slot_length == 0 { @follow_roster() }
-}
-
-fn Day.follow_roster(edit self) {
-  for id in 0..crew_size {
-    if @plan.move_at(plan.slot_at(@now), id) is some(post) { @posts.assign(id, post) }
-  }
-
-  @clear_closed_lines()
+  @follow_schedule()
 }

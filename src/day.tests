@@ -190,3 +190,68 @@ test "a tired cashier takes a third longer, unless they've had a break" {
   play_until(edit rested, late + 100)
   expect unrested.exits() == [(10, 0, late + 80)] and rested.exits() == [(10, 0, late + 60)]
 }
+
+test "opening a register pulls the freshest restocker, and then the attendant" {
+  var today = day_of([], ["1", "s", "bs", "h", "b"])
+  play_until(edit today, 2000)
+  today.obey(:toggle_register(1))
+  expect today.posts.of == [:register(0), :shelves, :register(1), :kiosks, :rest]
+  today.obey(:toggle_register(2))
+  today.obey(:toggle_register(3))
+  expect today.posts.of == [:register(0), :register(2), :register(1), :register(3), :rest]
+  today.obey(:toggle_register(0))
+  expect today.posts.of[0] == :shelves and today.orders_given == 4
+}
+
+test "nobody is pulled from a register or a break, or given a second break at once" {
+  var today = day_of([], one_register)
+  expect today.obey(:toggle_register(1)) fails :nobody_free
+  expect today.obey(:take_break(1)) fails :already_resting
+  expect today.orders_given == 0
+}
+
+test "a worker who's pulled from restocking leaves their case unshelved" {
+  var today = day_of([ready_at(2000, 90)], ["1", "s", "b", "b", "b"])
+  play_until(edit today, 2100)
+  today.obey(:toggle_register(1))
+  play_until(edit today, 3000)
+  expect today.pantry().stock == 510 and today.workers[1].job == :checking(1)
+}
+
+test "after a break, a cashier takes their register back from whoever covered it" {
+  var today = day_of([], ["1", "s", "b", "b", "b"])
+  today.obey(:take_break(0))
+  today.obey(:toggle_register(0))
+  play_until(edit today, break_length - 1)
+  expect today.workers[0].job == :resting and today.workers[1].job == :checking(0)
+  play_until(edit today, break_length + 30)
+  expect today.workers[0].job == :checking(0) and today.workers[1].job.post() == :shelves
+}
+
+test "an order stands until the roster next moves that worker" {
+  var today = day_of([], ["112", "b", "b", "b", "b"])
+  today.obey(:send(0, :kiosks))
+  play_until(edit today, 3599)
+  expect today.posts.of[0] == :kiosks
+  play_until(edit today, 3600)
+  expect today.posts.of[0] == :register(1)
+}
+
+test "merging keeps people in the order that they lined up, and splitting shares them out" {
+  all = [20, 19, 4, 9, 2, 7].map(items => ready_at(1020 - items, items))
+  var today = day_of(all, two_registers)
+  play_until(edit today, 1019)
+  today.obey(:rearrange(Layout { ..today.layout, is_merged: true }))
+  lined_up = today.queued().map(((at, line)) => (today.crowd.inside[at].visit.items, line))
+  expect lined_up == [(9, :merged), (7, :merged), (4, :merged), (2, :merged)]
+  today.obey(:rearrange(sample.no_kiosks))
+  expect [9, 7, 4, 2].map(items => today.find(items)) == ["lane 1", "lane 2", "lane 1", "lane 2"]
+}
+
+test "a lane that becomes express finishes its basket, and turns away the others over its limit" {
+  all = [ready_at(1000, 30), ready_at(1001, 11), ready_at(1002, 10)]
+  var today = day_of(all, ["4", "b", "b", "b", "b"])
+  play_until(edit today, 1003)
+  today.obey(:rearrange(Layout { ..today.layout, express_lanes: 1 }))
+  expect [30, 11, 10].map(items => today.find(items)) == ["register 4", "stranded", "lane 4"]
+}

@@ -87,10 +87,15 @@ fn Day.queued(self) -> List<(Size, Line)> {
   found.map(entry => (entry.1, entry.2))
 }
 
-// Those whose line has closed choose again, front first. Call this after any change of posts.
-fn Day.clear_closed_lines(edit self) {
+// Those whose line has closed, or no longer takes their basket, choose again in the order that they
+// lined up. Call this after any change to the posts or the layout.
+fn Day.reform_lines(edit self) {
   open = @open_stations().map(station => @layout.line_to(station))
-  turned_away = @queued().filter(((_, line)) => not open.has(line))
+  turned_away = @queued().filter(((at, line)) => {
+    items = @crowd.inside[at].visit.items
+    not open.has(line) or (@layout.item_limit(line) is some(limit) and items > limit)
+  })
+
   for (at, _) in turned_away {
     @crowd.update(at, Visit { ..@crowd.inside[at].visit, place: :stranded })
   }

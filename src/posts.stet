@@ -6,6 +6,8 @@ pub const names: [Str; crew_size] = ["Ana", "Ben", "Cleo", "Dev", "Eli"]
 
 pub type WorkerId = Int where 0 <= it < crew_size
 
+pub const all_workers: [WorkerId; crew_size] = [0, 1, 2, 3, 4]
+
 pub type Post = register(Register) | kiosks | shelves | rest
 
 pub type Posts { pub readonly of: [Post; crew_size] }

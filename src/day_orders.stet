@@ -1,0 +1,68 @@
+// What the manager can do while the day runs. An order stands until she gives another, or the
+// roster next moves that worker.
+part of day
+
+pub type Order =
+  | toggle_register(Register)
+  | send(WorkerId, Post)
+  | take_break(WorkerId)
+  | rearrange(Layout)
+
+pub type Refusal = nobody_free | already_resting
+
+pub const break_length = 15 * clock.minute
+
+// A break that the manager has ordered, and the post to go back to.
+data Break { ends: Int, post: Post }
+
+pub fn Day.obey(edit self, order: Order) {
+  match order {
+    :toggle_register(number) => if @posts.holder(:register(number)) is some(cashier) {
+      @assign(cashier, :shelves)
+    } else {
+      @assign(@spare_worker() else fail Refusal.nobody_free, :register(number))
+    }
+    :send(id, post) => @assign(id, post)
+    :take_break(id) => {
+      post = @posts.of[id]
+      if post is :rest { fail Refusal.already_resting }
+      @assign(id, :rest)
+      @breaks[id] = Break { ends: @now + break_length, post }
+    }
+    :rearrange(changed) => @layout = changed
+  }
+
+  @orders_given += 1
+  @reform_lines()
+}
+
+// The freshest restocker, or failing that, the freshest attendant.
+fn Day.spare_worker(self) -> WorkerId? {
+  for post in [Post.shelves, Post.kiosks] {
+    candidates = posts.all_workers.filter(id => @posts.of[id] == post)
+    if candidates.min_by(id => @workers[id].fatigue) is some(id) { return id }
+  }
+
+  none
+}
+
+fn Day.assign(edit self, id: WorkerId, post: Post) {
+  @posts.assign(id, post)
+  @breaks[id] = none
+}
+
+// Makes the moves that have come due, at the end of a break or by the roster.
+fn Day.follow_schedule(edit self) {
+  before = @posts
+  for id in 0..crew_size {
+    if @breaks[id] is some(taken) and taken.ends <= @now { @assign(id, taken.post) }
+  }
+
+  if @are_doors_open() and @now % plan.slot_length == 0 {
+    for id in 0..crew_size {
+      if @plan.move_at(plan.slot_at(@now), id) is some(post) { @assign(id, post) }
+    }
+  }
+
+  if @posts.of != before.of { @reform_lines() }
+}
