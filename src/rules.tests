@@ -1,0 +1,174 @@
+// Plays whole days with generated plans and orders, and watches the rules in NOTES.md from outside.
+import random
+import ./clock { closing_time }
+import ./crowd { Checkout }
+import ./day { Day, Order }
+import ./forecast { Demand, Forecast }
+import ./layout { Layout, Station }
+import ./plan { Plan }
+import ./posts { Post }
+import ./shelves
+import ./shoppers { Luck, Shopper }
+import ./worker { Job }
+
+// A day with rushes and lulls, and baskets of many sizes.
+fn stream_from(seed: u8) -> List<Shopper> {
+  var rng = random.new(seed), expected = Forecast.weekday()
+  for edit demand in expected.hours {
+    demand = Demand { customers: rng.below(200), basket: rng.between(1, 25) }
+  }
+
+  shoppers.stream(expected, seed)
+}
+
+fn any_post(edit rng: random.Rng) -> Post { plan.all_posts[rng.below(plan.all_posts.size)] }
+
+fn any_layout(edit rng: random.Rng) -> Layout {
+  Layout {
+    is_merged: rng.below(2) == 0,
+    express_lanes: rng.below(3),
+    express_limit: rng.between(1, 30),
+    kiosks: rng.below(4),
+  }
+}
+
+fn plan_from(seed: u8) -> Plan {
+  var rng = random.stream(seed, 100), made = Plan.usual()
+  made.layout = any_layout(edit rng)
+  for _ in 0..seed {
+    made.roster[rng.below(plan.slot_count)].assign(rng.below(5), any_post(edit rng))
+  }
+
+  made
+}
+
+fn any_order(edit rng: random.Rng) -> Order {
+  match rng.below(4) {
+    0 => :toggle_register(rng.below(4))
+    1 => :send(rng.below(5), any_post(edit rng))
+    2 => :take_break(rng.below(5))
+    else => :rearrange(any_layout(edit rng))
+  }
+}
+
+fn checkouts(played: Day) -> List<(Int, Checkout)> {
+  played.crowd.inside.filter_map(customer => if customer.visit.place is :paying(checkout) {
+    (customer.id, checkout)
+  } else {
+    none
+  })
+}
+
+// How many workers were at this station during the second between these two days.
+fn staff_at(station: Station, before: Day, after: Day) -> Int {
+  job: Job = match station {
+    :register(number) => :checking(number)
+    :kiosk(number) => :helping(number)
+  }
+
+  posts.all_workers.count(id => before.workers[id].job == job or after.workers[id].job == job)
+}
+
+fn items_in_hand(played: Day) -> Int { played.crowd.inside.sum(customer => customer.visit.items) }
+
+fn check_second(before: Day, after: Day) {
+  paying = checkouts(after)
+  for (id, checkout) in paying {
+    expect paying.count(other => other.1.station == checkout.station) == 1
+    earlier = checkouts(before).first_where(other => other.0 == id)?.1
+    items = after.crowd.inside.first_where(customer => customer.id == id)?.visit.items else 0
+    match checkout.station {
+      :register(number) => {
+        expect staff_at(checkout.station, before, after) >= 1
+        expect after.workers.count(each_one => each_one.job == :checking(number)) == 1
+        if earlier is none and number >= 4 - before.layout.express_lanes {
+          expect items <= before.layout.express_limit
+        }
+      }
+      :kiosk(_) => {
+        // A stall gets a second of help exactly when one worker is there to give it.
+        if earlier?.stall is some(stall) {
+          helped = checkout.stall?.helped else stall.helped + 1
+          expect helped - stall.helped == staff_at(checkout.station, before, after)
+        }
+      }
+    }
+  }
+
+  // Stock only appears with a restocker's case, and only leaves in someone's hands.
+  carried_out = after.crowd.departed[before.crowd.departed.size..].sum(gone => gone.visit.items)
+  picked = items_in_hand(after) + carried_out - items_in_hand(before)
+  cases = posts.all_workers.count(
+    id => before.workers[id].job is :stocking(_, _) and after.workers[id].job is :tidying
+  )
+
+  gained = after.shelves.sum(shelf => shelf.stock) - before.shelves.sum(shelf => shelf.stock)
+  expect gained == cases * shelves.case_size - picked
+}
+
+fn check_ending(played: Day, all: [Shopper]) {
+  expect played.is_over()
+  expect played.crowd.departed.map(gone => gone.id).sorted() == List.filled_by(all.size, id => id)
+  for gone in played.crowd.departed {
+    shopper = all[gone.id]
+    expect gone.visit.waited <= min(gone.time - shopper.arrival, shopper.habits.patience)
+    expect gone.visit.items <= shopper.wants.sum()
+    expect (gone.outcome is :found_nothing) == (gone.visit.items == 0)
+    if gone.outcome is :gave_up { expect gone.visit.waited == shopper.habits.patience }
+  }
+
+  found = played.crowd.departed.sum(gone => gone.visit.items)
+  expect found + played.shelves.sum(shelf => shelf.missed)
+    == all.sum(shopper => shopper.wants.sum())
+}
+
+test "the rules hold in every second of a day with a meddling manager" {
+  set_time_limit(120s)
+  seed = u8(each(0..6) * 50)
+  all = stream_from(seed)
+  var rng = random.stream(seed, 200), today = Day.new(all, plan_from(seed))
+  while not today.is_over() and today.now < 2 * closing_time {
+    if rng.below(150) == 0 {
+      today.obey(any_order(edit rng)) catch day.Refusal(_) {}
+    }
+
+    before = copy today
+    today.advance(1)
+    check_second(before, today)
+  }
+
+  check_ending(today, all)
+}
+
+test "any plan meets all the shoppers, is followed, and gives the same day at any speed" {
+  set_time_limit(120s)
+  seed = u8(each(0..16) * 17)
+  all = stream_from(seed)
+  var stepped = Day.new(all, plan_from(seed)), skipped = Day.new(all, plan_from(seed))
+  while not stepped.is_over() and stepped.now < 2 * closing_time {
+    stepped.advance(7)
+    expect stepped.posts.of == stepped.plan.roster[plan.slot_at(stepped.now)].of
+    expect stepped.crowd.entered == all.partition_point(shopper => shopper.arrival < stepped.now)
+  }
+
+  skipped.advance(2 * closing_time)
+  expect skipped.crowd.departed == stepped.crowd.departed
+  check_ending(skipped, all)
+}
+
+test "until a delay begins, the day is the same as one in which it never comes" {
+  set_time_limit(120s)
+  seed = u8(each(0..12))
+  all = stream_from(seed)
+
+  // From the middle of the day on, the shoppers in the other stream have no delays at all.
+  spared = all.size / 2
+  var lucky = copy all
+  for edit shopper in lucky[spared..] { shopper.luck = Luck {} }
+  var real = Day.new(all, plan_from(seed)), other = Day.new(lucky, plan_from(seed))
+  while not checkouts(real).any(((id, checkout)) => id >= spared and checkout.stall is not none) {
+    expect real.crowd.inside == other.crowd.inside and not real.is_over()
+    real.advance(1)
+    other.advance(1)
+  }
+}
