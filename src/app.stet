@@ -1,14 +1,40 @@
 // The state of the interface, and what the manager can do to it. This module knows nothing about
 // keys or drawing.
 import ./clock { Hour }
+import ./day { Day }
 import ./forecast { Field, Forecast }
+import ./plan { Plan }
+import ./shoppers
+
+pub type Screen = forecast | floor
+
+// The floor moves on this often.
+pub const tick = 100ms
+
+// How many times faster than life the day can run.
+const speeds = [10, 30, 60, 120, 300, 900]
+
+// A day that's being watched.
+pub data Floor { day: Day, speed: Int = 60, is_paused: Bool = false }
+
+pub fn Floor.seconds_per_tick(self) -> Int { (tick * @speed).seconds() }
+
+pub fn Floor.change_speed(edit self, steps: Int) {
+  current = speeds.find(@speed) else panic("the speed is one of the speeds")
+  if speeds.get(current + steps) is some(next) { @speed = next }
+}
 
 // While `is_typing`, a digit adds to the number under the cursor. Otherwise it replaces it.
 pub data ForecastCursor { hour: Hour = 0, field: Field = :customers, is_typing: Bool = false }
 
 pub data App {
+  screen: Screen = :forecast,
   forecast: Forecast = Forecast.weekday(),
   forecast_cursor: ForecastCursor = ForecastCursor {},
+  // Which stream of shoppers the forecast gives.
+  day_number: Int = 1,
+  plan: Plan = Plan.usual(),
+  floor: Floor? = none,
   // Says why the last key was refused.
   notice: Text = "",
 }
@@ -42,4 +68,14 @@ pub fn App.erase_digit(edit self) {
 pub fn App.adjust_entry(edit self, change: Int) {
   _ = @set_entry(@entry() + change)
   @forecast_cursor.is_typing = false
+}
+
+pub fn App.run_day(edit self) {
+  @floor = Floor { day: Day.new(shoppers.stream(@forecast, @day_number), @plan) }
+  @screen = :floor
+}
+
+pub fn App.play(edit self, seconds: Int) {
+  edit watched = @floor else panic("no day is running")
+  watched.day.advance(seconds)
 }

@@ -14,5 +14,9 @@ pub fn time_of_day(time: Int) -> Text {
   "{opening_hour + time / hour}:{(time % hour / minute).zero_pad(2)}"
 }
 
+// A length of time, in minutes and seconds.
+pub fn span(seconds: Int) -> Text { "{seconds / minute}:{(seconds % minute).zero_pad(2)}" }
+
+expect span(0) == "0:00" and span(605) == "10:05"
 expect time_of_day(0) == "8:00"
 expect time_of_day(12 * hour + 5 * minute + 59) == "20:05"

@@ -2,7 +2,7 @@
 part of day
 
 // The stations that are taking shoppers.
-fn Day.open_stations(self) -> List<Station> {
+pub fn Day.open_stations(self) -> List<Station> {
   var open = List<Station>()
   for number in 0..layout.register_count {
     if @posts.is_open(number) { open.push(:register(number)) }
@@ -13,7 +13,7 @@ fn Day.open_stations(self) -> List<Station> {
 }
 
 // The position in `crowd.inside` of whoever is paying at this station.
-fn Day.payer_at(self, station: Station) -> Size? {
+pub fn Day.payer_at(self, station: Station) -> Size? {
   @crowd.inside.find_where(
     customer => customer.visit.place is :paying(checkout) and checkout.station == station
   )
@@ -85,6 +85,11 @@ fn Day.queued(self) -> List<(Size, Line)> {
 
   found.sort_by(entry => entry.0)
   found.map(entry => (entry.1, entry.2))
+}
+
+// Those who are in this line, from its front.
+pub fn Day.standing_in(self, line: Line) -> List<Visit> {
+  @queued().filter(entry => entry.1 == line).map(entry => @crowd.inside[entry.0].visit)
 }
 
 // Those whose line has closed, or no longer takes their basket, choose again in the order that they

@@ -92,7 +92,7 @@ fn Day.run_register(edit self, number: Register, pace: Int) {
   if @scan(at, pace) is some(outcome) { @crowd.leave(at, outcome, @now) }
 }
 
-fn Day.checkout_of(self, at: Size) -> Checkout {
+pub fn Day.checkout_of(self, at: Size) -> Checkout {
   :paying(checkout) = @crowd.inside[at].visit.place else panic("this shopper isn't paying")
   checkout
 }

@@ -1,6 +1,7 @@
 // Runs the interface with no terminal, for the screens' tests.
 import extra/term_ui as ui
-import ./app { App }
+import ./app { App, Floor }
+import ./day { Day }
 import ./view
 
 pub const up = "\x1b[A"
@@ -20,6 +21,21 @@ pub fn Desk.screen(edit self) -> Text {
 pub fn Desk.press(edit self, keys: Str) -> Text {
   @session.send_keys(keys)
   @screen()
+}
+
+// Lets this many ticks go by, and returns what the screen then shows.
+pub fn Desk.wait(edit self, ticks: Int) -> Text {
+  for _ in 0..ticks {
+    @session.advance(app.tick)
+    _ = @screen()
+  }
+
+  @screen()
+}
+
+// A desk at which this day is being watched.
+pub fn watching(today: Day) -> Desk {
+  Desk { app: App { screen: :floor, floor: Floor { day: today } } }
 }
 
 pub fn after_typing(keys: Str) -> Desk {

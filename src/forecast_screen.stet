@@ -21,6 +21,7 @@ pub fn handle_keys(edit app: App) {
   if ui.is_pressed(:backspace) { app.erase_digit() }
   if ui.is_pressed(:char('+')) or ui.is_pressed(:char('=')) { app.adjust_entry(1) }
   if ui.is_pressed(:char('-')) { app.adjust_entry(-1) }
+  if ui.is_pressed(:char('r')) { app.run_day() }
 }
 
 pub fn paint(edit frame: Frame, app: App) {
@@ -34,7 +35,7 @@ pub fn paint(edit frame: Frame, app: App) {
   draw.right(edit frame, 18, total_row, app.forecast.customers().with_commas(), draw.strong)
 
   draw.key_row(edit frame, 2, [("↑↓←→", "move"), ("0-9", "type a number"), ("+ -", "adjust")])
-  draw.key_row(edit frame, 1, [("q", "quit")])
+  draw.key_row(edit frame, 1, [("r", "run the day"), ("q", "quit")])
 }
 
 fn paint_hour(edit frame: Frame, app: App, hour: Hour) {

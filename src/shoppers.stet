@@ -28,6 +28,17 @@ pub data Habits { patience: Int, uses_kiosks: Bool }
 
 pub data Shopper { arrival: Int, wants: [Size; aisle_count], habits: Habits, luck: Luck = Luck {} }
 
+const first_names: [Str; 23] = [
+  "Maya", "Omar", "Iris", "Theo", "Nina", "Hugo", "Ruth", "Ivan", "Zoe", "Raj", "Lena", "Kofi",
+  "Mei", "Sam", "Aida", "Luis", "Tess", "Yuki", "Noor", "Finn", "Olga", "Jude", "Wen",
+]
+
+// What to call the shopper at this position in the stream, so that she can spot them in another
+// run.
+pub fn name(id: Size) -> Text {
+  "{first_names[id % first_names.size]} {Char(u8(65 + id * 7 % 26))}."
+}
+
 // The shoppers in the order that they arrive. Each hour has its own random numbers, so changing one
 // hour of the forecast leaves the others' shoppers alone.
 pub fn stream(expected: Forecast, day_number: Int) -> List<Shopper> {

@@ -2,6 +2,7 @@
 import extra/term_ui as ui
 import ./app { App }
 import ./draw
+import ./floor_screen
 import ./forecast_screen
 
 // This runs again after every key or timer, so it changes the state only inside a handler.
@@ -12,11 +13,19 @@ pub fn show(edit app: App) {
     false
   })
 
-  forecast_screen.handle_keys(edit app)
+  match app.screen {
+    :forecast => forecast_screen.handle_keys(edit app)
+    :floor => floor_screen.handle_keys(edit app)
+  }
+
   if ui.is_pressed(:char('q')) { ui.quit() }
 
   ui.canvas((edit frame) => {
-    forecast_screen.paint(edit frame, app)
+    match app.screen {
+      :forecast => forecast_screen.paint(edit frame, app)
+      :floor => floor_screen.paint(edit frame, app.floor else panic("no day is running"))
+    }
+
     frame.put(1, frame.rows - 3, app.notice, draw.warning)
   })
 }

@@ -1,0 +1,52 @@
+import ./desk { after_typing, watching }
+import ./layout { Layout }
+import ./sample { day_of, needing_help, one_register, play_until, ready_at, with_price_check }
+
+fn screen_at(take today: Day, time: Int) -> Text {
+  play_until(edit today, time)
+  var watched = watching(today)
+  watched.screen()
+}
+
+test "the day runs at a minute a second, and can be paused or sped up" {
+  var watched = after_typing("r")
+  expect watched.wait(20).contains("8:02  ▸ 60×")
+  _ = watched.press(" ")
+  expect watched.wait(20).contains("8:02  Paused")
+  _ = watched.press(" +++++")
+  expect watched.wait(10).contains("8:17  ▸ 900×")
+  expect watched.press("-------").contains("▸ 10×")
+}
+
+test "a line shows its baskets from the front, and a stall shows how long it has lasted" {
+  all = [with_price_check(ready_at(1000, 10), 200), ready_at(1001, 3), ready_at(1002, 25)]
+  screen = screen_at(day_of(all, one_register), 1055)
+  expect screen.contains(" 1 Ana   price check 0:42       [  5]──  3 25")
+  expect screen.contains(" 2       closed")
+  expect screen.contains("3 entered = 3 inside + 0 served + 0 gone without buying")
+}
+
+test "a merged line is drawn once, joined to its open registers" {
+  all = [ready_at(1000, 20), ready_at(1001, 21), ready_at(1002, 22)]
+  merged = Layout { is_merged: true, kiosks: 0 }
+  lines =
+    screen_at(day_of(all, ["1", "3", "b", "b", "b"], merged), 1003).lines().map(line => "{line}")
+  expect lines[7].ends_with("[ 20]─┬ 22")
+    and lines[8].ends_with("│")
+    and lines[9].ends_with("[ 21]─┘")
+}
+
+test "a self-checkout shows its call, and shoppers with no line or no patience show too" {
+  var hasty = ready_at(1000, 7)
+  hasty.habits.patience = 10
+  all = [needing_help(ready_at(1000, 2), 30), ready_at(1000, 4), hasty]
+  screen = screen_at(day_of(all, ["b"; 5], Layout {}), 1036)
+  expect screen.contains(" A HELP! bagging area 0:31")
+  expect screen.contains("No open line for these shoppers:      4")
+  expect screen.contains(" 8:16 Maya A. left 7 items")
+}
+
+test "a line that's too long for the screen ends with a count of the rest" {
+  screen = screen_at(day_of(List.filled(40, ready_at(1000, 9)), one_register), 1001)
+  expect screen.contains("──" + "  9".repeat(11) + " +28")
+}
