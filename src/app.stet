@@ -1,9 +1,10 @@
 // The state of the interface, and what the manager can do to it. This module knows nothing about
 // keys or drawing.
 import ./clock { Hour }
-import ./day { Day }
+import ./day { Day, Order }
 import ./forecast { Field, Forecast }
 import ./plan { Plan }
+import ./posts { WorkerId }
 import ./shoppers
 
 pub type Screen = forecast | floor
@@ -15,9 +16,13 @@ pub const tick = 100ms
 const speeds = [10, 30, 60, 120, 300, 900]
 
 // A day that's being watched.
-pub data Floor { day: Day, speed: Int = 60, is_paused: Bool = false }
+pub data Floor { day: Day, speed: Int = 60, is_paused: Bool = false, selected: WorkerId = 0 }
 
 pub fn Floor.seconds_per_tick(self) -> Int { (tick * @speed).seconds() }
+
+pub fn Floor.move_selection(edit self, rows: Int) {
+  @selected = (@selected + rows).floor_mod(posts.crew_size)
+}
 
 pub fn Floor.change_speed(edit self, steps: Int) {
   current = speeds.find(@speed) else panic("the speed is one of the speeds")
@@ -78,4 +83,14 @@ pub fn App.run_day(edit self) {
 pub fn App.play(edit self, seconds: Int) {
   edit watched = @floor else panic("no day is running")
   watched.day.advance(seconds)
+}
+
+pub fn App.give(edit self, order: Order) {
+  edit watched = @floor else panic("no day is running")
+  watched.day.obey(order) catch refusal {
+    @notice = match refusal {
+      :nobody_free => "Nobody is free: everyone is at a register or on a break."
+      :already_resting => "{posts.names[watched.selected]} is already on a break."
+    }
+  }
 }

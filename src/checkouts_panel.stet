@@ -6,6 +6,7 @@ import ./crowd { Visit }
 import ./day { Day }
 import ./draw
 import ./layout { Kiosk, Line, Register, Station, kiosk_count, register_count }
+import ./layout_bar
 import ./posts
 
 pub const kiosk_letters: [Str; kiosk_count] = ["A", "B", "C"]
@@ -16,7 +17,9 @@ const basket_column = 32
 const line_column = 38
 
 pub fn paint(edit frame: Frame, top: Int, today: Day) {
-  draw.heading(edit frame, top, "Checkouts")
+  draw.heading(edit frame, top, "Lines")
+  frame.append(" ", draw.plain)
+  layout_bar.append(edit frame, today.layout)
   var stations = List<Station>()
   for number in 0..register_count {
     paint_register(edit frame, top + 1 + stations.size, today, number)

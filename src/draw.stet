@@ -51,10 +51,12 @@ pub fn bar(value: Int, full: Int, width: Int) -> Text {
 // Lists keys with what they do, on the last rows of the screen.
 pub fn key_row(edit frame: Frame, rows_from_bottom: Int, keys: [(Str, Str)]) {
   frame.put(0, frame.rows - rows_from_bottom, " ", plain)
-  for (name, action) in keys {
-    frame.append(name, key)
-    frame.append(" {action}  ", plain)
-  }
+  for (name, action) in keys { append_key(edit frame, name, action) }
+}
+
+pub fn append_key(edit frame: Frame, name: Str, action: Str) {
+  frame.append(name, key)
+  frame.append(" {action}  ", plain)
 }
 
 expect bar(0, 0, 4) == "" and bar(1, 100, 4) == "■" and bar(100, 100, 4) == "■■■■"

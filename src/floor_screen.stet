@@ -5,8 +5,11 @@ import ./app { App, Floor }
 import ./checkouts_panel
 import ./clock
 import ./crowd
-import ./day { Day }
+import ./day { Day, Order }
 import ./draw
+import ./layout
+import ./layout_bar
+import ./plan
 import ./posts { Post, WorkerId }
 import ./shelves { Aisle }
 import ./shoppers
@@ -22,7 +25,21 @@ pub fn handle_keys(edit state: App) {
   if ui.is_pressed(:char(' ')) { floor.is_paused = not floor.is_paused }
   if ui.is_pressed(:char('+')) or ui.is_pressed(:char('=')) { floor.change_speed(1) }
   if ui.is_pressed(:char('-')) { floor.change_speed(-1) }
+  if ui.is_pressed(:up) { floor.move_selection(-1) }
+  if ui.is_pressed(:down) { floor.move_selection(1) }
+  if order_from_key(floor) is some(order) { return state.give(order) }
   if not floor.is_paused and ui.every("tick", app.tick) { state.play(floor.seconds_per_tick()) }
+}
+
+fn order_from_key(floor: Floor) -> Order? {
+  for number in 0..layout.register_count {
+    if ui.is_pressed(:char(plan.symbol(:register(number)))) { return :toggle_register(number) }
+  }
+
+  if ui.is_pressed(:char('s')) { return :send(floor.selected, :shelves) }
+  if ui.is_pressed(:char('h')) { return :send(floor.selected, :kiosks) }
+  if ui.is_pressed(:char('b')) { return :take_break(floor.selected) }
+  :rearrange(try layout_bar.handle_keys(floor.day.layout))
 }
 
 pub fn paint(edit frame: Frame, floor: Floor) {
@@ -43,6 +60,13 @@ pub fn paint(edit frame: Frame, floor: Floor) {
   for id in posts.all_workers { paint_worker(edit frame, floor, id) }
   paint_losses(edit frame, today)
 
+  draw.key_row(edit frame, 2, [
+    ("1-4", "open or close a register"),
+    ("↑↓", "pick a worker:"),
+    ("s", "shelves"),
+    ("h", "help"),
+    ("b", "break"),
+  ])
   draw.key_row(edit frame, 1, [("Space", "pause"), ("+ -", "speed"), ("q", "quit")])
 }
 
@@ -81,7 +105,9 @@ fn paint_aisle(edit frame: Frame, today: Day, aisle: Aisle) {
 fn paint_worker(edit frame: Frame, floor: Floor, id: WorkerId) {
   row = staff_row + 1 + id
   member = floor.day.workers[id]
-  frame.put(2, row, posts.names[id], draw.plain)
+  is_selected = id == floor.selected
+  if is_selected { frame.put(1, row, "▸", draw.key) }
+  frame.put(2, row, posts.names[id], if is_selected { draw.chosen } else { draw.plain })
   frame.put(8, row, job_text(member.job), draw.plain)
   if member.is_tired() {
     frame.put(34, row, "tired", draw.bad)

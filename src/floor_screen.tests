@@ -1,4 +1,4 @@
-import ./desk { after_typing, watching }
+import ./desk { after_typing, down, screen_after, up, watching }
 import ./layout { Layout }
 import ./sample { day_of, needing_help, one_register, play_until, ready_at, with_price_check }
 
@@ -49,4 +49,33 @@ test "a self-checkout shows its call, and shoppers with no line or no patience s
 test "a line that's too long for the screen ends with a count of the rest" {
   screen = screen_at(day_of(List.filled(40, ready_at(1000, 9)), one_register), 1001)
   expect screen.contains("──" + "  9".repeat(11) + " +28")
+}
+
+test "a register's key opens it with someone from the aisles, and closes it again" {
+  var watched = after_typing("r")
+  screen = watched.press("3")
+  expect screen.contains(" 3       opening")
+  expect watched.wait(1).contains("Cleo  → register 3")
+  expect watched.wait(5).contains(" 3 Cleo")
+  _ = watched.press("3")
+  expect watched.wait(1).contains("Cleo  → the aisles")
+}
+
+test "the selected worker can be sent to help, to the shelves or on a break" {
+  var watched = after_typing("rb{down}s{up}{up}h")
+  screen = watched.wait(6)
+  expect screen.contains(" Ana   on a break") and screen.contains(" Ben   tidying the aisles")
+  expect screen.contains("▸Eli   by the self-checkouts")
+}
+
+test "an order that can't be followed says why" {
+  expect screen_after("rbb").contains("Ana is already on a break.")
+  expect screen_after("rb{up}b{up}b{up}b3").contains("Nobody is free")
+}
+
+test "each of the layout's keys goes round its choices" {
+  expect screen_after("rmelk")
+    .contains("m merged line  e express at 4  l limit 15  k self-checkouts: 2")
+  expect screen_after("reel").contains("e express at 3, 4  l limit 15  k self-checkouts: 3")
+  expect screen_after("rmmeeellllllkkkk") == screen_after("r")
 }
