@@ -3,11 +3,11 @@
 import ./clock { Hour }
 import ./day { Day, Order }
 import ./forecast { Field, Forecast }
-import ./plan { Plan }
-import ./posts { WorkerId }
+import ./plan { Plan, Slot }
+import ./posts { Post, WorkerId }
 import ./shoppers
 
-pub type Screen = forecast | floor
+pub type Screen = forecast | plan | floor
 
 // The floor moves on this often.
 pub const tick = 100ms
@@ -32,6 +32,8 @@ pub fn Floor.change_speed(edit self, steps: Int) {
 // While `is_typing`, a digit adds to the number under the cursor. Otherwise it replaces it.
 pub data ForecastCursor { hour: Hour = 0, field: Field = :customers, is_typing: Bool = false }
 
+pub data RosterCursor { worker: WorkerId = 0, slot: Slot = 0 }
+
 pub data App {
   screen: Screen = :forecast,
   forecast: Forecast = Forecast.weekday(),
@@ -39,8 +41,9 @@ pub data App {
   // Which stream of shoppers the forecast gives.
   day_number: Int = 1,
   plan: Plan = Plan.usual(),
+  roster_cursor: RosterCursor = RosterCursor {},
   floor: Floor? = none,
-  // Says why the last key was refused.
+  // Says why the last key was refused, or what else it changed.
   notice: Text = "",
 }
 
@@ -73,6 +76,25 @@ pub fn App.erase_digit(edit self) {
 pub fn App.adjust_entry(edit self, change: Int) {
   _ = @set_entry(@entry() + change)
   @forecast_cursor.is_typing = false
+}
+
+pub fn App.move_in_roster(edit self, workers: Int, slots: Int) {
+  @roster_cursor = RosterCursor {
+    worker: (@roster_cursor.worker + workers).floor_mod(posts.crew_size),
+    slot: (@roster_cursor.slot + slots).floor_mod(plan.slot_count),
+  }
+}
+
+// The cursor moves on, so that holding a key down fills a stretch of the day.
+pub fn App.write_post(edit self, post: Post) {
+  RosterCursor { worker, slot } = @roster_cursor
+  edit rostered = @plan.roster[slot]
+  if post is :register(number) and rostered.holder(post) is some(other) and other != worker {
+    @notice = "{posts.names[other]} had register {number + 1} then, and will restock instead."
+  }
+
+  rostered.assign(worker, post)
+  if slot + 1 < plan.slot_count { @roster_cursor.slot += 1 }
 }
 
 pub fn App.run_day(edit self) {

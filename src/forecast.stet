@@ -59,3 +59,8 @@ pub fn Forecast.set(edit self, hour: Hour, field: Field, value: Int) -> Bool {
 pub fn Forecast.customers(self) -> Int { @hours.sum(demand => demand.customers) }
 
 pub fn Demand.items(self) -> Int { @customers * @basket }
+
+// The items in the busiest hour.
+pub fn Forecast.most_items(self) -> Int {
+  @hours.map(demand => demand.items()).max() else panic("there are hours")
+}

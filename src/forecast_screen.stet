@@ -21,6 +21,7 @@ pub fn handle_keys(edit app: App) {
   if ui.is_pressed(:backspace) { app.erase_digit() }
   if ui.is_pressed(:char('+')) or ui.is_pressed(:char('=')) { app.adjust_entry(1) }
   if ui.is_pressed(:char('-')) { app.adjust_entry(-1) }
+  if ui.is_pressed(:char('p')) { app.screen = :plan }
   if ui.is_pressed(:char('r')) { app.run_day() }
 }
 
@@ -35,7 +36,7 @@ pub fn paint(edit frame: Frame, app: App) {
   draw.right(edit frame, 18, total_row, app.forecast.customers().with_commas(), draw.strong)
 
   draw.key_row(edit frame, 2, [("↑↓←→", "move"), ("0-9", "type a number"), ("+ -", "adjust")])
-  draw.key_row(edit frame, 1, [("r", "run the day"), ("q", "quit")])
+  draw.key_row(edit frame, 1, [("r", "run the day"), ("p", "plan"), ("q", "quit")])
 }
 
 fn paint_hour(edit frame: Frame, app: App, hour: Hour) {
@@ -54,7 +55,6 @@ fn paint_hour(edit frame: Frame, app: App, hour: Hour) {
   }
 
   items = app.forecast.hours[hour].items()
-  busiest = app.forecast.hours.map(demand => demand.items()).max() else panic("there are hours")
-  frame.put(39, row, draw.bar(items, busiest, 32), draw.accent)
+  frame.put(39, row, draw.bar(items, app.forecast.most_items(), 32), draw.accent)
   frame.append(" {items.with_commas()}", draw.faint)
 }

@@ -4,6 +4,7 @@ import ./app { App }
 import ./draw
 import ./floor_screen
 import ./forecast_screen
+import ./plan_screen
 
 // This runs again after every key or timer, so it changes the state only inside a handler.
 pub fn show(edit app: App) {
@@ -15,6 +16,7 @@ pub fn show(edit app: App) {
 
   match app.screen {
     :forecast => forecast_screen.handle_keys(edit app)
+    :plan => plan_screen.handle_keys(edit app)
     :floor => floor_screen.handle_keys(edit app)
   }
 
@@ -23,6 +25,7 @@ pub fn show(edit app: App) {
   ui.canvas((edit frame) => {
     match app.screen {
       :forecast => forecast_screen.paint(edit frame, app)
+      :plan => plan_screen.paint(edit frame, app)
       :floor => floor_screen.paint(edit frame, app.floor else panic("no day is running"))
     }
 
