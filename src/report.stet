@@ -1,0 +1,79 @@
+// What a day came to.
+import ./clock
+import ./crowd { Departure, Tally }
+import ./day { Day }
+import ./plan { Plan }
+import ./shelves { Shelf, aisle_count }
+
+const waits_listed = 6
+
+// The waits and the losses of some shoppers. One who found nothing never waited, so they're left
+// out of the mean, which is none if nobody else is left.
+pub data Waits { mean: Int?, gave_up: Int }
+
+pub data Report {
+  plan: Plan,
+  orders_given: Int,
+  tally: Tally,
+  found_nothing: Int,
+  switches: Int,
+  all_day: Waits,
+  // By the hour in which shoppers left. The last hour includes those who left after closing.
+  by_hour: List<Waits>,
+  longest: List<Departure>,
+  shelves: [Shelf; aisle_count],
+}
+
+pub fn Report.of(played: Day) -> Report {
+  require played.is_over()
+
+  departed = played.crowd.departed
+  Report {
+    plan: played.plan,
+    orders_given: played.orders_given,
+    tally: played.crowd.tally(),
+    found_nothing: departed.count(gone => gone.outcome is :found_nothing),
+    switches: departed.sum(gone => gone.visit.switches),
+    all_day: waits_of(departed),
+    by_hour: List.filled_by(
+      clock.open_hours,
+      hour => waits_of(departed.filter(gone => hour_of(gone) == hour)),
+    ),
+    longest: longest_waits(departed),
+    shelves: played.shelves,
+  }
+}
+
+fn hour_of(gone: Departure) -> Int { min(gone.time / clock.hour, clock.open_hours - 1) }
+
+fn waits_of(departed: [Departure]) -> Waits {
+  with_baskets = departed.count(gone => gone.outcome is not :found_nothing)
+  total = departed.sum(gone => gone.visit.waited)
+  Waits {
+    mean: if with_baskets > 0 { total / with_baskets } else { none },
+    gave_up: departed.count(gone => gone.outcome is :gave_up),
+  }
+}
+
+// The longest waits, longest first, whether they ended at a checkout or with an abandoned cart.
+fn longest_waits(departed: [Departure]) -> List<Departure> {
+  claim result.size == min(waits_listed, departed.count(gone => gone.visit.waited > 0))
+  claim every listed in result { departed.has(listed) }
+  claim every i in 1..result.size { result[i - 1].visit.waited >= result[i].visit.waited }
+
+  // Nobody who's left off the list waited longer than someone who's on it.
+  claim every gone in departed {
+    result.has(gone) or every listed in result { gone.visit.waited <= listed.visit.waited }
+  }
+
+  var ranked = departed.filter(gone => gone.visit.waited > 0)
+  ranked.sort_by(gone => -gone.visit.waited)
+  ranked.truncate(waits_listed)
+  ranked
+}
+
+pub fn Report.longest_wait(self) -> Int {
+  if @longest.is_empty() { 0 } else { @longest[0].visit.waited }
+}
+
+pub fn Report.items_missed(self) -> Int { @shelves.sum(shelf => shelf.missed) }

@@ -1,0 +1,40 @@
+import ./sample { day_of, one_register, ready_at, with_price_check }
+import ./shelves { Aisle }
+import ./shoppers { Shopper }
+
+fn report_for(all: [Shopper]) -> Report {
+  var today = day_of(all, one_register)
+  today.advance(24 * clock.hour)
+  Report.of(today)
+}
+
+test "the longest waits include those who gave up, and leave out those who didn't wait" {
+  var hasty = ready_at(1002, 3)
+  hasty.habits.patience = 120
+  closing = report_for([with_price_check(ready_at(1000, 10), 200), ready_at(1001, 2), hasty])
+  expect closing.longest.map(gone => (gone.visit.waited, gone.outcome))
+    == [(260, :served), (120, :gave_up)]
+  expect closing.all_day == Waits { mean: 126, gave_up: 1 } and closing.longest_wait() == 260
+  expect closing.by_hour[0] == closing.all_day and closing.by_hour[1].mean is none
+  expect closing.tally == Tally { entered: 3, inside: 0, served: 2, gone_without_buying: 1 }
+}
+
+test "no more than six waits are listed, and they're the longest" {
+  closing = report_for(List.filled(9, ready_at(1000, 2)))
+  expect closing.longest.map(gone => gone.visit.waited) == [328, 287, 246, 205, 164, 123]
+}
+
+test "an empty shelf is reported with what shoppers missed" {
+  closing = report_for([ready_at(10_000, 604), ready_at(10_001, 5)])
+  expect closing.shelves[Int(Aisle.pantry)].stock == 0 and closing.items_missed() == 9
+  expect closing.found_nothing == 1 and closing.all_day.gave_up == 0
+}
+
+test "someone who leaves after closing counts in the last hour" {
+  expect report_for([ready_at(clock.closing_time + 10, 4)]).by_hour[11].mean == 0
+}
+
+test "a day with nobody in it has no waits" {
+  closing = report_for([])
+  expect closing.all_day.mean is none and closing.longest.is_empty() and closing.longest_wait() == 0
+}
