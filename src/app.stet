@@ -5,9 +5,10 @@ import ./day { Day, Order }
 import ./forecast { Field, Forecast }
 import ./plan { Plan, Slot }
 import ./posts { Post, WorkerId }
+import ./report { Report }
 import ./shoppers
 
-pub type Screen = forecast | plan | floor
+pub type Screen = forecast | plan | floor | report
 
 // The floor moves on this often.
 pub const tick = 100ms
@@ -43,6 +44,10 @@ pub data App {
   plan: Plan = Plan.usual(),
   roster_cursor: RosterCursor = RosterCursor {},
   floor: Floor? = none,
+  // The finished runs, which all met the shoppers of one forecast and day number.
+  runs: List<Report> = [],
+  runs_shoppers: (Forecast, Int)? = none,
+  shown_run: Size = 0,
   // Says why the last key was refused, or what else it changed.
   notice: Text = "",
 }
@@ -105,6 +110,20 @@ pub fn App.run_day(edit self) {
 pub fn App.play(edit self, seconds: Int) {
   edit watched = @floor else panic("no day is running")
   watched.day.advance(seconds)
+  if watched.day.is_over() { @close_day(Report.of(watched.day)) }
+}
+
+pub fn App.skip_to_close(edit self) {
+  while @screen is :floor { @play(clock.hour) }
+}
+
+fn App.close_day(edit self, take closing: Report) {
+  if @runs_shoppers != some((@forecast, @day_number)) { @runs.clear() }
+  @runs_shoppers = (@forecast, @day_number)
+  @shown_run = @runs.size
+  @runs.push(closing)
+  @floor = none
+  @screen = :report
 }
 
 pub fn App.give(edit self, order: Order) {
@@ -115,4 +134,21 @@ pub fn App.give(edit self, order: Order) {
       :already_resting => "{posts.names[watched.selected]} is already on a break."
     }
   }
+}
+
+pub fn App.show_report(edit self) {
+  if @runs.is_empty() {
+    @notice = "There's no report until a day has been run."
+  } else {
+    @screen = :report
+  }
+}
+
+pub fn App.move_in_runs(edit self, rows: Int) {
+  @shown_run = (@shown_run + rows).floor_mod(@runs.size)
+}
+
+pub fn App.use_shown_plan(edit self) {
+  @plan = @runs[@shown_run].plan
+  @screen = :plan
 }

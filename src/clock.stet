@@ -17,6 +17,12 @@ pub fn time_of_day(time: Int) -> Text {
 // A length of time, in minutes and seconds.
 pub fn span(seconds: Int) -> Text { "{seconds / minute}:{(seconds % minute).zero_pad(2)}" }
 
+// The same, for where it could be mistaken for a time of day.
+pub fn span_with_units(seconds: Int) -> Text {
+  "{seconds / minute}m{(seconds % minute).zero_pad(2)}s"
+}
+
+expect span_with_units(605) == "10m05s"
 expect span(0) == "0:00" and span(605) == "10:05"
 expect time_of_day(0) == "8:00"
 expect time_of_day(12 * hour + 5 * minute + 59) == "20:05"

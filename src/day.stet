@@ -61,7 +61,7 @@ fn Day.step(edit self) {
   for id in 0..crew_size { @work(id) }
   for edit each_worker in @workers { each_worker.pass_second() }
   if @are_doors_open() {
-    for edit shelf in @shelves { shelf.note_if_empty(@now) }
+    for edit shelf in @shelves { shelf.note_if_empty() }
   }
 
   @now += 1

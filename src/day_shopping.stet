@@ -54,7 +54,7 @@ fn Day.move_shopper(edit self, at: Size) -> crowd.Outcome? {
 fn Day.finish_aisle(edit self, at: Size, aisle: Aisle) -> crowd.Outcome? {
   shopper = @stream[@crowd.inside[at].id]
   var visit = copy @crowd.inside[at].visit
-  visit.items += @shelves[Int(aisle)].pick(shopper.wants[Int(aisle)])
+  visit.items += @shelves[Int(aisle)].pick(shopper.wants[Int(aisle)], @now)
   visit.place = next_stop(shopper, Int(aisle) + 1, @now) else :stranded
   @crowd.update(at, visit)
   if visit.place is :browsing(_, _) { return none }

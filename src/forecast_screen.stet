@@ -21,12 +21,13 @@ pub fn handle_keys(edit app: App) {
   if ui.is_pressed(:backspace) { app.erase_digit() }
   if ui.is_pressed(:char('+')) or ui.is_pressed(:char('=')) { app.adjust_entry(1) }
   if ui.is_pressed(:char('-')) { app.adjust_entry(-1) }
+  if ui.is_pressed(:char('n')) { app.day_number += 1 }
   if ui.is_pressed(:char('p')) { app.screen = :plan }
   if ui.is_pressed(:char('r')) { app.run_day() }
 }
 
 pub fn paint(edit frame: Frame, app: App) {
-  draw.title_bar(edit frame, "Forecast")
+  draw.title_bar(edit frame, "Forecast for day {app.day_number}")
   frame.put(1, 2, "How many come in each hour, and how many items do they buy?", draw.plain)
   frame.put(3, first_row - 1, "Hour   Customers   Typical basket   Items to scan", draw.strong)
   for hour in 0..clock.open_hours { paint_hour(edit frame, app, hour) }
@@ -35,7 +36,12 @@ pub fn paint(edit frame: Frame, app: App) {
   draw.right(edit frame, 7, total_row, "Day", draw.strong)
   draw.right(edit frame, 18, total_row, app.forecast.customers().with_commas(), draw.strong)
 
-  draw.key_row(edit frame, 2, [("↑↓←→", "move"), ("0-9", "type a number"), ("+ -", "adjust")])
+  draw.key_row(edit frame, 2, [
+    ("↑↓←→", "move"),
+    ("0-9", "type a number"),
+    ("+ -", "adjust"),
+    ("n", "next day, with other shoppers"),
+  ])
   draw.key_row(edit frame, 1, [("r", "run the day"), ("p", "plan"), ("q", "quit")])
 }
 

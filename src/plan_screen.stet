@@ -27,6 +27,7 @@ pub fn handle_keys(edit app: App) {
 
   if layout_bar.handle_keys(app.plan.layout) is some(changed) { app.plan.layout = changed }
   if ui.is_pressed(:char('f')) { app.screen = :forecast }
+  if ui.is_pressed(:char('c')) { app.show_report() }
   if ui.is_pressed(:char('r')) { app.run_day() }
 }
 
@@ -66,7 +67,12 @@ pub fn paint(edit frame: Frame, app: App) {
     ("h", "help at self-checkouts"),
     ("b", "break"),
   ])
-  draw.key_row(edit frame, 1, [("r", "run the day"), ("f", "forecast"), ("q", "quit")])
+  draw.key_row(edit frame, 1, [
+    ("r", "run the day"),
+    ("f", "forecast"),
+    ("c", "closing report"),
+    ("q", "quit"),
+  ])
 }
 
 fn column_of(slot: Int) -> Int { first_column + slot * slot_width }

@@ -31,7 +31,7 @@ pub fn Shelf.full(aisle: Aisle) -> Shelf {
 }
 
 // Returns how many items the shopper gets.
-pub fn Shelf.pick(edit self, wanted: Size) -> Size {
+pub fn Shelf.pick(edit self, wanted: Size, now: Int) -> Size {
   claim result == min(wanted, old @stock)
   claim @stock == old @stock - result
   claim @missed == old @missed + wanted - result
@@ -39,6 +39,7 @@ pub fn Shelf.pick(edit self, wanted: Size) -> Size {
   found = min(wanted, @stock)
   @stock -= found
   @missed += wanted - found
+  if @stock == 0 and @first_empty is none { @first_empty = now }
   found
 }
 
@@ -55,21 +56,19 @@ pub fn Shelf.add_case(edit self) {
 pub fn Shelf.percent_full(self) -> Int { @stock * 100 / @capacity }
 
 // Call this once for each second that the doors are open.
-pub fn Shelf.note_if_empty(edit self, now: Int) {
-  if @stock > 0 { return }
-  @seconds_empty += 1
-  if @first_empty is none { @first_empty = now }
+pub fn Shelf.note_if_empty(edit self) {
+  if @stock == 0 { @seconds_empty += 1 }
 }
 
 expect Aisle.all.size == aisle_count and Aisle.all.sum(aisle => aisle.share) == 100
 
 test "a shelf gives what it has, and records the rest and how long it stood empty" {
   var shelf = Shelf.full(:bakery)
-  shelf.note_if_empty(5)
-  expect shelf.pick(170) == 170 and shelf.pick(25) == 10
-  shelf.note_if_empty(6)
-  shelf.note_if_empty(7)
+  shelf.note_if_empty()
+  expect shelf.pick(170, 5) == 170 and shelf.pick(25, 6) == 10
+  shelf.note_if_empty()
+  shelf.note_if_empty()
   shelf.add_case()
-  shelf.note_if_empty(8)
+  shelf.note_if_empty()
   expect shelf == Shelf { capacity: 180, stock: 36, missed: 15, seconds_empty: 2, first_empty: 6 }
 }

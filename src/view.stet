@@ -5,6 +5,7 @@ import ./draw
 import ./floor_screen
 import ./forecast_screen
 import ./plan_screen
+import ./report_screen
 
 // This runs again after every key or timer, so it changes the state only inside a handler.
 pub fn show(edit app: App) {
@@ -17,6 +18,7 @@ pub fn show(edit app: App) {
   match app.screen {
     :forecast => forecast_screen.handle_keys(edit app)
     :plan => plan_screen.handle_keys(edit app)
+    :report => report_screen.handle_keys(edit app)
     :floor => floor_screen.handle_keys(edit app)
   }
 
@@ -26,6 +28,7 @@ pub fn show(edit app: App) {
     match app.screen {
       :forecast => forecast_screen.paint(edit frame, app)
       :plan => plan_screen.paint(edit frame, app)
+      :report => report_screen.paint(edit frame, app)
       :floor => floor_screen.paint(edit frame, app.floor else panic("no day is running"))
     }
 

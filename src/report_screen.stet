@@ -1,0 +1,152 @@
+// The closing report of one run, above a table that compares all the runs with these shoppers.
+import extra/term_ui as ui
+import extra/tui { Frame }
+import ./app { App }
+import ./clock { minute }
+import ./draw
+import ./layout { Layout }
+import ./report { Report }
+import ./shelves { Aisle }
+import ./shoppers
+
+const lists_row = 3
+const shelves_column = 42
+const hours_row = 11
+const runs_row = 14
+
+pub fn handle_keys(edit app: App) {
+  if ui.is_pressed(:up) { app.move_in_runs(-1) }
+  if ui.is_pressed(:down) { app.move_in_runs(1) }
+  if ui.is_pressed(:char('p')) { app.screen = :plan }
+  if ui.is_pressed(:char('u')) { app.use_shown_plan() }
+  if ui.is_pressed(:char('f')) { app.screen = :forecast }
+  if ui.is_pressed(:char('r')) { app.run_day() }
+}
+
+pub fn paint(edit frame: Frame, app: App) {
+  shown = app.runs[app.shown_run]
+  draw.title_bar(edit frame, "Closing report for run {app.shown_run + 1}")
+  draw.tally(edit frame, 1, shown.tally)
+  frame.put(1, 2, "{shown.all_day.gave_up.with_commas()} abandoned a cart, ", draw.plain)
+  frame.append("{shown.found_nothing.with_commas()} found nothing to buy, ", draw.plain)
+  frame.append(shown.switches.with_noun("switch of line", "switches of line"), draw.plain)
+  paint_longest(edit frame, shown)
+  paint_shelves(edit frame, shown)
+  paint_hours(edit frame, shown)
+  paint_runs(edit frame, app)
+
+  draw.key_row(edit frame, 2, [
+    ("p", "change the plan"),
+    ("r", "rerun the day"),
+    ("↑↓", "see a run"),
+    ("u", "use its plan"),
+  ])
+  draw.key_row(edit frame, 1, [("f", "forecast"), ("q", "quit")])
+}
+
+fn paint_longest(edit frame: Frame, shown: Report) {
+  draw.heading(edit frame, lists_row, "Longest waits")
+  if shown.longest.is_empty() {
+    frame.put(1, lists_row + 1, "Nobody had to wait.", draw.good)
+  }
+
+  for position, gone in shown.longest {
+    row = lists_row + 1 + position
+    frame.put(1, row, clock.span_with_units(gone.visit.waited).pad_start(6), draw.strong)
+    frame.append(" {shoppers.name(gone.id).pad_end(7)} ", draw.plain)
+    if gone.outcome is :served {
+      frame.append("bought", draw.good)
+    } else {
+      frame.append("  left", draw.bad)
+    }
+
+    frame.append(" {gone.visit.items.with_noun("item", "items")} ", draw.plain)
+    frame.append("at {clock.time_of_day(gone.time)}", draw.faint)
+  }
+}
+
+// The aisles that ran out, with how long they stood empty while the doors were open.
+fn paint_shelves(edit frame: Frame, shown: Report) {
+  frame.put(shelves_column - 1, lists_row, " Shelves left empty ", draw.strong)
+  ran_out = Aisle.all.filter(aisle => shown.shelves[Int(aisle)].first_empty is not none)
+  if ran_out.is_empty() {
+    return frame.put(shelves_column, lists_row + 1, "No shelf ran out.", draw.good)
+  }
+
+  frame.put(shelves_column, lists_row + 1, "         first     for  missed at end", draw.faint)
+  for position, aisle in ran_out {
+    row = lists_row + 2 + position
+    shelf = shown.shelves[Int(aisle)]
+    frame.put(shelves_column, row, aisle.title, draw.plain)
+    first = shelf.first_empty else panic("this shelf ran out")
+    draw.right(edit frame, shelves_column + 14, row, clock.time_of_day(first))
+    draw.right(edit frame, shelves_column + 22, row, "{shelf.seconds_empty.ceil_div(minute)} min")
+    draw.right(edit frame, shelves_column + 30, row, shelf.missed.with_commas())
+    if shelf.stock == 0 {
+      draw.right(edit frame, shelves_column + 37, row, "empty", draw.bad)
+    } else {
+      draw.right(edit frame, shelves_column + 37, row, "{shelf.percent_full()}%")
+    }
+  }
+}
+
+fn paint_hours(edit frame: Frame, shown: Report) {
+  frame.put(1, hours_row, "Hour", draw.strong)
+  frame.put(1, hours_row + 1, "Wait", draw.plain)
+  frame.put(1, hours_row + 2, "Gave up", draw.plain)
+  for hour, waits in shown.by_hour {
+    end = 13 + 6 * hour
+    draw.right(edit frame, end, hours_row, "{clock.opening_hour + hour}h", draw.faint)
+    if waits.mean is some(mean) {
+      style = draw.by_severity(mean, 2 * minute, 5 * minute)
+      draw.right(edit frame, end, hours_row + 1, clock.span(mean), style)
+    }
+
+    lost = if waits.gave_up > 0 { draw.bad } else { draw.faint }
+    draw.right(edit frame, end, hours_row + 2, "{waits.gave_up}", lost)
+  }
+}
+
+fn layout_text(shown: Layout) -> Text {
+  lines = if shown.is_merged { "merged" } else { "separate" }
+  express = if shown.express_lanes > 0 {
+    ", {shown.express_lanes} ≤{shown.express_limit}"
+  } else {
+    ""
+  }
+
+  "{lines}{express}, {shown.kiosks} self"
+}
+
+fn run_columns(number: Str, described: Str, figures: [Text]) -> Text {
+  " {number.pad_start(3)}  {described.pad_end(24)}"
+    + figures.map(figure => figure.pad_start(8)).join("")
+}
+
+// The table scrolls to keep the shown run in sight.
+fn paint_runs(edit frame: Frame, app: App) {
+  draw.heading(edit frame, runs_row, "Runs with the same shoppers")
+  titles: List<Text> = ["Orders", "Served", "Gone", "Mean", "Longest", "Missed"]
+  frame.put(0, runs_row + 1, run_columns("Run", "Planned lines", titles), draw.faint)
+  room = max(frame.rows - 3 - (runs_row + 2), 1)
+  first = max(min(app.shown_run, app.runs.size - room), 0)
+  for position, run in app.runs[first..].first_items(room) {
+    figures: List<Text> = [
+      "{run.orders_given}",
+      "{run.tally.served}",
+      "{run.tally.gone_without_buying}",
+      if run.all_day.mean is some(mean) { clock.span_with_units(mean) } else { "-" },
+      clock.span_with_units(run.longest_wait()),
+      "{run.items_missed()}",
+    ]
+
+    number = first + position
+    text = run_columns("{number + 1}", layout_text(run.plan.layout), figures)
+    frame.put(
+      0,
+      runs_row + 2 + position,
+      text,
+      if number == app.shown_run { draw.chosen } else { draw.plain },
+    )
+  }
+}

@@ -1,0 +1,61 @@
+import ./desk { after_typing, down, screen_after, up, watching }
+import ./sample { day_of, one_register, ready_at, with_price_check }
+
+test "the report comes when the last shopper has left" {
+  var watched = after_typing("r+++")
+  expect watched.wait(480).contains("Doors closed")
+  expect watched.wait(30).contains("Closing report for run 1")
+  expect watched.app.runs == after_typing("rz").app.runs
+}
+
+test "the report shows the longest waits and the shelves that were left empty" {
+  all = [with_price_check(ready_at(1000, 10), 200), ready_at(1001, 2), ready_at(10_000, 590)]
+  var watched = watching(day_of(all, one_register))
+  lines = watched.press("z").lines().map(line => line.words().list().join(" "))
+  expect lines[1] == "3 entered = 0 inside + 3 served + 0 gone without buying"
+  expect lines[4].starts_with("4m20s Omar H. bought 2 items at 8:21")
+  expect lines[5] == "Pantry 10:46 554 min 2 empty"
+  expect lines[16] == "1 separate, 0 self 0 3 0 1m26s 4m20s 2"
+}
+
+test "a day with no customers has a report" {
+  screen = screen_after("0\r".repeat(12) + "rz")
+  expect screen.contains("Nobody had to wait.") and screen.contains("No shelf ran out.")
+}
+
+test "a rerun meets the same shoppers, and only a change of plan changes the result" {
+  runs = after_typing("rzrzpmrz").app.runs
+  expect runs.size == 3 and runs[0] == runs[1]
+  expect runs[2].tally.entered == runs[0].tally.entered and runs[2].longest != runs[0].longest
+}
+
+test "an order on the floor is counted, and doesn't change the plan" {
+  runs = after_typing("rzr3mzrz").app.runs
+  expect runs[1].orders_given == 2 and runs[1].tally != runs[0].tally and runs[2] == runs[0]
+}
+
+test "an earlier run can be looked at, and its plan taken up again" {
+  var watched = after_typing("rzpmrz")
+  expect watched.press(up).contains("Closing report for run 1")
+  expect watched.press("u").contains("separate lines")
+  expect watched.press("c{down}u").contains("merged line")
+}
+
+test "the table of runs keeps the shown one in sight" {
+  var watched = after_typing("0\r".repeat(12) + "rz".repeat(7))
+  expect watched.screen().contains("   7  separate")
+    and not watched.screen().contains("   2  separate")
+  expect watched.press(down).contains("   1  separate")
+}
+
+test "runs are compared only while the shoppers stay the same" {
+  expect after_typing("rzf+rz").app.runs.size == 1
+  expect after_typing("rzf+-rz").app.runs.size == 2
+  other_day = after_typing("rzfnrz").app.runs
+  expect other_day.size == 1 and other_day != after_typing("rz").app.runs
+}
+
+test "looking back at the report keeps changes to the plan" {
+  expect screen_after("rzpmcp").contains("merged line")
+  expect screen_after("pc").contains("There's no report until a day has been run.")
+}
