@@ -10,6 +10,9 @@ import ./shoppers
 
 pub type Screen = forecast | plan | floor | report
 
+// What can be in front of a screen.
+pub type Overlay = help | ask_to_quit | ask_to_stop
+
 // The floor moves on this often.
 pub const tick = 100ms
 
@@ -37,6 +40,7 @@ pub data RosterCursor { worker: WorkerId = 0, slot: Slot = 0 }
 
 pub data App {
   screen: Screen = :forecast,
+  overlay: Overlay? = none,
   forecast: Forecast = Forecast.weekday(),
   forecast_cursor: ForecastCursor = ForecastCursor {},
   // Which stream of shoppers the forecast gives.
@@ -115,6 +119,11 @@ pub fn App.play(edit self, seconds: Int) {
 
 pub fn App.skip_to_close(edit self) {
   while @screen is :floor { @play(clock.hour) }
+}
+
+pub fn App.stop_day(edit self) {
+  @floor = none
+  @screen = :plan
 }
 
 fn App.close_day(edit self, take closing: Report) {

@@ -27,6 +27,7 @@ pub fn handle_keys(edit state: App) {
   if ui.is_pressed(:char('-')) { floor.change_speed(-1) }
   if ui.is_pressed(:up) { floor.move_selection(-1) }
   if ui.is_pressed(:down) { floor.move_selection(1) }
+  if ui.is_pressed(:char('p')) { state.overlay = :ask_to_stop }
   if ui.is_pressed(:char('z')) { return state.skip_to_close() }
   if order_from_key(floor) is some(order) { return state.give(order) }
   if not floor.is_paused and ui.every("tick", app.tick) { state.play(floor.seconds_per_tick()) }
@@ -72,7 +73,7 @@ pub fn paint(edit frame: Frame, floor: Floor) {
     ("Space", "pause"),
     ("+ -", "speed"),
     ("z", "skip to the report"),
-    ("q", "quit"),
+    ("p", "replan"),
   ])
 }
 

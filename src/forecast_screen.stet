@@ -42,7 +42,7 @@ pub fn paint(edit frame: Frame, app: App) {
     ("+ -", "adjust"),
     ("n", "next day, with other shoppers"),
   ])
-  draw.key_row(edit frame, 1, [("r", "run the day"), ("p", "plan"), ("q", "quit")])
+  draw.key_row(edit frame, 1, [("r", "run the day"), ("p", "plan")])
 }
 
 fn paint_hour(edit frame: Frame, app: App, hour: Hour) {

@@ -67,12 +67,7 @@ pub fn paint(edit frame: Frame, app: App) {
     ("h", "help at self-checkouts"),
     ("b", "break"),
   ])
-  draw.key_row(edit frame, 1, [
-    ("r", "run the day"),
-    ("f", "forecast"),
-    ("c", "closing report"),
-    ("q", "quit"),
-  ])
+  draw.key_row(edit frame, 1, [("r", "run the day"), ("f", "forecast"), ("c", "closing report")])
 }
 
 fn column_of(slot: Int) -> Int { first_column + slot * slot_width }

@@ -41,7 +41,7 @@ pub fn paint(edit frame: Frame, app: App) {
     ("↑↓", "see a run"),
     ("u", "use its plan"),
   ])
-  draw.key_row(edit frame, 1, [("f", "forecast"), ("q", "quit")])
+  draw.key_row(edit frame, 1, [("f", "forecast")])
 }
 
 fn paint_longest(edit frame: Frame, shown: Report) {

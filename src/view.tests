@@ -1,0 +1,55 @@
+import ./desk { Desk, after_typing }
+
+test "q asks before it quits, on every screen" {
+  keys = each("", "p", "r", "rz")
+  expect not after_typing("{keys}q").session.has_quit()
+  expect not after_typing("{keys}qny").session.has_quit()
+  expect after_typing("{keys}qy").session.has_quit()
+}
+
+test "every screen has room for its keys" {
+  expect desk.screen_after(each("", "p", "r", "rz")).lines()[23].ends_with("? help  q quit")
+}
+
+test "a day can be stopped to change the plan, and leaves no report" {
+  var watched = after_typing("rp")
+  expect watched.screen().contains("Stop this day")
+  expect watched.press("y").contains("Roster") and watched.app.runs.is_empty()
+}
+
+test "the day waits behind the help or a question" {
+  var watched = after_typing("r" + each("?", "q", "p"))
+  _ = watched.wait(20)
+  expect watched.press("\x1b").contains("8:00  ▸")
+  expect watched.wait(20).contains("8:02  ▸")
+}
+
+test "the day waits while the terminal is too small" {
+  var watched = after_typing("r")
+  watched.session.resize(each((79, 24), (80, 23)))
+  expect watched.wait(20).contains("The shop needs a terminal")
+  watched.session.resize((80, 24))
+  expect watched.screen().contains("8:00  ▸")
+}
+
+test "a screen of any size can be drawn" (columns: u8, rows: u8, screen: u8) {
+  var watched = after_typing(["", "p", "r", "rz", "?", "rq"][screen % 6])
+  watched.session.resize((Int(columns), Int(rows)))
+  _ = watched.screen()
+}
+
+test "no keys break the program, or the count of shoppers" (choices: List<u8>) {
+  set_time_limit(120s)
+  var watched = Desk {}
+  _ = watched.screen()
+  for choice in choices.first_items(60) {
+    events = watched.session.active_events()
+    watched.session.send_event(events[choice % events.size])
+    _ = watched.wait(1)
+    if watched.session.has_quit() { return }
+    expect (watched.app.screen is :floor) == (watched.app.floor is not none)
+    expect watched.app.runs.all(
+      run => run.tally.served + run.tally.gone_without_buying == watched.app.runs[0].tally.entered
+    )
+  }
+}
