@@ -8,6 +8,15 @@ const heard_in_aisles = 60
 const effort_per_case = 480
 
 fn Day.work(edit self, id: WorkerId) {
+  // In one second, a worker runs a register, helps a self-checkout or restocks, and never two of
+  // them.
+  claim Day.run_register.calls.size + Day.help.calls.size + Day.stock.calls.size <= 1
+
+  // Only someone who was restocking changes a shelf, and only someone at a checkout moves a shopper
+  // on.
+  claim @shelves == old @shelves or (old @workers)[id].job is :stocking(_, _)
+  claim @crowd == old @crowd or (old @workers)[id].job is :checking(_) | :attending | :helping(_)
+
   goal = if @is_called_from_aisles(id) { Post.kiosks } else { @posts.of[id] }
   if @workers[id].job.post() != goal and not @is_with_shopper(@workers[id].job) {
     @workers[id].job = :walking(goal, worker.walk_seconds)
