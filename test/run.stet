@@ -1,6 +1,6 @@
 // Types into the built program, PROGRAM, on a terminal of its own, and checks what it draws.
 //
-// Keep this to starting, a key or two and quitting. Test whole screens with a ui.Session.
+// It runs the usual day and the largest ones. Whole screens are tested with a ui.Session.
 import exec
 import net
 import settings
@@ -10,7 +10,7 @@ import extra/tui
 // Plays the program's output on `screen`, which is a terminal emulator, until that shows `text`.
 fn wait_for(terminal: net.Conn, edit screen: tui.Pane, text: Str) {
   while not screen.frame(0).text().contains(text) {
-    output = tasks.limit_waits(10s, () => terminal.next()) catch _ { none }
+    output = tasks.limit_waits(30s, () => terminal.next()) catch _ { none }
     _ = screen.push(output else panic("it didn't show {text}, but {screen.frame(0).text()}"))
   }
 }
@@ -29,11 +29,22 @@ fn main() {
   terminal = Exec.stream(child, :input) else panic("it has no terminal")
   var screen = tui.Pane.new(80, 24, 0)
   wait_for(terminal, edit screen, "[ 40]")
-  terminal.add("+".bytes)
-  wait_for(terminal, edit screen, "[ 41]")
+
+  // The usual day, watched for a moment with a third register, and then skipped to its end.
+  terminal.add("r3".bytes)
+  wait_for(terminal, edit screen, " 3 Cleo")
+  terminal.add("z".bytes)
+  wait_for(terminal, edit screen, "1,130 entered = 0 inside")
+
+  // The most customers that can be entered, with the largest baskets and then the smallest.
+  terminal.add("f{"999\r".repeat(12)}\x1b[C{"99\r".repeat(12)}rz".bytes)
+  wait_for(terminal, edit screen, "11,988 entered = 0 inside")
+  terminal.add("f{"1\r".repeat(12)}rz".bytes)
+  wait_for(terminal, edit screen, "No shelf ran out.")
+  wait_for(terminal, edit screen, "11,988 entered = 0 inside")
   terminal.add("qy".bytes)
 
   // Read to the end, since it can't end while the terminal's buffer is full.
-  while tasks.limit_waits(10s, () => terminal.next()) is not none {}
+  while tasks.limit_waits(30s, () => terminal.next()) is not none {}
   if not exec.wait_for_end(child) is :exited(0) { panic("it didn't end cleanly") }
 }
