@@ -255,3 +255,9 @@ test "a lane that becomes express finishes its basket, and turns away the others
   today.obey(:rearrange(Layout { ..today.layout, express_lanes: 1 }))
   expect [30, 11, 10].map(items => today.find(items)) == ["register 4", "stranded", "lane 4"]
 }
+
+test "a shelf that's emptied after closing is left empty" {
+  var today = day_of([ready_at(clock.closing_time + 10, 600)], ["1", "s", "b", "b", "b"])
+  today.advance(24 * clock.hour)
+  expect today.is_over() and today.pantry().stock == 0
+}

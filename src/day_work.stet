@@ -33,8 +33,10 @@ fn Day.work(edit self, id: WorkerId) {
   }
 }
 
-// The emptiest aisle that has room for a case, and that nobody is fetching one for.
+// The emptiest aisle that has room for a case, and that nobody is fetching one for. No case is
+// begun after closing, or the report wouldn't show the shelves as the day left them.
 fn Day.neediest_aisle(self) -> Aisle? {
+  if not @are_doors_open() { return none }
   Aisle.all
     .filter(aisle => @shelves[Int(aisle)].has_room_for_case() and @stocker_of(aisle) is none)
     .min_by(aisle => @shelves[Int(aisle)].percent_full())

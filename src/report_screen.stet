@@ -80,7 +80,7 @@ fn paint_shelves(edit frame: Frame, shown: Report) {
     frame.put(shelves_column, row, aisle.title, draw.plain)
     first = shelf.first_empty else panic("this shelf ran out")
     draw.right(edit frame, shelves_column + 14, row, clock.time_of_day(first))
-    draw.right(edit frame, shelves_column + 22, row, "{shelf.seconds_empty.ceil_div(minute)} min")
+    draw.right(edit frame, shelves_column + 22, row, minutes_text(shelf.seconds_empty))
     draw.right(edit frame, shelves_column + 30, row, shelf.missed.with_commas())
     if shelf.stock == 0 {
       draw.right(edit frame, shelves_column + 37, row, "empty", draw.bad)
@@ -89,6 +89,12 @@ fn paint_shelves(edit frame: Frame, shown: Report) {
     }
   }
 }
+
+fn minutes_text(seconds: Int) -> Text {
+  if seconds < minute { "<1 min" } else { "{(seconds + minute / 2) / minute} min" }
+}
+
+expect [0, 59, 89, 90].map(minutes_text) == ["<1 min", "<1 min", "1 min", "2 min"]
 
 fn paint_hours(edit frame: Frame, shown: Report) {
   frame.put(1, hours_row, "Hour", draw.strong)

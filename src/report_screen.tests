@@ -14,7 +14,7 @@ test "the report shows the longest waits and the shelves that were left empty" {
   lines = watched.press("z").lines().map(line => line.words().list().join(" "))
   expect lines[1] == "3 entered = 0 inside + 3 served + 0 gone without buying"
   expect lines[4].starts_with("4m20s Omar H. bought 2 items at 8:21")
-  expect lines[5] == "Pantry 10:46 554 min 2 empty"
+  expect lines[5] == "Pantry 10:46 553 min 2 empty"
   expect lines[16] == "1 separate, 0 self 0 3 0 1m26s 4m20s 2"
 }
 
