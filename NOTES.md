@@ -14,3 +14,32 @@
 5. An express lane never starts on a basket that's over its limit.
 6. Nobody takes what isn't on the shelf, and no shelf holds more than it has room for.
 7. The day always ends, whatever the plan, and its report tells what really happened.
+
+## Other rules
+- An hour has 0 to 999 customers, and exactly that many come. Its typical basket, from 1 to 99 items,
+  is the mean, and a basket can be up to three times that.
+- A shopper goes without buying by abandoning a cart, or by finding none of their items. What's in
+  an abandoned cart doesn't go back on the shelf.
+- A wait is the time in lines, with no line to join, or at a self-checkout that's calling for help.
+  A shopper gives up after 3 to 12 minutes of that, plus 10 seconds for each item on their list.
+- Shoppers judge a basket to the next five items, and look at the other lines every 15 seconds. They
+  switch to save over a minute, or to save anything if their line has stalled. 55% will use a
+  self-checkout.
+- A cashier takes 2.5 seconds an item and 35 for the payment, and a self-checkout takes twice that.
+  A restocker shelves 36 items in two minutes, in the emptiest aisle that nobody else is filling.
+- After 3½ hours of work, scanning and restocking take a third longer. A minute's break makes up for
+  ten of work.
+- A worker takes 30 seconds to change posts, and first finishes with a shopper, but drops a case.
+- Opening a register pulls the freshest restocker, or else someone from the self-checkouts. Closing
+  one sends its cashier to restock. Giving one to a second worker does the same to the first.
+- With nobody posted at the self-checkouts, one restocker answers a call after a minute.
+- The express lanes are register 4, or 3 and 4. They're never part of the merged line.
+- When a line closes, or no longer takes a basket, its shoppers choose again in the order that they
+  lined up.
+- An order on the floor stands until the roster next moves that worker, and doesn't change the plan.
+  A break that's ordered lasts 15 minutes, and then the worker goes back to the post that they left.
+- At 20:00 the doors close and no new case is begun, but those inside finish their shopping.
+- A shelf's time empty is counted only while the doors are open. The report's hourly waits are means,
+  by the hour in which shoppers left, and leave out those who found nothing.
+- The table of runs starts again when a day ends with another forecast or day number. A day that's
+  stopped early has no report.

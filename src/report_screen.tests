@@ -59,3 +59,9 @@ test "looking back at the report keeps changes to the plan" {
   expect screen_after("rzpmcp").contains("merged line")
   expect screen_after("pc").contains("There's no report until a day has been run.")
 }
+
+test "the first look that README.md describes" {
+  runs = after_typing("rzpmrz").app.runs
+  expect runs.map(run => (run.tally.entered, run.tally.gone_without_buying))
+    == [(1130, 146), (1130, 141)]
+}
