@@ -2,7 +2,6 @@
 // from its shoppers, its plan and the manager's orders.
 part day_shopping, day_lines, day_work, day_orders
 
-import arrays
 import ./choice { Chooser, Sight }
 import ./clock
 import ./crowd { Checkout, Crowd, Stall, Visit }
@@ -31,13 +30,18 @@ pub type Day {
 // The shoppers must be in the order that they arrive.
 pub fn Day.new(take stream: List<Shopper>, chosen: Plan) -> Day {
   first_posts = chosen.roster[0]
+  var workers = [Worker { job: :resting }; crew_size]
+  for id, post in first_posts.of { workers[id].job = Job.at(post) }
+  var full_shelves = [Shelf.full(:produce); aisle_count]
+  for aisle in Aisle.all { full_shelves[Int(aisle)] = Shelf.full(aisle) }
+
   Day {
     stream: Frozen.of(stream),
     plan: chosen,
     layout: chosen.layout,
     posts: first_posts,
-    workers: arrays.map(first_posts.of, post => Worker { job: Job.at(post) }),
-    shelves: arrays.map(Aisle.all, aisle => Shelf.full(aisle)),
+    workers,
+    shelves: full_shelves,
   }
 }
 
