@@ -1,3 +1,5 @@
+import random
+import ./random_days { any_order, plan_from, stream_from }
 import ./sample {
   day_of, needing_help, one_register, play_until, ready_at, two_registers, with_price_check,
 }
@@ -260,4 +262,87 @@ test "a shelf that's emptied after closing is left empty" {
   var today = day_of([ready_at(clock.closing_time + 10, 600)], ["1", "s", "b", "b", "b"])
   today.advance(24 * clock.hour)
   expect today.is_over() and today.pantry().stock == 0
+}
+
+// The ids of the shoppers whose checkouts are stalled.
+fn Day.stalled(self) -> List<Int> {
+  @crowd.inside
+    .filter(customer => customer.visit.place is :paying(checkout) and checkout.stall is not none)
+    .map(customer => customer.id)
+}
+
+// Gives both days the same order now and then, and plays a second of each.
+fn step_together(edit real: Day, edit twin: Day, edit rng: random.Rng) {
+  if rng.below(300) == 0 {
+    order = any_order(edit rng)
+    real.obey(order) catch Refusal(_) {}
+    twin.obey(order) catch Refusal(_) {}
+  }
+
+  real.step()
+  twin.step()
+}
+
+fn expect_alike(real: Day, twin: Day) {
+  expect real.crowd.inside == twin.crowd.inside
+  expect real.workers == twin.workers and real.shelves == twin.shelves
+}
+
+fn lengthened(delay: Delay?) -> Delay? {
+  delay.map(known => Delay { ..known, seconds: known.seconds + clock.hour })
+}
+
+// In the twin, every stall would last an hour longer. It starts afresh from the real day whenever a
+// stall ends there, so that every stall of the day is compared from its first second to its last.
+test "how long a stall will last changes nothing until it ends" {
+  set_time_limit(120s)
+  seed = u8(each(0..6) * 23)
+  var real = Day.new(stream_from(seed), plan_from(seed)), rng = random.stream(seed, 200)
+  var unlucky = stream_from(seed)
+  for edit shopper in unlucky {
+    shopper.luck.at_register = lengthened(shopper.luck.at_register)
+    shopper.luck.at_kiosk = lengthened(shopper.luck.at_kiosk)
+  }
+
+  var twin = Day { ..real, stream: Frozen.of(unlucky) }, stalls_ended = 0
+  while real.are_doors_open() {
+    were_stalled = real.stalled()
+    step_together(edit real, edit twin, edit rng)
+    if were_stalled.any(id => twin.stalled().has(id) and not real.stalled().has(id)) {
+      twin = Day { ..real, stream: twin.stream }
+      stalls_ended += 1
+    }
+
+    expect_alike(real, twin)
+  }
+
+  expect stalls_ended >= 20
+}
+
+// The same day from here on, but with no more delays and nobody else to come.
+fn Day.with_nothing_to_come(self) -> Day {
+  var known = copy @stream[..@crowd.entered]
+  stalled = @stalled()
+  for id in 0..known.size {
+    if not stalled.has(id) { known[id].luck = shoppers.Luck {} }
+  }
+
+  Day { ..self, stream: Frozen.of(known) }
+}
+
+test "no stall and no arrival changes anything before it comes" {
+  set_time_limit(120s)
+  seed = u8(each(0..4) * 31)
+  var real = Day.new(stream_from(seed), plan_from(seed)), rng = random.stream(seed, 200)
+  var twin = real.with_nothing_to_come(), stalls_begun = 0
+  while real.are_doors_open() {
+    were_stalled = real.stalled()
+    step_together(edit real, edit twin, edit rng)
+    has_stalled = real.stalled().any(id => not were_stalled.has(id))
+    if has_stalled { stalls_begun += 1 }
+    if has_stalled or real.crowd.entered > twin.crowd.entered { twin = real.with_nothing_to_come() }
+    expect_alike(real, twin)
+  }
+
+  expect stalls_begun >= 20
 }

@@ -2,54 +2,14 @@
 import random
 import ./clock { closing_time }
 import ./crowd { Checkout }
-import ./day { Day, Order }
-import ./forecast { Demand, Forecast }
-import ./layout { Layout, Station }
-import ./plan { Plan }
-import ./posts { Post }
+import ./day { Day }
+import ./layout { Station }
+import ./plan
+import ./posts
+import ./random_days { any_order, plan_from, stream_from }
 import ./shelves
 import ./shoppers { Luck, Shopper }
 import ./worker { Job }
-
-// A day with rushes and lulls, and baskets of many sizes.
-fn stream_from(seed: u8) -> List<Shopper> {
-  var rng = random.new(seed), expected = Forecast.weekday()
-  for edit demand in expected.hours {
-    demand = Demand { customers: rng.below(200), basket: rng.between(1, 25) }
-  }
-
-  shoppers.stream(expected, seed)
-}
-
-fn any_post(edit rng: random.Rng) -> Post { plan.all_posts[rng.below(plan.all_posts.size)] }
-
-fn any_layout(edit rng: random.Rng) -> Layout {
-  Layout {
-    is_merged: rng.below(2) == 0,
-    express_lanes: rng.below(3),
-    express_limit: rng.between(1, 30),
-    kiosks: rng.below(4),
-  }
-}
-
-fn plan_from(seed: u8) -> Plan {
-  var rng = random.stream(seed, 100), made = Plan.usual()
-  made.layout = any_layout(edit rng)
-  for _ in 0..seed {
-    made.roster[rng.below(plan.slot_count)].assign(rng.below(5), any_post(edit rng))
-  }
-
-  made
-}
-
-fn any_order(edit rng: random.Rng) -> Order {
-  match rng.below(4) {
-    0 => :toggle_register(rng.below(4))
-    1 => :send(rng.below(5), any_post(edit rng))
-    2 => :take_break(rng.below(5))
-    else => :rearrange(any_layout(edit rng))
-  }
-}
 
 fn checkouts(played: Day) -> List<(Int, Checkout)> {
   played.crowd.inside.filter_map(customer => if customer.visit.place is :paying(checkout) {

@@ -1,0 +1,48 @@
+// Generated shoppers, plans and orders, for the tests that play whole days.
+import random
+import ./day { Order }
+import ./forecast { Demand, Forecast }
+import ./layout { Layout }
+import ./plan { Plan }
+import ./posts { Post }
+import ./shoppers { Shopper }
+
+// A day with rushes and lulls, and baskets of many sizes.
+pub fn stream_from(seed: u8) -> List<Shopper> {
+  var rng = random.new(seed), expected = Forecast.weekday()
+  for edit demand in expected.hours {
+    demand = Demand { customers: rng.below(200), basket: rng.between(1, 25) }
+  }
+
+  shoppers.stream(expected, seed)
+}
+
+fn any_post(edit rng: random.Rng) -> Post { plan.all_posts[rng.below(plan.all_posts.size)] }
+
+fn any_layout(edit rng: random.Rng) -> Layout {
+  Layout {
+    is_merged: rng.below(2) == 0,
+    express_lanes: rng.below(3),
+    express_limit: rng.between(1, 30),
+    kiosks: rng.below(4),
+  }
+}
+
+pub fn plan_from(seed: u8) -> Plan {
+  var rng = random.stream(seed, 100), made = Plan.usual()
+  made.layout = any_layout(edit rng)
+  for _ in 0..seed {
+    made.roster[rng.below(plan.slot_count)].assign(rng.below(5), any_post(edit rng))
+  }
+
+  made
+}
+
+pub fn any_order(edit rng: random.Rng) -> Order {
+  match rng.below(4) {
+    0 => :toggle_register(rng.below(4))
+    1 => :send(rng.below(5), any_post(edit rng))
+    2 => :take_break(rng.below(5))
+    else => :rearrange(any_layout(edit rng))
+  }
+}
