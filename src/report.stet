@@ -27,6 +27,21 @@ pub data Report {
 pub fn Report.of(played: Day) -> Report {
   require played.is_over()
 
+  spec left = played.crowd.departed
+  claim result.tally.entered == played.crowd.entered and result.tally.inside == 0
+  claim result.tally.served == left.count(gone => gone.outcome is :served)
+
+  // The two reasons for going without buying add up to the figure above them.
+  claim result.all_day.gave_up + result.found_nothing == result.tally.gone_without_buying
+
+  claim sums_up(result.all_day, left)
+  claim result.by_hour.size == clock.open_hours
+  claim every hour, waits in result.by_hour {
+    sums_up(waits, left.filter(gone => hour_of(gone) == hour))
+  }
+
+  claim result.shelves == played.shelves
+
   departed = played.crowd.departed
   Report {
     plan: played.plan,
@@ -44,13 +59,33 @@ pub fn Report.of(played: Day) -> Report {
   }
 }
 
-fn hour_of(gone: Departure) -> Int { min(gone.time / clock.hour, clock.open_hours - 1) }
+fn hour_of(gone: Departure) -> Int {
+  claim if 0 <= gone.time < clock.closing_time {
+    result * clock.hour <= gone.time < (result + 1) * clock.hour
+  }
+
+  claim if gone.time >= clock.closing_time { result == clock.open_hours - 1 }
+
+  min(gone.time / clock.hour, clock.open_hours - 1)
+}
+
+// The mean is of those who were served or gave up, rounded down to a second.
+spec fn sums_up(waits: Waits, departed: [Departure]) -> Bool {
+  waiters = departed.filter(gone => gone.outcome is :served | :gave_up)
+  total = waiters.sum(gone => gone.visit.waited)
+  waits.gave_up == departed.count(gone => gone.outcome is :gave_up) and match waits.mean {
+    some(mean) => mean * waiters.size <= total < (mean + 1) * waiters.size
+    none => waiters.is_empty()
+  }
+}
 
 fn waits_of(departed: [Departure]) -> Waits {
-  with_baskets = departed.count(gone => gone.outcome is not :found_nothing)
-  total = departed.sum(gone => gone.visit.waited)
+  claim sums_up(result, departed)
+
+  with_baskets = departed.filter(gone => gone.outcome is not :found_nothing)
+  total = with_baskets.sum(gone => gone.visit.waited)
   Waits {
-    mean: if with_baskets > 0 { total / with_baskets } else { none },
+    mean: if with_baskets.is_empty() { none } else { total / with_baskets.size },
     gave_up: departed.count(gone => gone.outcome is :gave_up),
   }
 }

@@ -30,6 +30,15 @@ test "an empty shelf is reported with what shoppers missed" {
   expect closing.found_nothing == 1 and closing.all_day.gave_up == 0
 }
 
+test "the mean waits leave out those who found nothing, and go by the hour of leaving" {
+  // The second shopper takes the last of the pantry at 10:59, and both are served after 11:00.
+  all = [ready_at(10_700, 100), ready_at(10_790, 500), ready_at(11_000, 5), ready_at(15_000, 5)]
+  closing = report_for(all)
+  expect closing.found_nothing == 2 and closing.longest_wait() == 196
+  expect closing.all_day.mean == 98 and closing.by_hour[3].mean == 98
+  expect closing.by_hour[2].mean is none and closing.by_hour[4].mean is none
+}
+
 test "someone who leaves after closing counts in the last hour" {
   expect report_for([ready_at(clock.closing_time + 10, 4)]).by_hour[11].mean == 0
 }
