@@ -41,6 +41,10 @@ pub fn Report.of(played: Day) -> Report {
   }
 
   claim result.shelves == played.shelves
+  claim lists_longest(result.longest, left)
+
+  // Nobody is on the list of longest waits twice.
+  claim every id: Int { result.longest.count(gone => gone.id == id) <= 1 }
 
   departed = played.crowd.departed
   Report {
@@ -91,14 +95,20 @@ fn waits_of(departed: [Departure]) -> Waits {
 }
 
 // The longest waits, longest first, whether they ended at a checkout or with an abandoned cart.
-fn longest_waits(departed: [Departure]) -> List<Departure> {
-  claim result.size == min(waits_listed, departed.count(gone => gone.visit.waited > 0))
-  claim every listed in result { departed.has(listed) }
-  claim every i in 1..result.size { result[i - 1].visit.waited >= result[i].visit.waited }
+spec fn lists_longest(listed: [Departure], departed: [Departure]) -> Bool {
+  listed.size == min(waits_listed, departed.count(gone => gone.visit.waited > 0))
+    and (every entry in listed { departed.has(entry) and entry.visit.waited > 0 })
+    and (every i in 1..listed.size { listed[i - 1].visit.waited >= listed[i].visit.waited })
+    // Nobody who's left off the list waited longer than someone who's on it.
+    and every gone in departed {
+      listed.has(gone) or every entry in listed { gone.visit.waited <= entry.visit.waited }
+    }
+}
 
-  // Nobody who's left off the list waited longer than someone who's on it.
-  claim every gone in departed {
-    result.has(gone) or every listed in result { gone.visit.waited <= listed.visit.waited }
+fn longest_waits(departed: [Departure]) -> List<Departure> {
+  claim lists_longest(result, departed)
+  claim every id: Int {
+    result.count(gone => gone.id == id) <= departed.count(gone => gone.id == id)
   }
 
   var ranked = departed.filter(gone => gone.visit.waited > 0)
