@@ -52,6 +52,8 @@ pub fn Day.is_over(self) -> Bool { not @are_doors_open() and @crowd.inside.is_em
 
 // Plays this many seconds, or as many as the day has left.
 pub fn Day.advance(edit self, seconds: Int) {
+  claim @now - old @now == Day.step.calls.size
+
   for _ in 0..seconds {
     if @is_over() { return }
     @step()
@@ -59,6 +61,10 @@ pub fn Day.advance(edit self, seconds: Int) {
 }
 
 fn Day.step(edit self) {
+  // Each worker gets one turn in each second.
+  claim @now == old @now + 1
+  claim every id in 0..crew_size { Day.work(id: id).calls.size == 1 }
+
   @admit_arrivals()
   @move_shoppers()
   @fill_kiosks()

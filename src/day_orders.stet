@@ -16,6 +16,9 @@ pub const break_length = 15 * clock.minute
 data Break { ends: Int, post: Post }
 
 pub fn Day.obey(edit self, order: Order) {
+  // An order takes no time, and gets no work done.
+  claim @now == old @now and @workers == old @workers and @shelves == old @shelves
+
   match order {
     :toggle_register(number) => if @posts.holder(:register(number)) is some(cashier) {
       @assign(cashier, :shelves)

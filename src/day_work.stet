@@ -8,9 +8,12 @@ const heard_in_aisles = 60
 const effort_per_case = 480
 
 fn Day.work(edit self, id: WorkerId) {
-  // In one second, a worker runs a register, helps a self-checkout or restocks, and never two of
+  // In one turn, a worker runs a register, helps a self-checkout or restocks, and never two of
   // them.
   claim Day.run_register.calls.size + Day.help.calls.size + Day.stock.calls.size <= 1
+
+  claim Day.scan.calls.size + Day.sort_out.calls.size + Shelf.add_case.calls.size <= 1
+  claim every other in 0..crew_size { other == id or @workers[other] == (old @workers)[other] }
 
   // Only someone who was restocking changes a shelf, and only someone at a checkout moves a shopper
   // on.
