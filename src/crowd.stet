@@ -1,12 +1,12 @@
 // Everyone who has entered the shop. Only this module can add or remove a shopper, and it's proved
 // never to lose one or count one twice.
-import ./layout { Line, Station }
+import ./layout { Kiosk, Line, Station }
 import ./shelves { Aisle }
 import ./shoppers { Habits, Trouble }
 
 // A checkout that has stopped. `helped` is the seconds that a worker has spent on it so far. How
 // many it needs is part of the shopper's luck, which is kept out of the crowd.
-pub data Stall { trouble: Trouble, since: Int, helped: Int = 0 }
+pub data Stall { trouble: Trouble, since: Int, helped: Size = 0 }
 
 pub data Checkout { station: Station, effort: Int = 0, stall: Stall? = none }
 
@@ -38,6 +38,8 @@ pub type Place =
   | queued(line: Line, ticket: Int)  // the lowest ticket is at the front
   | paying(Checkout)
 
+pub spec fn Place.is_waiting_to_pay(self) -> Bool { self is :stranded | :queued(_, _) }
+
 pub data Visit {
   place: Place,
   habits: Habits,
@@ -66,6 +68,37 @@ pub type Crowd {
       == if 0 <= id < @entered { 1 } else { 0 }
   }
   claim @inside.size + @departed.size == @entered
+
+pub spec fn Crowd.payers_at(self, station: Station) -> Int {
+  @inside.count(
+    customer => customer.visit.place is :paying(checkout) and checkout.station == station
+  )
+}
+
+// Those at this self-checkout whom a worker has begun to help.
+pub spec fn Crowd.helped_at(self, number: Kiosk) -> Int {
+  @inside.count(
+    customer => customer.visit.place is :paying(checkout)
+      and checkout.station == :kiosk(number)
+      and checkout.stall is some(stall)
+      and stall.helped > 0
+  )
+}
+
+// Nothing has changed but where those who are waiting to pay stand, and how often they've switched.
+pub spec fn Crowd.is_lined_up_from(self, before: Crowd) -> Bool {
+  @entered == before.entered
+    and @departed == before.departed
+    and @inside.size == before.inside.size
+    and every at in 0..@inside.size { is_same_but_for_line(@inside[at], before.inside[at]) }
+}
+
+spec fn is_same_but_for_line(now: Customer, before: Customer) -> Bool {
+  if not before.visit.place.is_waiting_to_pay() { return now == before }
+  now.id == before.id
+    and now.visit.place.is_waiting_to_pay()
+    and now.visit == Visit { ..before.visit, place: now.visit.place, switches: now.visit.switches }
+}
 
 pub fn Crowd.new() -> Crowd { Crowd {} }
 

@@ -26,6 +26,24 @@ pub type Day {
   breaks: [Break?; crew_size] = [none; crew_size],
   next_ticket: Int = 0,
 }
+  // A checkout has one shopper at a time.
+  claim every station: Station { @crowd.payers_at(station) <= 1 }
+
+  // Two workers never stand at one register, and nobody pays at a register that has no cashier.
+  claim every number: Register {
+    @crowd.payers_at(:register(number)) <= @workers.count(one => one.job == :checking(number)) <= 1
+  }
+
+  // A shopper who's being helped at a self-checkout has exactly one helper, and no other has any.
+  claim every number: Kiosk {
+    @crowd.helped_at(number) == @workers.count(one => one.job == :helping(number))
+  }
+
+  // A case is only fetched for a shelf that has room for it, and only one at a time.
+  claim every aisle: Aisle {
+    @workers.count(one => one.job is :stocking(taken, _) and taken == aisle)
+      <= if @shelves[Int(aisle)].has_room_for_case() { 1 } else { 0 }
+  }
 
 // The shoppers must be in the order that they arrive.
 pub fn Day.new(take stream: List<Shopper>, chosen: Plan) -> Day {

@@ -14,6 +14,13 @@ pub fn Day.open_stations(self) -> List<Station> {
 
 // The position in `crowd.inside` of whoever is paying at this station.
 pub fn Day.payer_at(self, station: Station) -> Size? {
+  claim (result is none) == (@crowd.payers_at(station) == 0)
+  claim if result is some(at) {
+    at < @crowd.inside.size
+      and @crowd.inside[at].visit.place is :paying(checkout)
+      and checkout.station == station
+  }
+
   @crowd.inside.find_where(
     customer => customer.visit.place is :paying(checkout) and checkout.station == station
   )
@@ -57,12 +64,24 @@ fn chooser(visit: Visit) -> Chooser {
   Chooser { items: visit.items, uses_kiosks: visit.habits.uses_kiosks }
 }
 
+spec fn Day.is_waiting_to_pay(self, at: Size) -> Bool {
+  at < @crowd.inside.size and @crowd.inside[at].visit.place.is_waiting_to_pay()
+}
+
 fn Day.join_best_line(edit self, at: Size) {
+  proved require @is_waiting_to_pay(at)
+
+  claim @crowd.is_lined_up_from(old @crowd)
+
   visit = @crowd.inside[at].visit
   if choice.best_line(@sights(visit.place), chooser(visit)) is some(best) { @join(at, best.line) }
 }
 
 fn Day.consider_switching(edit self, at: Size, line: Line) {
+  proved require @is_waiting_to_pay(at)
+
+  claim @crowd.is_lined_up_from(old @crowd)
+
   visit = @crowd.inside[at].visit
   var others = @sights(visit.place)
   own = others.remove(position_of(others, line))
@@ -72,12 +91,18 @@ fn Day.consider_switching(edit self, at: Size, line: Line) {
 }
 
 fn Day.join(edit self, at: Size, line: Line) {
+  proved require @is_waiting_to_pay(at)
+
+  claim @crowd.is_lined_up_from(old @crowd)
+
   @crowd.update(at, Visit { ..@crowd.inside[at].visit, place: :queued(line, @next_ticket) })
   @next_ticket += 1
 }
 
 // The positions in `crowd.inside` of those who are in a line, in the order that they joined.
 fn Day.queued(self) -> List<(Size, Line)> {
+  claim every entry in result { @is_waiting_to_pay(entry.0) }
+
   var found = List<(Int, Size, Line)>()
   for at, customer in @crowd.inside {
     if customer.visit.place is :queued(line, ticket) { found.push((ticket, at, line)) }
@@ -95,6 +120,8 @@ pub fn Day.standing_in(self, line: Line) -> List<Visit> {
 // Those whose line has closed, or no longer takes their basket, choose again in the order that they
 // lined up. Call this after any change to the posts or the layout.
 fn Day.reform_lines(edit self) {
+  claim @crowd.is_lined_up_from(old @crowd)
+
   open = @open_stations().map(station => @layout.line_to(station))
   turned_away = @queued().filter(((at, line)) => {
     items = @crowd.inside[at].visit.items
@@ -102,10 +129,16 @@ fn Day.reform_lines(edit self) {
   })
 
   for (at, _) in turned_away {
+    invariant @crowd.is_lined_up_from(old @crowd)
+
     @crowd.update(at, Visit { ..@crowd.inside[at].visit, place: :stranded })
   }
 
-  for (at, _) in turned_away { @join_best_line(at) }
+  for (at, _) in turned_away {
+    invariant @crowd.is_lined_up_from(old @crowd)
+
+    @join_best_line(at)
+  }
 }
 
 fn Day.fill_kiosks(edit self) {
@@ -116,6 +149,11 @@ fn Day.fill_kiosks(edit self) {
 
 // Brings the first in line to a free station.
 fn Day.call_next(edit self, station: Station) {
+  proved require @crowd.payers_at(station) == 0
+  proved require if station is :register(number) {
+    @workers.any(one => one.job == :checking(number))
+  }
+
   line = @layout.line_to(station)
   var first: (Int, Size)? = none
   for at, customer in @crowd.inside {

@@ -52,6 +52,8 @@ fn Day.move_shopper(edit self, at: Size) -> crowd.Outcome? {
 }
 
 fn Day.finish_aisle(edit self, at: Size, aisle: Aisle) -> crowd.Outcome? {
+  proved require at < @crowd.inside.size and @crowd.inside[at].visit.place is :browsing(_, _)
+
   shopper = @stream[@crowd.inside[at].id]
   var visit = copy @crowd.inside[at].visit
   visit.items += @shelves[Int(aisle)].pick(shopper.wants[Int(aisle)], @now)

@@ -12,7 +12,7 @@ fn Day.work(edit self, id: WorkerId) {
   // them.
   claim Day.run_register.calls.size + Day.help.calls.size + Day.stock.calls.size <= 1
 
-  claim Day.scan.calls.size + Day.sort_out.calls.size + Shelf.add_case.calls.size <= 1
+  claim Day.scan.calls.size + Day.sorted_out.calls.size + Shelf.add_case.calls.size <= 1
   claim every other in 0..crew_size { other == id or @workers[other] == (old @workers)[other] }
 
   // Only someone who was restocking changes a shelf, and only someone at a checkout moves a shopper
@@ -28,10 +28,10 @@ fn Day.work(edit self, id: WorkerId) {
   match @workers[id].job {
     :walking(to, seconds_left) => @workers[id].job = @walk(to, seconds_left)
     :checking(number) => @run_register(number, @workers[id].pace())
-    :attending => if @longest_call() is some((number, _)) { @workers[id].job = @help(number) }
-    :helping(number) => @workers[id].job = @help(number)
+    :attending => if @longest_call() is some((number, _)) { @help(id, number) }
+    :helping(number) => @help(id, number)
     :tidying => if @neediest_aisle() is some(aisle) { @workers[id].job = :stocking(aisle, 0) }
-    :stocking(aisle, effort) => @workers[id].job = @stock(aisle, effort + @workers[id].pace())
+    :stocking(aisle, effort) => @stock(id, aisle, effort + @workers[id].pace())
     :resting => {}
   }
 }
@@ -49,18 +49,26 @@ pub fn Day.stocker_of(self, aisle: Aisle) -> WorkerId? {
   try @workers.find_where(other => other.job is :stocking(taken, _) and taken == aisle)
 }
 
-// Returns the restocker's next job. A case only reaches the shelf when it's finished, so pulling
-// someone away wastes the trip.
-fn Day.stock(edit self, aisle: Aisle, effort: Int) -> Job {
-  if effort < effort_per_case { return :stocking(aisle, effort) }
-  @shelves[Int(aisle)].add_case()
-  :tidying
+// A case only reaches the shelf when it's finished, so pulling someone away wastes the trip.
+fn Day.stock(edit self, id: WorkerId, aisle: Aisle, effort: Int) {
+  proved require @workers[id].job is :stocking(taken, _) and taken == aisle
+
+  if effort < effort_per_case {
+    @workers[id].job = :stocking(aisle, effort)
+  } else {
+    @shelves[Int(aisle)].add_case()
+    @workers[id].job = :tidying
+  }
 }
 
 // The self-checkout that has been calling for longest, and since when.
 fn Day.longest_call(self) -> (Kiosk, Int)? {
+  claim if result is some((number, _)) { @crowd.helped_at(number) == 0 }
+
   var longest: (Kiosk, Int)? = none
   for customer in @crowd.inside {
+    invariant if longest is some((calling, _)) { @crowd.helped_at(calling) == 0 }
+
     :paying(checkout) = customer.visit.place else continue
     :kiosk(number) = checkout.station else continue
     since = checkout.calling_since() else continue
@@ -81,11 +89,14 @@ fn Day.is_called_from_aisles(self, id: WorkerId) -> Bool {
   @workers[id].job.post() is :kiosks or @now - since >= heard_in_aisles
 }
 
-// Returns the helper's next job.
-fn Day.help(edit self, number: Kiosk) -> Job {
+fn Day.help(edit self, id: WorkerId, number: Kiosk) {
+  proved require @workers[id].job == :helping(number)
+    or (@workers[id].job is :attending and @crowd.helped_at(number) == 0)
+
   at = @payer_at(:kiosk(number)) else panic("nobody leaves while they're being helped")
-  @sort_out(at)
-  if @checkout_of(at).stall is none { :attending } else { :helping(number) }
+  checkout = @sorted_out(at)
+  set_checkout(edit @crowd, at, checkout)
+  @workers[id].job = if checkout.stall is none { :attending } else { :helping(number) }
 }
 
 // Nobody walks away from a shopper whom they've begun to serve.
@@ -101,8 +112,10 @@ fn Day.walk(self, to: Post, seconds_left: Int) -> Job {
 }
 
 fn Day.run_register(edit self, number: Register, pace: Int) {
+  proved require @workers.any(one => one.job == :checking(number))
+
   at = @payer_at(:register(number)) else return @call_next(:register(number))
-  if @checkout_of(at).stall is not none { return @sort_out(at) }
+  if @checkout_of(at).stall is not none { return set_checkout(edit @crowd, at, @sorted_out(at)) }
   if @scan(at, pace) is some(outcome) { @crowd.leave(at, outcome, @now) }
 }
 
@@ -111,12 +124,16 @@ pub fn Day.checkout_of(self, at: Size) -> Checkout {
   checkout
 }
 
-fn Day.set_checkout(edit self, at: Size, checkout: Checkout) {
-  @crowd.update(at, Visit { ..@crowd.inside[at].visit, place: :paying(checkout) })
+fn set_checkout(edit people: Crowd, at: Size, checkout: Checkout) {
+  people.update(at, Visit { ..people.inside[at].visit, place: :paying(checkout) })
 }
 
 // Puts a second's effort into a checkout, and returns `:served` if that finishes it.
 fn Day.scan(edit self, at: Size, pace: Int) -> crowd.Outcome? {
+  proved require at < @crowd.inside.size
+    and @crowd.inside[at].visit.place is :paying(checkout)
+    and checkout.stall is none
+
   items = @crowd.inside[at].visit.items
   before = @checkout_of(at)
   var after = Checkout { ..before, effort: before.effort + pace }
@@ -124,7 +141,7 @@ fn Day.scan(edit self, at: Size, pace: Int) -> crowd.Outcome? {
     after.stall = Stall { trouble: delay.trouble, since: @now }
   }
 
-  @set_checkout(at, after)
+  set_checkout(edit @crowd, at, after)
   if after.is_paid(items) { :served } else { none }
 }
 
@@ -137,12 +154,12 @@ fn Day.delay_of(self, at: Size) -> Delay? {
   }
 }
 
-// Spends a second of a worker's time on a stalled checkout.
-fn Day.sort_out(edit self, at: Size) {
+// A stalled checkout, after another second of a worker's time.
+fn Day.sorted_out(self, at: Size) -> Checkout {
   checkout = @checkout_of(at)
   stall = checkout.stall else panic("this checkout isn't stalled")
   delay = @delay_of(at) else panic("a stall comes from a delay")
   helped = stall.helped + 1
   remaining: Stall? = if helped < delay.seconds { Stall { ..stall, helped } } else { none }
-  @set_checkout(at, Checkout { ..checkout, stall: remaining })
+  Checkout { ..checkout, stall: remaining }
 }

@@ -14,7 +14,7 @@ import ./view
 // Nobody gets a turn outside of a second, and no worker's job is done outside of their turn.
 claim never uses Day.work except [Day.step]
 claim never uses Day.run_register except [Day.work]
-claim never uses Day.sort_out except [Day.work]
+claim never uses Day.sorted_out except [Day.work]
 claim never uses Shelf.add_case except [Day.work]
 
 // Tries line layouts, express lanes and staff breaks against a grocery's day of shoppers.

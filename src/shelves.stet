@@ -47,6 +47,7 @@ pub fn Shelf.has_room_for_case(self) -> Bool { @stock + case_size <= @capacity }
 
 pub fn Shelf.add_case(edit self) {
   require @has_room_for_case()
+  proved require @has_room_for_case()
 
   claim @stock == old @stock + case_size
 
