@@ -45,6 +45,9 @@ pub type Day {
       <= if @shelves[Int(aisle)].has_room_for_case() { 1 } else { 0 }
   }
 
+  // Nobody stands in a line that's closed, or in an express lane with too many items.
+  claim every customer in @crowd.inside { may_stand(customer.visit, @posts, @layout) }
+
 // The shoppers must be in the order that they arrive.
 pub fn Day.new(take stream: List<Shopper>, chosen: Plan) -> Day {
   first_posts = chosen.roster[0]

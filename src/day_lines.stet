@@ -1,14 +1,41 @@
 // The lines: what can be seen of them, joining one, and being called from the front.
 part of day
 
+spec fn is_open_line(line: Line, given: Posts, chosen: Layout) -> Bool {
+  match line {
+    :lane(number) => given.is_open(number) and (chosen.is_express(number) or not chosen.is_merged)
+    :merged => chosen.is_merged and any number in 0..layout.register_count {
+      given.is_open(number) and not chosen.is_express(number)
+    }
+    :kiosks => chosen.kiosks > 0
+  }
+}
+
+spec fn takes(line: Line, items: Size, chosen: Layout) -> Bool {
+  if line is :lane(number) and chosen.is_express(number) {
+    items <= chosen.express_limit
+  } else {
+    true
+  }
+}
+
+spec fn may_stand(visit: Visit, given: Posts, chosen: Layout) -> Bool {
+  :queued(line, _) = visit.place else return true
+  is_open_line(line, given, chosen) and takes(line, visit.items, chosen)
+}
+
 // The stations that are taking shoppers.
-pub fn Day.open_stations(self) -> List<Station> {
+pub fn Day.open_stations(self) -> List<Station> { stations_open(@posts, @layout) }
+
+fn stations_open(given: Posts, chosen: Layout) -> List<Station> {
+  claim every station in result { is_open_line(chosen.line_to(station), given, chosen) }
+
   var open = List<Station>()
   for number in 0..layout.register_count {
-    if @posts.is_open(number) { open.push(:register(number)) }
+    if given.is_open(number) { open.push(:register(number)) }
   }
 
-  for number in 0..@layout.kiosks { open.push(:kiosk(number)) }
+  for number in 0..chosen.kiosks { open.push(:kiosk(number)) }
   open
 }
 
@@ -28,6 +55,10 @@ pub fn Day.payer_at(self, station: Station) -> Size? {
 
 // What a shopper in this place sees of each open line. Of their own, that's the part ahead of them.
 fn Day.sights(self, viewer: crowd.Place) -> List<Sight> {
+  claim every sight in result {
+    is_open_line(sight.line, @posts, @layout) and sight.item_limit == @layout.item_limit(sight.line)
+  }
+
   open = @open_stations()
   var seen = List<Sight>()
   for station in open {
@@ -92,6 +123,8 @@ fn Day.consider_switching(edit self, at: Size, line: Line) {
 
 fn Day.join(edit self, at: Size, line: Line) {
   proved require @is_waiting_to_pay(at)
+  proved require is_open_line(line, @posts, @layout)
+    and takes(line, @crowd.inside[at].visit.items, @layout)
 
   claim @crowd.is_lined_up_from(old @crowd)
 
@@ -102,9 +135,16 @@ fn Day.join(edit self, at: Size, line: Line) {
 // The positions in `crowd.inside` of those who are in a line, in the order that they joined.
 fn Day.queued(self) -> List<(Size, Line)> {
   claim every entry in result { @is_waiting_to_pay(entry.0) }
+  claim every at, customer in @crowd.inside {
+    if customer.visit.place is :queued(line, _) { result.has((at, line)) }
+  }
 
   var found = List<(Int, Size, Line)>()
   for at, customer in @crowd.inside {
+    invariant every done, earlier in @crowd.inside[..at] {
+      if earlier.visit.place is :queued(line, ticket) { found.has((ticket, done, line)) }
+    }
+
     if customer.visit.place is :queued(line, ticket) { found.push((ticket, at, line)) }
   }
 
@@ -117,19 +157,26 @@ pub fn Day.standing_in(self, line: Line) -> List<Visit> {
   @queued().filter(entry => entry.1 == line).map(entry => @crowd.inside[entry.0].visit)
 }
 
-// Those whose line has closed, or no longer takes their basket, choose again in the order that they
-// lined up. Call this after any change to the posts or the layout.
-fn Day.reform_lines(edit self) {
+// The posts and the layout change only here. Those whose line has closed, or no longer takes their
+// basket, choose again in the order that they lined up.
+fn Day.reform_lines(edit self, new_posts: Posts, new_layout: Layout) {
+  claim @posts == new_posts and @layout == new_layout
   claim @crowd.is_lined_up_from(old @crowd)
 
-  open = @open_stations().map(station => @layout.line_to(station))
+  open = stations_open(new_posts, new_layout).map(station => new_layout.line_to(station))
   turned_away = @queued().filter(((at, line)) => {
     items = @crowd.inside[at].visit.items
-    not open.has(line) or (@layout.item_limit(line) is some(limit) and items > limit)
+    not open.has(line) or (new_layout.item_limit(line) is some(limit) and items > limit)
   })
 
-  for (at, _) in turned_away {
+  @posts = new_posts
+  @layout = new_layout
+  for done, (at, _) in turned_away {
     invariant @crowd.is_lined_up_from(old @crowd)
+    invariant every other, customer in @crowd.inside {
+      may_stand(customer.visit, @posts, @layout)
+        or turned_away[done..].any(entry => entry.0 == other)
+    }
 
     @crowd.update(at, Visit { ..@crowd.inside[at].visit, place: :stranded })
   }
@@ -152,6 +199,19 @@ fn Day.call_next(edit self, station: Station) {
   proved require @crowd.payers_at(station) == 0
   proved require if station is :register(number) {
     @workers.any(one => one.job == :checking(number))
+  }
+
+  // An express lane never starts on a basket that's over its limit.
+  claim @crowd.inside.size == (old @crowd).inside.size
+  claim every at, customer in @crowd.inside {
+    customer == (old @crowd).inside[at]
+      or (customer.visit.place is :paying(checkout)
+        and checkout.station == station
+        and if station is :register(number) and @layout.is_express(number) {
+          customer.visit.items <= @layout.express_limit
+        } else {
+          true
+        })
   }
 
   line = @layout.line_to(station)

@@ -19,24 +19,25 @@ pub fn Day.obey(edit self, order: Order) {
   // An order takes no time, and gets no work done.
   claim @now == old @now and @workers == old @workers and @shelves == old @shelves
 
+  var new_posts = copy @posts, new_layout = @layout
   match order {
     :toggle_register(number) => if @posts.holder(:register(number)) is some(cashier) {
-      @assign(cashier, :shelves)
+      @assign(edit new_posts, cashier, :shelves)
     } else {
-      @assign(@spare_worker() else fail Refusal.nobody_free, :register(number))
+      @assign(edit new_posts, @spare_worker() else fail Refusal.nobody_free, :register(number))
     }
-    :send(id, post) => @assign(id, post)
+    :send(id, post) => @assign(edit new_posts, id, post)
     :take_break(id) => {
       post = @posts.of[id]
       if post is :rest { fail Refusal.already_resting }
-      @assign(id, :rest)
+      @assign(edit new_posts, id, :rest)
       @breaks[id] = Break { ends: @now + break_length, post }
     }
-    :rearrange(changed) => @layout = changed
+    :rearrange(changed) => new_layout = changed
   }
 
   @orders_given += 1
-  @reform_lines()
+  @reform_lines(new_posts, new_layout)
 }
 
 // The freshest restocker, or failing that, the freshest attendant.
@@ -49,23 +50,24 @@ fn Day.spare_worker(self) -> WorkerId? {
   none
 }
 
-fn Day.assign(edit self, id: WorkerId, post: Post) {
-  @posts.assign(id, post)
+// A new post ends any break that was ordered.
+fn Day.assign(edit self, edit new_posts: Posts, id: WorkerId, post: Post) {
+  new_posts.assign(id, post)
   @breaks[id] = none
 }
 
 // Makes the moves that have come due, at the end of a break or by the roster.
 fn Day.follow_schedule(edit self) {
-  before = @posts
+  var new_posts = copy @posts
   for id in 0..crew_size {
-    if @breaks[id] is some(taken) and taken.ends <= @now { @assign(id, taken.post) }
+    if @breaks[id] is some(taken) and taken.ends <= @now { @assign(edit new_posts, id, taken.post) }
   }
 
   if @are_doors_open() and @now % plan.slot_length == 0 {
     for id in 0..crew_size {
-      if @plan.move_at(plan.slot_at(@now), id) is some(post) { @assign(id, post) }
+      if @plan.move_at(plan.slot_at(@now), id) is some(post) { @assign(edit new_posts, id, post) }
     }
   }
 
-  if @posts.of != before.of { @reform_lines() }
+  if new_posts.of != @posts.of { @reform_lines(new_posts, @layout) }
 }
