@@ -118,7 +118,20 @@ pub fn App.play(edit self, seconds: Int) {
 }
 
 pub fn App.skip_to_close(edit self) {
-  while @screen is :floor { @play(clock.hour) }
+  // Every day ends, whatever its shoppers, its plan and the orders that were given.
+  claim terminates
+
+  while @screen is :floor {
+    spec left = @left_to_do()
+
+    decreases (Int(@screen is :floor), left.0, left.1, left.2, left.3, left.4)
+
+    @play(clock.hour)
+  }
+}
+
+spec fn App.left_to_do(self) -> (Int, Int, Int, Int, Int) {
+  if @floor is some(watched) { watched.day.left_to_do() } else { (0, 0, 0, 0, 0) }
 }
 
 pub fn App.stop_day(edit self) {

@@ -32,6 +32,10 @@ pub fn Checkout.is_paid(self, items: Size) -> Bool {
   @effort >= items * effort_per_item + effort_to_pay
 }
 
+pub spec fn Checkout.effort_left(self, items: Size) -> Int {
+  max(items * effort_per_item + effort_to_pay - @effort, 0)
+}
+
 pub type Place =
   | browsing(aisle: Aisle, until: Int)
   | stranded                         // ready to pay, with no open line that they can use
@@ -83,6 +87,15 @@ pub spec fn Crowd.helped_at(self, number: Kiosk) -> Int {
       and checkout.stall is some(stall)
       and stall.helped > 0
   )
+}
+
+// Nothing has changed but the visit at this position in `inside`.
+pub spec fn Crowd.is_same_but_for(self, at: Size, before: Crowd) -> Bool {
+  @entered == before.entered
+    and @departed == before.departed
+    and at < @inside.size == before.inside.size
+    and @inside[at].id == before.inside[at].id
+    and every other in 0..@inside.size { other == at or @inside[other] == before.inside[other] }
 }
 
 // Nothing has changed but where those who are waiting to pay stand, and how often they've switched.

@@ -1,16 +1,16 @@
 // One day in the shop, played a second at a time. Nothing here is left to chance: a day follows
 // from its shoppers, its plan and the manager's orders.
-part day_shopping, day_lines, day_work, day_orders
+part day_shopping, day_lines, day_work, day_orders, day_ending
 
 import ./choice { Chooser, Sight }
 import ./clock
-import ./crowd { Checkout, Crowd, Stall, Visit }
+import ./crowd { Checkout, Crowd, Customer, Stall, Visit }
 import ./layout { Kiosk, Layout, Line, Register, Station }
 import ./plan { Plan }
 import ./posts { Post, Posts, WorkerId, crew_size }
 import ./shelves { Aisle, Shelf, aisle_count }
 import ./shoppers { Delay, Shopper }
-import ./worker { Job, Worker }
+import ./worker { Job, Pace, Worker }
 
 pub type Day {
   // Only an arrival, a shopping list or a delay that has come due may be read from here.
@@ -26,6 +26,8 @@ pub type Day {
   breaks: [Break?; crew_size] = [none; crew_size],
   next_ticket: Int = 0,
 }
+  claim @crowd.entered <= @stream.size
+
   // A checkout has one shopper at a time.
   claim every station: Station { @crowd.payers_at(station) <= 1 }
 
@@ -74,6 +76,9 @@ pub fn Day.is_over(self) -> Bool { not @are_doors_open() and @crowd.inside.is_em
 // Plays this many seconds, or as many as the day has left.
 pub fn Day.advance(edit self, seconds: Int) {
   claim @now - old @now == Day.step.calls.size
+  claim terminates
+  claim @left_to_do() <= (old self).left_to_do()
+  claim if seconds > 0 and not (old self).is_over() { @left_to_do() < (old self).left_to_do() }
 
   for _ in 0..seconds {
     if @is_over() { return }
@@ -86,10 +91,22 @@ fn Day.step(edit self) {
   claim @now == old @now + 1
   claim every id in 0..crew_size { Day.work(id: id).calls.size == 1 }
 
+  claim terminates
+  claim (old self).is_over() or @left_to_do() < (old self).left_to_do()
+
   @admit_arrivals()
   @move_shoppers()
   @fill_kiosks()
-  for id in 0..crew_size { @work(id) }
+  proof needed_worker_is_there(self)
+  for id in 0..crew_size {
+    invariant @is_no_further_back_than(old self)
+    invariant if not @has_moved_on_from(old self) and (old @crowd).inside.first() is some(first) {
+      @is_held_up(first.visit) and @has_worker_for(first.visit, id)
+    }
+
+    @work(id)
+  }
+
   for edit each_worker in @workers { each_worker.pass_second() }
   if @are_doors_open() {
     for edit shelf in @shelves { shelf.note_if_empty() }

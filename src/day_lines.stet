@@ -102,7 +102,7 @@ spec fn Day.is_waiting_to_pay(self, at: Size) -> Bool {
 fn Day.join_best_line(edit self, at: Size) {
   proved require @is_waiting_to_pay(at)
 
-  claim @crowd.is_lined_up_from(old @crowd)
+  claim @crowd.is_lined_up_from(old @crowd) and @crowd.is_same_but_for(at, old @crowd)
 
   visit = @crowd.inside[at].visit
   if choice.best_line(@sights(visit.place), chooser(visit)) is some(best) { @join(at, best.line) }
@@ -111,7 +111,7 @@ fn Day.join_best_line(edit self, at: Size) {
 fn Day.consider_switching(edit self, at: Size, line: Line) {
   proved require @is_waiting_to_pay(at)
 
-  claim @crowd.is_lined_up_from(old @crowd)
+  claim @crowd.is_lined_up_from(old @crowd) and @crowd.is_same_but_for(at, old @crowd)
 
   visit = @crowd.inside[at].visit
   var others = @sights(visit.place)
@@ -126,7 +126,7 @@ fn Day.join(edit self, at: Size, line: Line) {
   proved require is_open_line(line, @posts, @layout)
     and takes(line, @crowd.inside[at].visit.items, @layout)
 
-  claim @crowd.is_lined_up_from(old @crowd)
+  claim @crowd.is_lined_up_from(old @crowd) and @crowd.is_same_but_for(at, old @crowd)
 
   @crowd.update(at, Visit { ..@crowd.inside[at].visit, place: :queued(line, @next_ticket) })
   @next_ticket += 1
@@ -189,7 +189,11 @@ fn Day.reform_lines(edit self, new_posts: Posts, new_layout: Layout) {
 }
 
 fn Day.fill_kiosks(edit self) {
+  claim @is_no_further_back_than(old self)
+
   for number in 0..@layout.kiosks {
+    invariant @is_no_further_back_than(old self)
+
     if @payer_at(:kiosk(number)) is none { @call_next(:kiosk(number)) }
   }
 }
@@ -200,6 +204,8 @@ fn Day.call_next(edit self, station: Station) {
   proved require if station is :register(number) {
     @workers.any(one => one.job == :checking(number))
   }
+
+  claim @is_no_further_back_than(old self)
 
   // An express lane never starts on a basket that's over its limit.
   claim @crowd.inside.size == (old @crowd).inside.size

@@ -19,6 +19,9 @@ pub fn Day.obey(edit self, order: Order) {
   // An order takes no time, and gets no work done.
   claim @now == old @now and @workers == old @workers and @shelves == old @shelves
 
+  // Nor can any number of orders keep the day from ending.
+  claim @left_to_do() == (old self).left_to_do()
+
   var new_posts = copy @posts, new_layout = @layout
   match order {
     :toggle_register(number) => if @posts.holder(:register(number)) is some(cashier) {
@@ -58,6 +61,8 @@ fn Day.assign(edit self, edit new_posts: Posts, id: WorkerId, post: Post) {
 
 // Makes the moves that have come due, at the end of a break or by the roster.
 fn Day.follow_schedule(edit self) {
+  claim @left_to_do() == (old self).left_to_do()
+
   var new_posts = copy @posts
   for id in 0..crew_size {
     if @breaks[id] is some(taken) and taken.ends <= @now { @assign(edit new_posts, id, taken.post) }

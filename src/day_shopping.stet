@@ -11,7 +11,12 @@ const kiosk_pace = 2
 const glance_interval = 15
 
 fn Day.admit_arrivals(edit self) {
+  claim @is_no_further_back_than(old self)
+
   while @stream.get(@crowd.entered) is some(shopper) and shopper.arrival <= @now {
+    invariant @is_no_further_back_than(old self)
+    decreases @stream.size - @crowd.entered
+
     place = next_stop(shopper, 0, @now) else panic("every shopper wants something")
     @crowd.enter(Visit { place, habits: shopper.habits })
   }
@@ -24,14 +29,37 @@ fn next_stop(shopper: Shopper, first: Int, now: Int) -> crowd.Place? {
 }
 
 fn Day.move_shoppers(edit self) {
+  claim @is_no_further_back_than(old self)
+  claim if (old @crowd).inside.first() is some(first) and not @is_held_up(first.visit) {
+    @has_moved_on_from(old self)
+  }
+
   var at = 0
   while at < @crowd.inside.size {
+    invariant @is_no_further_back_than(old self)
+    invariant if at > 0
+        and (old @crowd).inside.first() is some(first)
+        and not @is_held_up(first.visit) {
+      @has_moved_on_from(old self)
+    }
+
+    decreases @crowd.inside.size - at
+
     if @move_shopper(at) is some(outcome) { @crowd.leave(at, outcome, @now) } else { at += 1 }
   }
 }
 
 // Returns why the shopper leaves, if they do.
 fn Day.move_shopper(edit self, at: Size) -> crowd.Outcome? {
+  proved require at < @crowd.inside.size
+
+  claim @crowd.is_same_but_for(at, old @crowd)
+  claim if @is_held_up((old @crowd).inside[at].visit) {
+    @crowd == old @crowd
+  } else {
+    result is not none or @has_moved_only(at, old self)
+  }
+
   match @crowd.inside[at].visit.place {
     :browsing(aisle, until) => if @now >= until { @finish_aisle(at, aisle) } else { none }
     :stranded => {
@@ -52,7 +80,11 @@ fn Day.move_shopper(edit self, at: Size) -> crowd.Outcome? {
 }
 
 fn Day.finish_aisle(edit self, at: Size, aisle: Aisle) -> crowd.Outcome? {
-  proved require at < @crowd.inside.size and @crowd.inside[at].visit.place is :browsing(_, _)
+  proved require at < @crowd.inside.size
+    and @crowd.inside[at].visit.place is :browsing(here, _)
+    and here == aisle
+
+  claim @has_moved_only(at, old self)
 
   shopper = @stream[@crowd.inside[at].id]
   var visit = copy @crowd.inside[at].visit

@@ -20,6 +20,13 @@ fn Day.work(edit self, id: WorkerId) {
   claim @shelves == old @shelves or (old @workers)[id].job is :stocking(_, _)
   claim @crowd == old @crowd or (old @workers)[id].job is :checking(_) | :attending | :helping(_)
 
+  // Whoever needs this worker is moved on.
+  claim @is_no_further_back_than(old self)
+  claim if (old @crowd).inside.first() is some(first)
+      and needed_job(first.visit) == (old @workers)[id].job {
+    @has_moved_on_from(old self)
+  }
+
   goal = if @is_called_from_aisles(id) { Post.kiosks } else { @posts.of[id] }
   if @workers[id].job.post() != goal and not @is_with_shopper(@workers[id].job) {
     @workers[id].job = :walking(goal, worker.walk_seconds)
@@ -93,6 +100,12 @@ fn Day.help(edit self, id: WorkerId, number: Kiosk) {
   proved require @workers[id].job == :helping(number)
     or (@workers[id].job is :attending and @crowd.helped_at(number) == 0)
 
+  claim @is_no_further_back_than(old self)
+  claim if (old @crowd).inside.first() is some(first)
+      and needed_job(first.visit) == :helping(number) {
+    @has_moved_on_from(old self)
+  }
+
   at = @payer_at(:kiosk(number)) else panic("nobody leaves while they're being helped")
   checkout = @sorted_out(at)
   set_checkout(edit @crowd, at, checkout)
@@ -111,8 +124,14 @@ fn Day.walk(self, to: Post, seconds_left: Int) -> Job {
   if is_taken { :walking(to, 0) } else { Job.at(to) }
 }
 
-fn Day.run_register(edit self, number: Register, pace: Int) {
+fn Day.run_register(edit self, number: Register, pace: Pace) {
   proved require @workers.any(one => one.job == :checking(number))
+
+  claim @is_no_further_back_than(old self)
+  claim if (old @crowd).inside.first() is some(first)
+      and needed_job(first.visit) == :checking(number) {
+    @has_moved_on_from(old self)
+  }
 
   at = @payer_at(:register(number)) else return @call_next(:register(number))
   if @checkout_of(at).stall is not none { return set_checkout(edit @crowd, at, @sorted_out(at)) }
@@ -129,10 +148,13 @@ fn set_checkout(edit people: Crowd, at: Size, checkout: Checkout) {
 }
 
 // Puts a second's effort into a checkout, and returns `:served` if that finishes it.
-fn Day.scan(edit self, at: Size, pace: Int) -> crowd.Outcome? {
+fn Day.scan(edit self, at: Size, pace: Pace) -> crowd.Outcome? {
   proved require at < @crowd.inside.size
     and @crowd.inside[at].visit.place is :paying(checkout)
     and checkout.stall is none
+
+  claim @crowd.is_same_but_for(at, old @crowd)
+  claim result is not none or @has_moved_only(at, old self)
 
   items = @crowd.inside[at].visit.items
   before = @checkout_of(at)
@@ -147,11 +169,7 @@ fn Day.scan(edit self, at: Size, pace: Int) -> crowd.Outcome? {
 
 // This is the only place that looks at a shopper's luck.
 fn Day.delay_of(self, at: Size) -> Delay? {
-  luck = @stream[@crowd.inside[at].id].luck
-  match @checkout_of(at).station {
-    :register(_) => luck.at_register
-    :kiosk(_) => luck.at_kiosk
-  }
+  @stream[@crowd.inside[at].id].luck.at(@checkout_of(at).station)
 }
 
 // A stalled checkout, after another second of a worker's time.

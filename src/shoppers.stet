@@ -3,6 +3,7 @@
 import random { Rng }
 import ./clock { Hour, minute }
 import ./forecast { Demand, Forecast }
+import ./layout { Station }
 import ./shelves { Aisle, aisle_count }
 
 // What can hold up a checkout, and how many seconds of a worker's time it takes to sort out.
@@ -22,6 +23,13 @@ pub data Delay { trouble: Trouble, seconds: Int }
 
 // The delay that a shopper will meet at each kind of checkout. Nobody knows it until it begins.
 pub data Luck { at_register: Delay? = none, at_kiosk: Delay? = none }
+
+pub fn Luck.at(self, station: Station) -> Delay? {
+  match station {
+    :register(_) => @at_register
+    :kiosk(_) => @at_kiosk
+  }
+}
 
 // What shoppers know about themselves. `patience` is the seconds that they'll wait in all.
 pub data Habits { patience: Int, uses_kiosks: Bool }

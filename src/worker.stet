@@ -49,8 +49,10 @@ const recovery = 10
 
 pub fn Worker.is_tired(self) -> Bool { @fatigue >= tired_after }
 
-// The effort that the worker puts in each second.
-pub fn Worker.pace(self) -> Int {
+// The effort that someone puts in each second.
+pub type Pace = Int where it > 0
+
+pub fn Worker.pace(self) -> Pace {
   if @is_tired() { 3 } else { 4 }
 }
 
