@@ -9,7 +9,7 @@ import ./layout { Kiosk, Layout, Line, Register, Station }
 import ./plan { Plan }
 import ./posts { Post, Posts, WorkerId, crew_size }
 import ./shelves { Aisle, Shelf, aisle_count }
-import ./shoppers { Delay, Shopper }
+import ./shoppers { Delay, Luck, Shopper }
 import ./worker { Job, Pace, Worker }
 
 pub type Day {

@@ -300,8 +300,8 @@ test "how long a stall will last changes nothing until it ends" {
   var real = Day.new(stream_from(seed), plan_from(seed)), rng = random.stream(seed, 200)
   var unlucky = stream_from(seed)
   for edit shopper in unlucky {
-    shopper.luck.at_register = lengthened(shopper.luck.at_register)
-    shopper.luck.at_kiosk = lengthened(shopper.luck.at_kiosk)
+    luck = shopper.luck
+    shopper.luck = Luck(lengthened(luck.at(:register(0))), lengthened(luck.at(:kiosk(0))))
   }
 
   var twin = Day { ..real, stream: Frozen.of(unlucky) }, stalls_ended = 0
@@ -324,7 +324,7 @@ fn Day.with_nothing_to_come(self) -> Day {
   var known = copy @stream[..@crowd.entered]
   stalled = @stalled()
   for id in 0..known.size {
-    if not stalled.has(id) { known[id].luck = shoppers.Luck {} }
+    if not stalled.has(id) { known[id].luck = Luck() }
   }
 
   Day { ..self, stream: Frozen.of(known) }

@@ -103,6 +103,7 @@ fn Day.join_best_line(edit self, at: Size) {
   proved require @is_waiting_to_pay(at)
 
   claim @crowd.is_lined_up_from(old @crowd) and @crowd.is_same_but_for(at, old @crowd)
+  claim never uses Luck.at
 
   visit = @crowd.inside[at].visit
   if choice.best_line(@sights(visit.place), chooser(visit)) is some(best) { @join(at, best.line) }
@@ -112,6 +113,7 @@ fn Day.consider_switching(edit self, at: Size, line: Line) {
   proved require @is_waiting_to_pay(at)
 
   claim @crowd.is_lined_up_from(old @crowd) and @crowd.is_same_but_for(at, old @crowd)
+  claim never uses Luck.at
 
   visit = @crowd.inside[at].visit
   var others = @sights(visit.place)

@@ -153,6 +153,25 @@ fn Day.scan(edit self, at: Size, pace: Pace) -> crowd.Outcome? {
     and @crowd.inside[at].visit.place is :paying(checkout)
     and checkout.stall is none
 
+  // A delay leaves no trace until half of the basket is scanned, and then just its kind and the
+  // time.
+  spec was = (old @crowd).inside[at].visit
+  claim identical(self, Day { ..old self, crowd: @crowd })
+  claim @crowd.inside[at].visit == Visit { ..was, place: @crowd.inside[at].visit.place }
+  claim if was.place is :paying(begun) {
+    @crowd.inside[at].visit.place is :paying(next)
+      and next == Checkout { ..begun, effort: next.effort, stall: next.stall }
+      and next.effort == begun.effort + pace
+      and result == (if next.is_paid(was.items) { some(crowd.Outcome.served) } else { none })
+      and if next.is_half_done(was.items)
+          and not begun.is_half_done(was.items)
+          and (old self).delay_of(at) is some(delay) {
+            next.stall == Stall { trouble: delay.trouble, since: @now }
+          } else {
+            next.stall is none
+          }
+  }
+
   claim @crowd.is_same_but_for(at, old @crowd)
   claim result is not none or @has_moved_only(at, old self)
 
@@ -167,13 +186,23 @@ fn Day.scan(edit self, at: Size, pace: Pace) -> crowd.Outcome? {
   if after.is_paid(items) { :served } else { none }
 }
 
-// This is the only place that looks at a shopper's luck.
 fn Day.delay_of(self, at: Size) -> Delay? {
   @stream[@crowd.inside[at].id].luck.at(@checkout_of(at).station)
 }
 
 // A stalled checkout, after another second of a worker's time.
 fn Day.sorted_out(self, at: Size) -> Checkout {
+  // A delay's length decides nothing but whether this is the stall's last second.
+  spec begun = @checkout_of(at)
+  claim result == Checkout { ..begun, stall: result.stall }
+  claim if begun.stall is some(going) and @delay_of(at) is some(due) {
+    match result.stall {
+      some(next) => next.helped == going.helped + 1 < due.seconds
+        and next == Stall { ..going, helped: next.helped }
+      none => going.helped + 1 >= due.seconds
+    }
+  }
+
   checkout = @checkout_of(at)
   stall = checkout.stall else panic("this checkout isn't stalled")
   delay = @delay_of(at) else panic("a stall comes from a delay")

@@ -9,6 +9,7 @@ import extra/term_ui as ui
 import ./app { App }
 import ./day { Day }
 import ./shelves { Shelf }
+import ./shoppers { Luck }
 import ./view
 
 // Nobody gets a turn outside of a second, and no worker's job is done outside of their turn.
@@ -16,6 +17,9 @@ claim never uses Day.work except [Day.step]
 claim never uses Day.run_register except [Day.work]
 claim never uses Day.sorted_out except [Day.work]
 claim never uses Shelf.add_case except [Day.work]
+
+// Nothing else reads a shopper's luck, and these two are proved to give none of it away early.
+claim never uses Luck.at except [Day.scan, Day.sorted_out]
 
 // Tries line layouts, express lanes and staff breaks against a grocery's day of shoppers.
 data Options is cli.Cli {}

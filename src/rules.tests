@@ -124,7 +124,7 @@ test "until a delay begins, the day is the same as one in which it never comes" 
   // From the middle of the day on, the shoppers in the other stream have no delays at all.
   spared = all.size / 2
   var lucky = copy all
-  for edit shopper in lucky[spared..] { shopper.luck = Luck {} }
+  for edit shopper in lucky[spared..] { shopper.luck = Luck() }
   var real = Day.new(all, plan_from(seed)), other = Day.new(lucky, plan_from(seed))
   while not checkouts(real).any(((id, checkout)) => id >= spared and checkout.stall is not none) {
     expect real.crowd.inside == other.crowd.inside and not real.is_over()

@@ -18,7 +18,7 @@ pub fn ready_at(time: Int, items: Size) -> Shopper {
 }
 
 pub fn with_price_check(shopper: Shopper, seconds: Int) -> Shopper {
-  Shopper { ..shopper, luck: Luck { at_register: Delay { trouble: :price_check, seconds } } }
+  Shopper { ..shopper, luck: Luck(at_register: Delay { trouble: :price_check, seconds }) }
 }
 
 // A shopper who'll use a self-checkout, and will need this many seconds of help there.
@@ -26,7 +26,7 @@ pub fn needing_help(shopper: Shopper, seconds: Int) -> Shopper {
   Shopper {
     ..shopper,
     habits: Habits { ..shopper.habits, uses_kiosks: true },
-    luck: Luck { at_kiosk: Delay { trouble: :bagging_area, seconds } },
+    luck: Luck(at_kiosk: Delay { trouble: :bagging_area, seconds }),
   }
 }
 

@@ -21,8 +21,13 @@ const kiosk_troubles: [Trouble; 3] = [:bagging_area, :age_check, :bad_barcode]
 
 pub data Delay { trouble: Trouble, seconds: Int }
 
-// The delay that a shopper will meet at each kind of checkout. Nobody knows it until it begins.
-pub data Luck { at_register: Delay? = none, at_kiosk: Delay? = none }
+// The delay that a shopper will meet at each kind of checkout. Nobody knows it until it begins, so
+// it can only be read by `at`, and main.stet says who may call that.
+pub type Luck { at_register: Delay?, at_kiosk: Delay? }
+
+pub fn Luck.new(at_register: Delay? = none, at_kiosk: Delay? = none) -> Luck {
+  Luck { at_register, at_kiosk }
+}
 
 pub fn Luck.at(self, station: Station) -> Delay? {
   match station {
@@ -34,7 +39,7 @@ pub fn Luck.at(self, station: Station) -> Delay? {
 // What shoppers know about themselves. `patience` is the seconds that they'll wait in all.
 pub data Habits { patience: Int, uses_kiosks: Bool }
 
-pub data Shopper { arrival: Int, wants: [Size; aisle_count], habits: Habits, luck: Luck = Luck {} }
+pub data Shopper { arrival: Int, wants: [Size; aisle_count], habits: Habits, luck: Luck = Luck() }
 
 const first_names: [Str; 23] = [
   "Maya", "Omar", "Iris", "Theo", "Nina", "Hugo", "Ruth", "Ivan", "Zoe", "Raj", "Lena", "Kofi",
