@@ -89,6 +89,14 @@ pub spec fn Crowd.helped_at(self, number: Kiosk) -> Int {
   )
 }
 
+pub spec fn Crowd.is_calling(self, number: Kiosk) -> Bool {
+  @helped_at(number) == 0 and any customer in @inside {
+    customer.visit.place is :paying(checkout)
+      and checkout.station == :kiosk(number)
+      and checkout.stall is not none
+  }
+}
+
 // Nothing has changed but the visit at this position in `inside`.
 pub spec fn Crowd.is_same_but_for(self, at: Size, before: Crowd) -> Bool {
   @entered == before.entered

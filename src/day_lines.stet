@@ -29,6 +29,8 @@ pub fn Day.open_stations(self) -> List<Station> { stations_open(@posts, @layout)
 
 fn stations_open(given: Posts, chosen: Layout) -> List<Station> {
   claim every station in result { is_open_line(chosen.line_to(station), given, chosen) }
+  claim every number: Register { result.has(:register(number)) == given.is_open(number) }
+  claim every number: Kiosk { result.has(:kiosk(number)) == (number < chosen.kiosks) }
 
   var open = List<Station>()
   for number in 0..layout.register_count {
@@ -48,6 +50,11 @@ pub fn Day.payer_at(self, station: Station) -> Size? {
       and checkout.station == station
   }
 
+  // They're the only one there.
+  claim every other, customer in @crowd.inside {
+    if customer.visit.place is :paying(checkout) and checkout.station == station { result == other }
+  }
+
   @crowd.inside.find_where(
     customer => customer.visit.place is :paying(checkout) and checkout.station == station
   )
@@ -55,13 +62,22 @@ pub fn Day.payer_at(self, station: Station) -> Size? {
 
 // What a shopper in this place sees of each open line. Of their own, that's the part ahead of them.
 fn Day.sights(self, viewer: crowd.Place) -> List<Sight> {
+  // Every open line is in sight, with its limit, and no other.
+  claim every line: Line {
+    if is_open_line(line, @posts, @layout) { result.any(sight => sight.line == line) }
+  }
+
   claim every sight in result {
     is_open_line(sight.line, @posts, @layout) and sight.item_limit == @layout.item_limit(sight.line)
   }
 
   open = @open_stations()
   var seen = List<Sight>()
-  for station in open {
+  for done, station in open {
+    invariant every earlier in open[..done] {
+      seen.any(sight => sight.line == @layout.line_to(earlier))
+    }
+
     line = @layout.line_to(station)
     if edit seen.first_where(sight => sight.line == line) is some(sight) {
       sight.checkouts += 1
@@ -71,6 +87,8 @@ fn Day.sights(self, viewer: crowd.Place) -> List<Sight> {
   }
 
   for customer in @crowd.inside {
+    invariant every station in open { seen.any(sight => sight.line == @layout.line_to(station)) }
+
     visit = customer.visit
     match visit.place {
       :queued(line, ticket) if viewer is :queued(own, turn) and own == line and ticket >= turn => {}
@@ -88,6 +106,8 @@ fn Day.sights(self, viewer: crowd.Place) -> List<Sight> {
 }
 
 fn position_of(seen: [Sight], line: Line) -> Size {
+  proved require seen.any(sight => sight.line == line)
+
   seen.find_where(sight => sight.line == line) else panic("nobody is left in a closed line")
 }
 
@@ -110,7 +130,9 @@ fn Day.join_best_line(edit self, at: Size) {
 }
 
 fn Day.consider_switching(edit self, at: Size, line: Line) {
-  proved require @is_waiting_to_pay(at)
+  proved require at < @crowd.inside.size
+    and @crowd.inside[at].visit.place is :queued(joined, _)
+    and joined == line
 
   claim @crowd.is_lined_up_from(old @crowd) and @crowd.is_same_but_for(at, old @crowd)
   claim never uses Luck.at

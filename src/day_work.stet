@@ -70,11 +70,11 @@ fn Day.stock(edit self, id: WorkerId, aisle: Aisle, effort: Int) {
 
 // The self-checkout that has been calling for longest, and since when.
 fn Day.longest_call(self) -> (Kiosk, Int)? {
-  claim if result is some((number, _)) { @crowd.helped_at(number) == 0 }
+  claim if result is some((number, _)) { @crowd.is_calling(number) }
 
   var longest: (Kiosk, Int)? = none
   for customer in @crowd.inside {
-    invariant if longest is some((calling, _)) { @crowd.helped_at(calling) == 0 }
+    invariant if longest is some((calling, _)) { @crowd.is_calling(calling) }
 
     :paying(checkout) = customer.visit.place else continue
     :kiosk(number) = checkout.station else continue
@@ -98,7 +98,7 @@ fn Day.is_called_from_aisles(self, id: WorkerId) -> Bool {
 
 fn Day.help(edit self, id: WorkerId, number: Kiosk) {
   proved require @workers[id].job == :helping(number)
-    or (@workers[id].job is :attending and @crowd.helped_at(number) == 0)
+    or (@workers[id].job is :attending and @crowd.is_calling(number))
 
   claim @is_no_further_back_than(old self)
   claim if (old @crowd).inside.first() is some(first)
@@ -107,6 +107,12 @@ fn Day.help(edit self, id: WorkerId, number: Kiosk) {
   }
 
   at = @payer_at(:kiosk(number)) else panic("nobody leaves while they're being helped")
+
+  // These steps make the proof quicker.
+  prove @crowd.helped_at(number) == Int(@workers[id].job == :helping(number))
+  prove @checkout_of(at).stall is some(stall)
+    and (stall.helped > 0) == (@workers[id].job == :helping(number))
+
   checkout = @sorted_out(at)
   set_checkout(edit @crowd, at, checkout)
   @workers[id].job = if checkout.stall is none { :attending } else { :helping(number) }
@@ -139,6 +145,8 @@ fn Day.run_register(edit self, number: Register, pace: Pace) {
 }
 
 pub fn Day.checkout_of(self, at: Size) -> Checkout {
+  proved require at < @crowd.inside.size and @crowd.inside[at].visit.place is :paying(_)
+
   :paying(checkout) = @crowd.inside[at].visit.place else panic("this shopper isn't paying")
   checkout
 }
@@ -187,11 +195,17 @@ fn Day.scan(edit self, at: Size, pace: Pace) -> crowd.Outcome? {
 }
 
 fn Day.delay_of(self, at: Size) -> Delay? {
+  proved require at < @crowd.inside.size and @crowd.inside[at].visit.place is :paying(_)
+
   @stream[@crowd.inside[at].id].luck.at(@checkout_of(at).station)
 }
 
 // A stalled checkout, after another second of a worker's time.
 fn Day.sorted_out(self, at: Size) -> Checkout {
+  proved require at < @crowd.inside.size
+    and @crowd.inside[at].visit.place is :paying(stalled)
+    and stalled.stall is not none
+
   // A delay's length decides nothing but whether this is the stall's last second.
   spec begun = @checkout_of(at)
   claim result == Checkout { ..begun, stall: result.stall }
