@@ -150,6 +150,20 @@ test "with no attendant, one restocker comes after a minute, and then goes back"
   expect today.exits() == [(2, 90, 1199)] and today.workers[1].job.post() == :shelves
 }
 
+test "a restocker who has come to help stays until every self-checkout is quiet" {
+  all = [needing_help(ready_at(1000, 2), 30), needing_help(ready_at(1100, 4), 30)]
+  var today = day_of(all, ["s", "b", "b", "b", "b"], Layout {})
+  play_until(edit today, 1130)
+  expect today.workers[0].job == :helping(1)
+}
+
+test "no restocker leaves the aisles while there's an attendant, however busy" {
+  all = [needing_help(ready_at(1000, 2), 200), needing_help(ready_at(1001, 4), 30)]
+  var today = day_of(all, ["h", "s", "b", "b", "b"], Layout {})
+  play_until(edit today, 1200)
+  expect today.longest_call() == (1, 1011) and today.workers[1].job.post() == :shelves
+}
+
 test "a cashier doesn't leave a register to help, and a shopper whom nobody helps gives up" {
   var shopper = needing_help(ready_at(1000, 2), 30)
   shopper.habits.patience = 200
@@ -177,6 +191,14 @@ test "the emptiest shelf is restocked first" {
   expect today.stocker_of(:bakery) == 1
 }
 
+test "a large shelf can be the emptiest, though a small one has fewer items" {
+  shopper = Shopper { ..ready_at(1000, 30), arrival: 0, wants: [0, 40, 200, 0, 0, 0] }
+  var today = day_of([shopper], ["1", "bbbs", "b", "b", "b"])
+  play_until(edit today, 5450)
+  expect today.shelves[Int(Aisle.bakery)].stock < today.pantry().stock
+  expect today.stocker_of(:pantry) == 1
+}
+
 test "a shelf's time empty runs from its last item until closing, if nobody restocks it" {
   var today = day_of([ready_at(10_000, 610), ready_at(clock.closing_time + 60, 5)], one_register)
   today.advance(24 * clock.hour)
@@ -191,6 +213,32 @@ test "a tired cashier takes a third longer, unless they've had a break" {
   play_until(edit unrested, late + 100)
   play_until(edit rested, late + 100)
   expect unrested.exits() == [(10, 0, late + 80)] and rested.exits() == [(10, 0, late + 60)]
+}
+
+// The seconds from a shopper making room for a case, at this time, to that case arriving.
+fn restocking_time(time: Int, restocker: Str) -> Int {
+  var today = day_of([ready_at(time, 40)], ["b", restocker, "b", "b", "b"])
+  play_until(edit today, time + 1)
+  while today.pantry().stock == 560 and not today.is_over() { today.step() }
+  today.now - 1 - time
+}
+
+test "a tired restocker takes a third longer, unless they've had a break" {
+  expect restocking_time(3 * clock.hour, "s") == 120
+  expect restocking_time(4 * clock.hour, "s") == 160
+  expect restocking_time(4 * clock.hour, "ssssbs") == 120
+}
+
+test "3½ hours of any work tire a worker, and a minute's break makes up for ten" {
+  var today = day_of([], ["1111111b", "s", "h", "2s2h3s4", "b"])
+  play_until(edit today, 210 * clock.minute - 1)
+  expect not today.workers.any(member => member.is_tired())
+  today.step()
+  expect today.workers.map(member => member.is_tired()) == [true, true, true, true, false]
+  while today.workers[0].job is not :resting { today.step() }
+  worked = today.workers[0].fatigue
+  today.advance(clock.minute)
+  expect worked - today.workers[0].fatigue == 10 * clock.minute
 }
 
 test "opening a register pulls the freshest restocker, and then the attendant" {
@@ -228,6 +276,26 @@ test "after a break, a cashier takes their register back from whoever covered it
   expect today.workers[0].job == :resting and today.workers[1].job == :checking(0)
   play_until(edit today, break_length + 30)
   expect today.workers[0].job == :checking(0) and today.workers[1].job.post() == :shelves
+}
+
+test "a break that's ordered lasts 15 minutes, unless the worker is given another post" {
+  var today = day_of([], ["1", "2", "3h", "b", "b"])
+  play_until(edit today, 1000)
+  for id in 0..3 { today.obey(:take_break(id)) }
+  today.obey(:send(1, :shelves))
+  play_until(edit today, 1899)
+  expect today.posts.of[..3] == [:rest, :shelves, :kiosks]
+  today.step()
+  expect today.posts.of[..3] == [:register(0), :shelves, :kiosks]
+}
+
+test "the roster makes no move at closing time" {
+  var today =
+    day_of([ready_at(clock.closing_time + 60, 10)], ["s".repeat(23) + "1", "b", "b", "b", "b"])
+  play_until(edit today, clock.closing_time - 60)
+  today.obey(:send(0, :register(1)))
+  play_until(edit today, clock.closing_time + 61)
+  expect today.find(10) == "register 2"
 }
 
 test "an order stands until the roster next moves that worker" {

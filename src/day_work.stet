@@ -20,6 +20,13 @@ fn Day.work(edit self, id: WorkerId) {
   claim @shelves == old @shelves or (old @workers)[id].job is :stocking(_, _)
   claim @crowd == old @crowd or (old @workers)[id].job is :checking(_) | :attending | :helping(_)
 
+  // A worker scans and restocks at their own pace, however tired they are.
+  claim before Day.scan(_, _, pace) { pace == (old @workers)[id].pace() }
+  claim if (old @workers)[id].job is :stocking(_, done)
+      and @workers[id].job is :stocking(_, effort) {
+    effort == done + (old @workers)[id].pace()
+  }
+
   // Whoever needs this worker is moved on.
   claim @is_no_further_back_than(old self)
   claim if (old @crowd).inside.first() is some(first)
