@@ -42,3 +42,12 @@ test "a shopper stays in a moving line for a small saving, but leaves a stalled 
   expect better_line(own, [lane(1, [])], few) == :lane(1)
   expect better_line(Sight { ..own, stalled_for: 20 }, [lane(1, [40, 40])], few) is none
 }
+
+test "a shopper switches to save over a minute, or anything once a stall has lasted 15 seconds" {
+  own = lane(0, [5, 5])
+  other = lane(1, [5])
+  expect better_line(Sight { ..own, stalled_for: 10 }, [other], few) is none
+  expect better_line(Sight { ..own, stalled_for: 11 }, [other], few) == :lane(1)
+  expect better_line(Sight { ..other, stalled_for: 14 }, [lane(2, [5])], few) is none
+  expect better_line(Sight { ..other, stalled_for: 15 }, [lane(2, [5])], few) == :lane(2)
+}

@@ -102,6 +102,16 @@ test "a shopper walks into a delay that they can't foresee, and switches once it
     == [(14, 0), (3, 1)]
 }
 
+test "a shopper looks at the other lines after each 15 seconds of waiting" {
+  var today = day_of([ready_at(1000, 40), ready_at(1001, 3)], ["1", "s", "b", "b", "b"])
+  play_until(edit today, 1020)
+  today.obey(:toggle_register(1))
+  play_until(edit today, 1001 + 2 * 15)
+  expect today.find(3) == "lane 1"
+  today.step()
+  expect today.find(3) == "lane 2"
+}
+
 test "people move over when another register opens" {
   all = [ready_at(1790, 40), ready_at(1791, 30), ready_at(1792, 20), ready_at(1793, 10)]
   var today = day_of(all, ["1", "b2", "b", "b", "b"])
@@ -326,6 +336,15 @@ test "a lane that becomes express finishes its basket, and turns away the others
   expect [30, 11, 10].map(items => today.find(items)) == ["register 4", "stranded", "lane 4"]
 }
 
+test "a basket that's just at the limit keeps its place when its lane becomes express" {
+  all = [ready_at(1000, 30), ready_at(1001, 10)]
+  var today = day_of(all, ["4", "s", "b", "b", "b"])
+  play_until(edit today, 1003)
+  today.obey(:toggle_register(0))
+  today.obey(:rearrange(Layout { ..today.layout, express_lanes: 1 }))
+  expect today.find(10) == "lane 4"
+}
+
 test "a shelf that's emptied after closing is left empty" {
   var today = day_of([ready_at(clock.closing_time + 10, 600)], ["1", "s", "b", "b", "b"])
   today.advance(24 * clock.hour)
@@ -413,4 +432,56 @@ test "no stall and no arrival changes anything before it comes" {
   }
 
   expect stalls_begun >= 20
+}
+
+// A plain version of `sights`, which takes one line at a time.
+fn Day.plain_sights(self, viewer: Visit) -> List<Sight> {
+  var stations = Map<Line, List<Station>>()
+  for number in 0..4 {
+    if not @posts.of.has(:register(number)) { continue }
+    is_own_lane = not @layout.is_merged or number + @layout.express_lanes >= 4
+    line: Line = if is_own_lane { :lane(number) } else { :merged }
+    stations.get_or_insert(line, []).push(:register(number))
+  }
+
+  for number in 0..@layout.kiosks { stations.get_or_insert(:kiosks, []).push(:kiosk(number)) }
+  stations.map((line, reached) => {
+    var sight = Sight { line, checkouts: reached.size }
+    if line is :lane(number) and number + @layout.express_lanes >= 4 {
+      sight.item_limit = @layout.express_limit
+    }
+
+    for visit in @crowd.inside.map(customer => customer.visit) {
+      if visit.place is :queued(joined, ticket) and joined == line {
+        is_ahead = if viewer.place is :queued(own, turn) {
+          own != line or ticket < turn
+        } else {
+          true
+        }
+
+        if is_ahead { sight.baskets.push(visit.items) }
+      } else if visit.place is :paying(checkout) and reached.has(checkout.station) {
+        sight.baskets.push(max(visit.items - checkout.effort / 10, 0))
+        sight.stalled_for += @now - (checkout.stall?.since else @now)
+      }
+    }
+
+    sight
+  })
+}
+
+test "a shopper sees the baskets ahead in each open line, and how long it has stood still" {
+  set_time_limit(120s)
+  seed = u8(each(0..6) * 37)
+  var today = Day.new(stream_from(seed), plan_from(seed)), rng = random.stream(seed, 200)
+  while not today.is_over() {
+    today.advance(rng.between(1, 60))
+    if rng.below(5) == 0 {
+      today.obey(any_order(edit rng)) catch Refusal(_) {}
+    }
+
+    for customer in today.crowd.inside {
+      expect today.sights(customer.visit.place) == today.plain_sights(customer.visit)
+    }
+  }
 }

@@ -49,9 +49,25 @@ fn Day.move_shoppers(edit self) {
   }
 }
 
+// In a line, with no line to join, or at a self-checkout that's calling for help.
+spec fn is_waiting(visit: Visit) -> Bool {
+  :paying(checkout) = visit.place else return visit.place.is_waiting_to_pay()
+  checkout.station is :kiosk(_) and checkout.stall is some(stall) and stall.helped == 0
+}
+
 // Returns why the shopper leaves, if they do.
 fn Day.move_shopper(edit self, at: Size) -> crowd.Outcome? {
   proved require at < @crowd.inside.size
+
+  // Every second of waiting is counted, and no other, until the shopper's patience runs out.
+  spec was = (old @crowd).inside[at].visit
+  claim (result == :gave_up) == (is_waiting(was) and was.waited >= was.habits.patience)
+  claim @crowd.inside[at].visit.waited == was.waited + Int(is_waiting(was) and result is none)
+
+  claim if result == :found_nothing { @crowd.inside[at].visit.items == 0 }
+  claim if result == :served {
+    @crowd.inside[at].visit.place is :paying(checkout) and checkout.is_paid(was.items)
+  }
 
   claim @crowd.is_same_but_for(at, old @crowd)
   claim if @is_held_up((old @crowd).inside[at].visit) {

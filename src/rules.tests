@@ -45,7 +45,9 @@ fn check_second(before: Day, after: Day) {
           expect items <= before.layout.express_limit
         }
       }
-      :kiosk(_) => {
+      :kiosk(number) => {
+        if earlier is none { expect number < before.layout.kiosks }
+
         // A stall gets a second of help exactly when one worker is there to give it.
         if earlier?.stall is some(stall) {
           helped = checkout.stall?.helped else stall.helped + 1
@@ -53,6 +55,18 @@ fn check_second(before: Day, after: Day) {
         }
       }
     }
+  }
+
+  // A shopper's wait grows by each second that they spend waiting, and by no other.
+  for customer in after.crowd.inside {
+    was = before.crowd.inside.first_where(other => other.id == customer.id)?.visit else continue
+    is_waiting = match was.place {
+      :browsing(_, _) => false
+      :stranded | :queued(_, _) => true
+      :paying(checkout) => checkout.station is :kiosk(_) and checkout.stall?.helped == 0
+    }
+
+    expect customer.visit.waited == was.waited + Int(is_waiting)
   }
 
   // Stock only appears with a restocker's case, and only leaves in someone's hands.
@@ -74,6 +88,10 @@ fn check_ending(played: Day, all: [Shopper]) {
     expect gone.visit.waited <= min(gone.time - shopper.arrival, shopper.habits.patience)
     expect gone.visit.items <= shopper.wants.sum()
     expect (gone.outcome is :found_nothing) == (gone.visit.items == 0)
+    if gone.outcome is :served {
+      expect gone.visit.place is :paying(checkout) and checkout.is_paid(gone.visit.items)
+    }
+
     if gone.outcome is :gave_up { expect gone.visit.waited == shopper.habits.patience }
   }
 
