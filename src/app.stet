@@ -107,6 +107,11 @@ pub fn App.write_post(edit self, post: Post) {
 }
 
 pub fn App.run_day(edit self) {
+  // The shoppers depend on the forecast and the day's number, and never on the plan.
+  claim before Day.new(all, chosen) {
+    all == shoppers.stream(old @forecast, old @day_number) and chosen == old @plan
+  }
+
   @floor = Floor { day: Day.new(shoppers.stream(@forecast, @day_number), @plan) }
   @screen = :floor
 }

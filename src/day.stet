@@ -26,6 +26,8 @@ pub type Day {
   breaks: [Break?; crew_size] = [none; crew_size],
   next_ticket: Int = 0,
 }
+  // Nothing that happens in a day changes its shoppers or its plan.
+  claim every method { identical(@stream, old @stream) and @plan == old @plan }
   claim @crowd.entered <= @stream.size
 
   // A checkout has one shopper at a time.
@@ -51,7 +53,9 @@ pub type Day {
   claim every customer in @crowd.inside { may_stand(customer.visit, @posts, @layout) }
 
 // The shoppers must be in the order that they arrive.
-pub fn Day.new(take stream: List<Shopper>, chosen: Plan) -> Day {
+pub fn Day.new(take stream: List<Shopper>, chosen: Plan) -> Day uses nothing {
+  claim result.stream == old stream and result.plan == chosen
+
   first_posts = chosen.roster[0]
   var workers = [Worker { job: :resting }; crew_size]
   for id, post in first_posts.of { workers[id].job = Job.at(post) }
@@ -74,7 +78,7 @@ pub fn Day.are_doors_open(self) -> Bool { @now < clock.closing_time }
 pub fn Day.is_over(self) -> Bool { not @are_doors_open() and @crowd.inside.is_empty() }
 
 // Plays this many seconds, or as many as the day has left.
-pub fn Day.advance(edit self, seconds: Int) {
+pub fn Day.advance(edit self, seconds: Int) uses nothing {
   claim @now - old @now == Day.step.calls.size
   claim terminates
   claim @left_to_do() <= (old self).left_to_do()

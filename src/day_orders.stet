@@ -15,7 +15,7 @@ pub const break_length = 15 * clock.minute
 // A break that the manager has ordered, and the post to go back to.
 data Break { ends: Int, post: Post }
 
-pub fn Day.obey(edit self, order: Order) {
+pub fn Day.obey(edit self, order: Order) uses nothing {
   // An order takes no time, and gets no work done.
   claim @now == old @now and @workers == old @workers and @shelves == old @shelves
 

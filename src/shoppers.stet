@@ -54,12 +54,22 @@ pub fn name(id: Size) -> Text {
 
 // The shoppers in the order that they arrive. Each hour has its own random numbers, so changing one
 // hour of the forecast leaves the others' shoppers alone.
-pub fn stream(expected: Forecast, day_number: Int) -> List<Shopper> {
+pub fn stream(expected: Forecast, day_number: Int) -> List<Shopper> uses nothing {
+  claim result.size == expected.customers()
+  claim every i in 1..result.size { result[i - 1].arrival <= result[i].arrival }
+  claim every shopper in result { 0 <= shopper.arrival < clock.closing_time }
+
   var all = List<Shopper>()
   for hour in 0..clock.open_hours {
+    invariant every shopper in all { 0 <= shopper.arrival < clock.closing_time }
+
     var rng = random.stream(day_number, hour)
     demand = expected.hours[hour]
-    for _ in 0..demand.customers { all.push(draw_shopper(edit rng, hour, demand)) }
+    for _ in 0..demand.customers {
+      invariant every shopper in all { 0 <= shopper.arrival < clock.closing_time }
+
+      all.push(draw_shopper(edit rng, hour, demand))
+    }
   }
 
   all.sort_by(shopper => shopper.arrival)
@@ -67,6 +77,8 @@ pub fn stream(expected: Forecast, day_number: Int) -> List<Shopper> {
 }
 
 fn draw_shopper(edit rng: Rng, hour: Hour, demand: Demand) -> Shopper {
+  claim hour * clock.hour <= result.arrival < (hour + 1) * clock.hour
+
   arrival = hour * clock.hour + rng.below(clock.hour)
   items = draw_basket_size(edit rng, demand.basket)
   var wants: [Size; aisle_count] = [0; aisle_count]

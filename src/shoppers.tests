@@ -32,3 +32,35 @@ test "changing one hour leaves the other hours' shoppers alone" {
     expect (in_hour(before, hour) == in_hour(after, hour)) == (hour != 3)
   }
 }
+
+const crowded = Forecast { hours: [Demand { customers: 999, basket: 20 }; 12] }
+
+test "patience is 3 to 12 minutes, and 10 seconds for each item" {
+  base = stream(crowded, 1).map(shopper => shopper.habits.patience - 10 * shopper.wants.sum())
+  expect base.min() == 3 * minute and base.max() == 12 * minute
+}
+
+test "55% will use a self-checkout, and each aisle gets its share of the items" {
+  all = stream(crowded, 1)
+  expect 540 <= 1000 * all.count(shopper => shopper.habits.uses_kiosks) / all.size <= 560
+  items = all.sum(shopper => shopper.wants.sum())
+  for aisle in Aisle.all {
+    wanted = all.sum(shopper => shopper.wants[Int(aisle)])
+    expect (1000 * wanted / items - 10 * aisle.share).abs() <= 4
+  }
+}
+
+test "each kind of checkout has its own troubles, which take as long as their table says" {
+  all = stream(crowded, 1)
+  for trouble in Trouble.all {
+    is_at_register = trouble is :price_check | :coupons | :card_declined
+    for station in [Station.register(0), Station.kiosk(0)] {
+      lengths = all
+        .filter_map(shopper => shopper.luck.at(station))
+        .filter(delay => delay.trouble == trouble)
+        .map(delay => delay.seconds)
+      expect lengths.is_empty() == (is_at_register != (station is :register(_)))
+      expect lengths.all(seconds => trouble.shortest <= seconds <= trouble.longest)
+    }
+  }
+}
