@@ -46,6 +46,16 @@ test "a self-checkout shows its call, and shoppers with no line or no patience s
   expect screen.contains(" 8:16 Maya A. left 7 items")
 }
 
+test "an empty shelf, a tired worker and those who found nothing show, and the served don't" {
+  today = day_of([ready_at(10_000, 600), ready_at(10_001, 5)], one_register)
+  early = screen_at(today, 9000)
+  expect not early.contains("EMPTY") and not early.contains("tired")
+  late = screen_at(today, 13_000)
+  expect late.contains("EMPTY") and late.count("tired") == 1
+  expect late.contains("10:46 Omar H. found nothing")
+  expect late.contains("1 served") and not late.contains("Maya A.")
+}
+
 test "a line that's too long for the screen ends with a count of the rest" {
   screen = screen_at(day_of(List.filled(40, ready_at(1000, 9)), one_register), 1001)
   expect screen.contains("──" + "  9".repeat(11) + " +28")

@@ -40,6 +40,7 @@ pub fn Report.of(played: Day) -> Report {
     sums_up(waits, left.filter(gone => hour_of(gone) == hour))
   }
 
+  claim result.switches == left.sum(gone => gone.visit.switches)
   claim result.shelves == played.shelves
   claim lists_longest(result.longest, left)
 

@@ -1,5 +1,7 @@
+import ./day { Day }
 import ./desk { after_typing, down, screen_after, up, watching }
 import ./sample { day_of, one_register, ready_at, with_price_check }
+import ./shoppers { Shopper }
 
 test "the report comes when the last shopper has left" {
   var watched = after_typing("r+++")
@@ -64,4 +66,43 @@ test "the first look that README.md describes" {
   runs = after_typing("rzpmrz").app.runs
   expect runs.map(run => (run.tally.entered, run.tally.gone_without_buying))
     == [(1130, 146), (1130, 141)]
+}
+
+// Each line of the screen, with single spaces between its words.
+fn rows_of(screen: Str) -> List<Text> { screen.lines().map(line => line.words().list().join(" ")) }
+
+// Two wait behind a price check, and one of them gives up. Later the bakery and the pantry run out,
+// and two find nothing. Only the bakery is restocked in time.
+fn troubled_day() -> Day {
+  var hasty = ready_at(1002, 3)
+  hasty.habits.patience = 120
+  all = [with_price_check(ready_at(1000, 10), 200), ready_at(1001, 2), hasty]
+  baker = Shopper { ..ready_at(6000, 183), wants: [0, 183, 0, 0, 0, 0] }
+  late = [ready_at(40_000, 590), ready_at(40_001, 5), ready_at(40_002, 6)]
+  chosen = Layout { express_lanes: 1, express_limit: 15, kiosks: 0 }
+  day_of(
+    all.sorted_by(one => one.arrival) + [baker] + late,
+    ["1", "bbbbbbsb", "b", "b", "b"],
+    chosen,
+  )
+}
+
+test "each figure of the report is in its place" {
+  var watched = watching(troubled_day())
+  rows = rows_of(watched.press("mmz"))
+  expect rows[1] == "7 entered = 0 inside + 4 served + 3 gone without buying"
+  expect rows[2] == "1 abandoned a cart, 2 found nothing to buy, 0 switches of line"
+  expect rows[4] == "4m20s Iris O. bought 2 items at 8:21 first for missed at end"
+  expect rows[5] == "2m00s Omar H. left 3 items at 8:18 Bakery 9:40 83 min 3 100%"
+  expect rows[6] == "Pantry 19:06 53 min 16 empty"
+  expect rows[11] == "Hour 8h 9h 10h 11h 12h 13h 14h 15h 16h 17h 18h 19h"
+  expect rows[12] == "Wait 2:06 0:00 0:00"
+  expect rows[13] == "Gave up 1 0 0 0 0 0 0 0 0 0 0 0"
+  expect rows[16] == "1 separate, 1 ≤15, 0 self 2 4 3 1m16s 4m20s 19"
+}
+
+test "an earlier run shows its own figures" {
+  first = screen_after("rz").lines()[1..14].join("\n")
+  expect not screen_after("rzpmrz").contains(first)
+  expect screen_after("rzpmrz{up}").contains(first)
 }
