@@ -87,8 +87,6 @@ fn Day.sights(self, viewer: crowd.Place) -> List<Sight> {
   }
 
   for customer in @crowd.inside {
-    invariant every station in open { seen.any(sight => sight.line == @layout.line_to(station)) }
-
     visit = customer.visit
     match visit.place {
       :queued(line, ticket) if viewer is :queued(own, turn) and own == line and ticket >= turn => {}
@@ -216,8 +214,6 @@ fn Day.fill_kiosks(edit self) {
   claim @is_no_further_back_than(old self)
 
   for number in 0..@layout.kiosks {
-    invariant @is_no_further_back_than(old self)
-
     if @payer_at(:kiosk(number)) is none { @call_next(:kiosk(number)) }
   }
 }

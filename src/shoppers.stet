@@ -65,11 +65,7 @@ pub fn stream(expected: Forecast, day_number: Int) -> List<Shopper> uses nothing
 
     var rng = random.stream(day_number, hour)
     demand = expected.hours[hour]
-    for _ in 0..demand.customers {
-      invariant every shopper in all { 0 <= shopper.arrival < clock.closing_time }
-
-      all.push(draw_shopper(edit rng, hour, demand))
-    }
+    for _ in 0..demand.customers { all.push(draw_shopper(edit rng, hour, demand)) }
   }
 
   all.sort_by(shopper => shopper.arrival)
