@@ -135,7 +135,7 @@ pub fn Crowd.enter(edit self, visit: Visit) {
 pub fn Crowd.update(edit self, at: Size, visit: Visit) {
   require at < @inside.size
 
-  claim @entered == old @entered and @departed == old @departed
+  claim @is_same_but_for(at, old self) and @inside[at].visit == visit
 
   @inside[at].visit = visit
 }
@@ -147,6 +147,7 @@ pub fn Crowd.leave(edit self, at: Size, outcome: Outcome, time: Int) {
   claim @entered == old @entered
   claim @departed
     == old @departed + [Departure { id: leaver.id, visit: leaver.visit, outcome, time }]
+  claim every station: Station { @payers_at(station) <= (old self).payers_at(station) }
 
   customer = @inside.remove(at)
   @departed.push(Departure { id: customer.id, visit: customer.visit, outcome, time })

@@ -80,6 +80,8 @@ pub fn Day.is_over(self) -> Bool { not @are_doors_open() and @crowd.inside.is_em
 // Plays this many seconds, or as many as the day has left.
 pub fn Day.advance(edit self, seconds: Int) uses nothing {
   claim @now - old @now == Day.step.calls.size
+
+  // Playing on brings the end nearer, at any speed (day_ending.stet).
   claim terminates
   claim @left_to_do() <= (old self).left_to_do()
   claim if seconds > 0 and not (old self).is_over() { @left_to_do() < (old self).left_to_do() }

@@ -61,7 +61,7 @@ spec fn Day.has_moved_on_from(self, before: Day) -> Bool {
   @left_for_shoppers() < before.left_for_shoppers()
 }
 
-// Either that, or nobody has left and the first shopper is just as they were.
+// The day has moved on, or else nobody has left and the first shopper is just as they were.
 spec fn Day.is_no_further_back_than(self, before: Day) -> Bool {
   @has_moved_on_from(before)
     or (@crowd.departed.size == before.crowd.departed.size

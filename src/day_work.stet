@@ -11,7 +11,6 @@ fn Day.work(edit self, id: WorkerId) {
   // In one turn, a worker runs a register, helps a self-checkout or restocks, and never two of
   // them.
   claim Day.run_register.calls.size + Day.help.calls.size + Day.stock.calls.size <= 1
-
   claim Day.scan.calls.size + Day.sorted_out.calls.size + Shelf.add_case.calls.size <= 1
   claim every other in 0..crew_size { other == id or @workers[other] == (old @workers)[other] }
 
@@ -27,7 +26,7 @@ fn Day.work(edit self, id: WorkerId) {
     effort == done + (old @workers)[id].pace()
   }
 
-  // Whoever needs this worker is moved on.
+  // For day_ending.stet: the first shopper is moved on, if it's this worker that they need.
   claim @is_no_further_back_than(old self)
   claim if (old @crowd).inside.first() is some(first)
       and needed_job(first.visit) == (old @workers)[id].job {
