@@ -9,11 +9,12 @@
 ## Rules that must always hold
 1. Everyone who entered is counted exactly once: still inside, served, or gone without buying.
 2. A worker does one job at a time, and a register has one cashier and one shopper at a time.
-3. Shoppers choose a line by what they can see. A delay that hasn't begun changes nobody's choice.
+3. Shoppers choose a line by what they can see. A delay that hasn't begun changes nobody's choice,
+   and nor does how long a stall will last, before it ends.
 4. Every plan meets the same shoppers, and the same plan gives the same day.
 5. An express lane never starts on a basket that's over its limit.
 6. Nobody takes what isn't on the shelf, and no shelf holds more than it has room for.
-7. The day always ends, whatever the plan, and its report tells what really happened.
+7. The day always ends, whatever the plan and the orders, and its report tells what really happened.
 
 ## Other rules
 - An hour has 0 to 999 customers, and exactly that many come. Its typical basket, from 1 to 99 items,

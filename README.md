@@ -22,27 +22,52 @@ For a first look, press `r` and `z`: the plan that you inherit loses 146 of 1,13
 `p`, `m`, `r` and `z`, and a merged line saves only five of them. The rest is up to the roster.
 
 ## What's proved
+**Shoppers**
 - Everyone who entered is counted exactly once, and the counts of those inside, served and gone
-  without buying add up to those who entered. That they leave for the right reason is only tested.
-- No register is given to two workers, in a roster or by an order.
-- In one turn, a worker runs a register, helps a self-checkout or restocks, and never two of them.
-  That each gets one turn a second, and that a relief waits for the register, is only tested.
+  without buying add up to those who entered.
+- A day's shoppers depend only on the forecast and the day's number. There are as many as were
+  forecast, and no order or passing second changes them or the plan. Their baskets, patience and
+  luck, how many come in each hour and that each is let in on time are only tested.
 - Of the lines in sight that a shopper would use, they join the one that they guess is quickest, and
-  never pick an express lane with too many items. They switch only to one that they guess is quicker.
-  The guess itself, which lines they would use and what's in sight are only tested.
-- A shopper gets what they want from a shelf or what's left, whichever is less, and no shelf holds
-  more than it has room for.
-- The list of longest waits is in order, and leaves out nobody who waited longer than someone on it.
-  Timing the waits is only tested.
+  they switch only to one that they guess is quicker. The open lines are in sight, and no others.
+  What they see of a line, the guess itself and which lines they would use are only tested.
+- A delay leaves no trace until half of the basket is scanned, and then only its kind and the time
+  that it began. Its length decides nothing but the second in which it ends. No other code can look
+  a delay up. That nobody reacts to a shopper who's still to come is only tested.
+- In a shopper's turn, their wait grows by a second if they're waiting, and not otherwise, and they
+  give up exactly when they're waiting with no patience left. That each gets one turn a second, and
+  that the right reason for leaving is recorded, is only tested.
+
+**Workers and checkouts**
+- Each worker gets one turn a second. In it they run a register, help a self-checkout or restock,
+  and never two of them. That they go where they're sent, and how fast they work, is only tested.
+- No register is given to two workers, two never stand at one, and nobody pays at one that has no
+  cashier. A checkout has one shopper at a time, and a self-checkout has at most one helper.
+- Nobody stands in a closed line, or in an express lane with too many items, and whoever is called
+  to an express lane is within its limit. Which lanes are express is only tested.
+- A shopper gets what they want from a shelf or what's left, whichever is less. No shelf holds more
+  than it has room for, and a case that has been fetched always fits.
+
+**The day and its report**
+- No day goes on for ever, whatever its shoppers, its plan and the orders that are given. The proof
+  doesn't say how long a day takes, or rule out that it stops with a panic. Those are only tested.
+- The report's counts and mean waits are those of the shoppers who left, for the day and for each
+  hour, and the means leave out those who found nothing. Its shelves are the day's own. How long a
+  shelf stood empty is only tested.
+- The longest waits are six different shoppers, or all who waited if they're fewer. They're in
+  order, and leave out nobody who waited longer than someone on the list.
 
 ## What's only tested
-Whole days with random plans and orders are checked second by second: a checkout has one shopper at
-a time, a register works only with one cashier at it, an express lane never starts on a large basket,
-and no stock appears or vanishes. Other tests show that every day ends, that a plan always gives the
-same day, and that a delay changes nothing before it begins. The screens and keys are tested too, and
-test/run.stet runs the largest forecast through the built program.
+- Whole days with random plans and orders are watched second by second. No stock appears or
+  vanishes, each second of waiting is counted, and a plan gives the same day at any speed.
+- Days are played beside twins in which every stall lasts longer, or in which no more delays or
+  shoppers are to come. The two must be alike until a stall ends or begins, or someone arrives.
+- What shoppers see of the lines is compared with a plain version.
+- The timings in NOTES.md, the orders, the keys and what the screens show have examples, and
+  test/run.stet runs the largest forecast through the built program.
 
-That a case fits on its shelf is checked each time that one is shelved.
+Some things are checked as the program runs, and would panic: that every shopper wants something,
+that a stall has a delay behind it, and that no counter overflows.
 
 ## The code
 | In src/ | What it has |
@@ -50,7 +75,9 @@ That a case fits on its shelf is checked each time that one is shelved.
 | forecast, shoppers | What she expects, and the stream of shoppers that's drawn from it |
 | layout, posts, plan | The lines, the workers' posts and the roster |
 | crowd, choice, shelves, worker | Who's inside, how they pick a line, the stock and the jobs |
-| day and its parts | One second in the shop, and the manager's orders |
+| day and its parts | One second in the shop, the manager's orders, and why a day ends |
 | report | What a day came to |
 | app, view and the screens | The interface |
-| rules.tests | The whole-day checks |
+| rules.tests, random_days.tests | The whole-day checks, and the days that they play |
+
+proofs/found/ keeps the proofs that took a long search. `stet prove` writes it, and it's committed.
