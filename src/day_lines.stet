@@ -123,6 +123,13 @@ fn Day.join_best_line(edit self, at: Size) {
   claim @crowd.is_lined_up_from(old @crowd) and @crowd.is_same_but_for(at, old @crowd)
   claim never uses Luck.at
 
+  // They end up in the line that they chose.
+  spec was = (old @crowd).inside[at].visit
+  claim match choice.best_line((old self).sights(was.place), chooser(was)) {
+    some(best) => @crowd.inside[at].visit.place is :queued(joined, _) and joined == best.line
+    none => @crowd == old @crowd
+  }
+
   visit = @crowd.inside[at].visit
   if choice.best_line(@sights(visit.place), chooser(visit)) is some(best) { @join(at, best.line) }
 }
@@ -134,6 +141,16 @@ fn Day.consider_switching(edit self, at: Size, line: Line) {
 
   claim @crowd.is_lined_up_from(old @crowd) and @crowd.is_same_but_for(at, old @crowd)
   claim never uses Luck.at
+
+  // They stay put, or move to a line that looks quicker than what's ahead of them.
+  spec was = (old @crowd).inside[at].visit
+  spec seen = (old self).sights(was.place)
+  claim @crowd == old @crowd
+    or (@crowd.inside[at].visit.place is :queued(moved_to, _) and any other in seen {
+      other.line == moved_to
+        and choice.guess_seconds(other, chooser(was))
+          < choice.guess_seconds(seen[position_of(seen, line)], chooser(was))
+    })
 
   visit = @crowd.inside[at].visit
   var others = @sights(visit.place)

@@ -102,6 +102,12 @@ fn Day.finish_aisle(edit self, at: Size, aisle: Aisle) -> crowd.Outcome? {
 
   claim @has_moved_only(at, old self)
 
+  // They get what they want from this shelf or what's left, whichever is less.
+  spec was = (old @crowd).inside[at]
+  spec found = min((old @stream)[was.id].wants[Int(aisle)], (old @shelves)[Int(aisle)].stock)
+  claim @crowd.inside[at].visit.items == was.visit.items + found
+  claim @shelves[Int(aisle)].stock == (old @shelves)[Int(aisle)].stock - found
+
   shopper = @stream[@crowd.inside[at].id]
   var visit = copy @crowd.inside[at].visit
   visit.items += @shelves[Int(aisle)].pick(shopper.wants[Int(aisle)], @now)

@@ -121,6 +121,13 @@ fn Day.help(edit self, id: WorkerId, number: Kiosk) {
 
   checkout = @sorted_out(at)
   set_checkout(edit @crowd, at, checkout)
+
+  // And so do these.
+  prove @crowd.helped_at(number) == Int(checkout.stall is not none)
+  prove every other: Kiosk {
+    other == number or @crowd.helped_at(other) == (old @crowd).helped_at(other)
+  }
+
   @workers[id].job = if checkout.stall is none { :attending } else { :helping(number) }
 }
 
