@@ -70,6 +70,17 @@ test "with no register open, a shopper waits for one until their patience runs o
   expect today.exits() == [(4, 100, 1701), (2, 230, 1870)]
 }
 
+test "shoppers who are left with no line keep their order until one opens" {
+  all = [ready_at(1000, 40), ready_at(1001, 2), ready_at(1002, 20), ready_at(1013, 9)]
+  var today = day_of(all, ["1", "s", "b", "b", "b"])
+  play_until(edit today, 1010)
+  today.obey(:take_break(0))
+  play_until(edit today, 1020)
+  today.obey(:toggle_register(0))
+  today.step()
+  expect today.standing_in(:lane(0)).map(visit => visit.items) == [2, 20, 9]
+}
+
 test "a shopper who finds nothing leaves without lining up" {
   var today = day_of([ready_at(10_000, 600), ready_at(10_001, 5)], one_register)
   play_until(edit today, 10_002)

@@ -46,6 +46,11 @@ test "a self-checkout shows its call, and shoppers with no line or no patience s
   expect screen.contains(" 8:16 Maya A. left 7 items")
 }
 
+test "shoppers with no line are shown in the order that they lined up" {
+  all = [ready_at(1000, 2), ready_at(1001, 20), ready_at(1002, 9)]
+  expect screen_at(day_of(all, ["b"; 5]), 1003).contains("these shoppers:      2 20  9")
+}
+
 test "an empty shelf, a tired worker and those who found nothing show, and the served don't" {
   today = day_of([ready_at(10_000, 600), ready_at(10_001, 5)], one_register)
   early = screen_at(today, 9000)
