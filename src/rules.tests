@@ -1,9 +1,9 @@
 // Plays whole days with generated plans and orders, and watches the rules in NOTES.md from outside.
 import random
 import ./clock { closing_time }
-import ./crowd { Checkout }
+import ./crowd { Checkout, Visit }
 import ./day { Day }
-import ./layout { Station }
+import ./layout { Line, Station }
 import ./plan
 import ./posts
 import ./random_days { any_order, plan_from, stream_from }
@@ -116,6 +116,81 @@ test "the rules hold in every second of a day with a meddling manager" {
   }
 
   check_ending(today, all)
+}
+
+// For each shopper who has lined up, the number of the order or second in which they took their
+// latest place. Losing a line isn't taking a place.
+data Turns { taken: Map<Int, Int> = Map(), changes_seen: Int = 0, pairs_checked: Int = 0 }
+
+// Those who had to find a new line between these two days must have kept their order.
+fn Turns.check(edit self, before: Day, after: Day) {
+  var rehomed = List<(Line, Int, Int)>()
+  @changes_seen += 1
+  for customer in after.crowd.inside {
+    visit = customer.visit
+    was = before.crowd.inside.first_where(other => other.id == customer.id)?.visit else continue
+    if was.place is :browsing(_, _) or visit.switches > was.switches {
+      @taken[customer.id] = @changes_seen
+    } else if visit.place is :queued(line, ticket) and visit.place != was.place {
+      rehomed.push((line, ticket, @taken[customer.id]))
+      @taken[customer.id] = @changes_seen
+    }
+  }
+
+  for (line, ticket, turn) in rehomed {
+    for (other_line, other_ticket, other_turn) in rehomed {
+      if other_line != line or other_turn <= turn { continue }
+      expect ticket < other_ticket
+      @pairs_checked += 1
+    }
+  }
+}
+
+fn has_line_for(played: Day, visit: Visit) -> Bool {
+  played.open_stations().any(station => match station {
+    :register(number) =>
+      number < 4 - played.layout.express_lanes or visit.items <= played.layout.express_limit
+    :kiosk(_) => visit.habits.uses_kiosks
+  })
+}
+
+// Plays a day with many orders, and calls `check` with the day before and after each order and each
+// second.
+fn watch_changes(seed: u8, check: fn(Day, Day)) {
+  var rng = random.stream(seed, 200), today = Day.new(stream_from(seed), plan_from(seed))
+  while not today.is_over() {
+    before = copy today
+    if rng.below(60) == 0 {
+      today.obey(any_order(edit rng)) catch day.Refusal(_) {}
+    } else {
+      today.advance(1)
+    }
+
+    check(before, today)
+  }
+}
+
+test "whoever has to find a new line stays ahead of those who lost a later place" {
+  set_time_limit(120s)
+  var turns = Turns {}
+  watch_changes(u8(each(0..4) * 41), (before, after) => turns.check(before, after))
+  expect turns.pairs_checked >= 100
+}
+
+test "nobody is without a line while one that they'd use is open, so no newcomer gets there first" {
+  set_time_limit(120s)
+  var times_stranded = 0
+  watch_changes(
+    u8(each(0..4) * 41),
+    (_, after) => for customer in after.crowd.inside {
+      if customer.visit.place is :stranded {
+        expect not has_line_for(after, customer.visit)
+        times_stranded += 1
+      }
+    },
+  )
+
+  expect times_stranded >= 100
 }
 
 test "any plan meets all the shoppers, is followed, and gives the same day at any speed" {
