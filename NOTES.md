@@ -36,7 +36,7 @@
 - With nobody posted at the self-checkouts, one restocker answers a call after a minute.
 - The express lanes are register 4, or 3 and 4. They're never part of the merged line.
 - When a line closes, or no longer takes a basket, its shoppers choose again in the order that they
-  lined up.
+  lined up. Those who find no line keep that order, and choose as soon as one opens.
 - An order on the floor stands until the roster next moves that worker, and doesn't change the plan.
   A break that's ordered lasts 15 minutes, and then the worker goes back to the post that they left.
 - At 20:00 the doors close and no new case is begun, but those inside finish their shopping.

@@ -118,8 +118,7 @@ fn paint_line(edit frame: Frame, rows: [Int], waiting: [Visit]) {
 }
 
 fn paint_stranded(edit frame: Frame, row: Int, today: Day) {
-  stranded =
-    today.crowd.inside.map(customer => customer.visit).filter(visit => visit.place is :stranded)
+  stranded = today.standing_in(none)
   if stranded.is_empty() { return }
   frame.put(3, row, "No open line for these shoppers:", draw.bad)
   paint_baskets(edit frame, row, stranded)

@@ -38,11 +38,11 @@ pub spec fn Checkout.effort_left(self, items: Size) -> Int {
 
 pub type Place =
   | browsing(aisle: Aisle, until: Int)
-  | stranded                         // ready to pay, with no open line that they can use
+  | stranded(ticket: Int)            // ready to pay, with no open line that they can use
   | queued(line: Line, ticket: Int)  // the lowest ticket is at the front
   | paying(Checkout)
 
-pub spec fn Place.is_waiting_to_pay(self) -> Bool { self is :stranded | :queued(_, _) }
+pub spec fn Place.is_waiting_to_pay(self) -> Bool { self is :stranded(_) | :queued(_, _) }
 
 pub data Visit {
   place: Place,
@@ -170,7 +170,7 @@ pub fn Crowd.tally(self) -> Tally {
 
 test "a shopper is inside until they leave, and then is served or gone without buying" {
   var crowd = Crowd.new()
-  visit = Visit { place: :stranded, habits: Habits { patience: 60, uses_kiosks: false } }
+  visit = Visit { place: :stranded(0), habits: Habits { patience: 60, uses_kiosks: false } }
   for _ in 0..4 { crowd.enter(visit) }
   crowd.update(2, Visit { ..visit, items: 7 })
   crowd.leave(1, :gave_up, 10)

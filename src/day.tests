@@ -13,7 +13,7 @@ fn Day.find(self, items: Int) -> Text {
   customer = @crowd.inside.first_where(inside => inside.visit.items == items) else return "absent"
   match customer.visit.place {
     :browsing(_, _) => "browsing"
-    :stranded => "stranded"
+    :stranded(_) => "stranded"
     :queued(:lane(number), _) => "lane {number + 1}"
     :queued(:merged, _) => "merged line"
     :queued(:kiosks, _) => "kiosk line"
@@ -333,7 +333,7 @@ test "merging keeps people in the order that they lined up, and splitting shares
   var today = day_of(all, two_registers)
   play_until(edit today, 1019)
   today.obey(:rearrange(Layout { ..today.layout, is_merged: true }))
-  lined_up = today.queued().map(((at, line)) => (today.crowd.inside[at].visit.items, line))
+  lined_up = today.waiters().map(waiter => (today.crowd.inside[waiter.at].visit.items, waiter.line))
   expect lined_up == [(9, :merged), (7, :merged), (4, :merged), (2, :merged)]
   today.obey(:rearrange(sample.no_kiosks))
   expect [9, 7, 4, 2].map(items => today.find(items)) == ["lane 1", "lane 2", "lane 1", "lane 2"]

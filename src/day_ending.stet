@@ -26,7 +26,7 @@ spec fn Day.left_for(self, customer: Customer) -> (Int, Int, Int) {
   patience = max(visit.habits.patience - visit.waited, 0)
   match visit.place {
     :browsing(aisle, until) => (aisle_count + 1 - Int(aisle), 0, max(until - @now, 0))
-    :stranded | :queued(_, _) => (1, 0, patience)
+    :stranded(_) | :queued(_, _) => (1, 0, patience)
     :paying(checkout) =>
       (0, checkout.effort_left(visit.items), patience + @help_left(customer.id, checkout))
   }

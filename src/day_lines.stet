@@ -96,7 +96,7 @@ fn Day.sights(self, viewer: crowd.Place) -> List<Sight> {
         sight.baskets.push(checkout.unscanned(visit.items))
         if checkout.stall is some(stall) { sight.stalled_for += @now - stall.since }
       }
-      :paying(_) | :browsing(_, _) | :stranded => {}
+      :paying(_) | :browsing(_, _) | :stranded(_) => {}
     }
   }
 
@@ -171,59 +171,70 @@ fn Day.join(edit self, at: Size, line: Line) {
   @next_ticket += 1
 }
 
-// The positions in `crowd.inside` of those who are in a line, in the order that they joined.
-fn Day.queued(self) -> List<(Size, Line)> {
-  claim every entry in result { @is_waiting_to_pay(entry.0) }
+// Someone who's waiting to pay. `at` is their position in `crowd.inside`, and `line` is none if
+// they're stranded.
+data Waiter { at: Size, line: Line?, ticket: Int }
+
+// All who are waiting to pay, in the order that they lined up.
+fn Day.waiters(self) -> List<Waiter> {
+  claim every waiter in result { @is_waiting_to_pay(waiter.at) }
   claim every at, customer in @crowd.inside {
-    if customer.visit.place is :queued(line, _) { result.has((at, line)) }
+    if customer.visit.place is :queued(line, ticket) { result.has(Waiter { at, line, ticket }) }
   }
 
-  var found = List<(Int, Size, Line)>()
+  var found = List<Waiter>()
   for at, customer in @crowd.inside {
     invariant every done, earlier in @crowd.inside[..at] {
-      if earlier.visit.place is :queued(line, ticket) { found.has((ticket, done, line)) }
+      if earlier.visit.place is :queued(line, ticket) {
+        found.has(Waiter { at: done, line, ticket })
+      }
     }
 
-    if customer.visit.place is :queued(line, ticket) { found.push((ticket, at, line)) }
+    match customer.visit.place {
+      :queued(line, ticket) => found.push(Waiter { at, line, ticket })
+      :stranded(ticket) => found.push(Waiter { at, line: none, ticket })
+      :browsing(_, _) | :paying(_) => {}
+    }
   }
 
-  found.sort_by(entry => entry.0)
-  found.map(entry => (entry.1, entry.2))
+  found.sort_by(waiter => waiter.ticket)
+  found
 }
 
-// Those who are in this line, from its front.
-pub fn Day.standing_in(self, line: Line) -> List<Visit> {
-  @queued().filter(entry => entry.1 == line).map(entry => @crowd.inside[entry.0].visit)
+// Those who are in this line, or who have none, from the front.
+pub fn Day.standing_in(self, line: Line?) -> List<Visit> {
+  @waiters().filter(waiter => waiter.line == line).map(waiter => @crowd.inside[waiter.at].visit)
 }
 
-// The posts and the layout change only here. Those whose line has closed, or no longer takes their
-// basket, choose again in the order that they lined up.
+// The posts and the layout change only here. Those who have no line, or whose line has closed or no
+// longer takes their basket, choose again in the order that they lined up.
 fn Day.reform_lines(edit self, new_posts: Posts, new_layout: Layout) {
   claim @posts == new_posts and @layout == new_layout
   claim @crowd.is_lined_up_from(old @crowd)
 
   open = stations_open(new_posts, new_layout).map(station => new_layout.line_to(station))
-  turned_away = @queued().filter(((at, line)) => {
-    items = @crowd.inside[at].visit.items
+  choosing = @waiters().filter(waiter => {
+    line = waiter.line else return true
+    items = @crowd.inside[waiter.at].visit.items
     not open.has(line) or (new_layout.item_limit(line) is some(limit) and items > limit)
   })
 
   @posts = new_posts
   @layout = new_layout
-  for done, (at, _) in turned_away {
+  for done, waiter in choosing {
     invariant @crowd.is_lined_up_from(old @crowd)
     invariant every other, customer in @crowd.inside {
-      may_stand(customer.visit, @posts, @layout)
-        or turned_away[done..].any(entry => entry.0 == other)
+      may_stand(customer.visit, @posts, @layout) or choosing[done..].any(later => later.at == other)
     }
 
-    @crowd.update(at, Visit { ..@crowd.inside[at].visit, place: :stranded })
+    visit = @crowd.inside[waiter.at].visit
+    @crowd.update(waiter.at, Visit { ..visit, place: :stranded(waiter.ticket) })
   }
 
-  for (at, _) in turned_away {
+  for waiter in choosing {
     invariant @crowd.is_lined_up_from(old @crowd)
 
-    @join_best_line(at)
+    @join_best_line(waiter.at)
   }
 }
 

@@ -78,10 +78,7 @@ fn Day.move_shopper(edit self, at: Size) -> crowd.Outcome? {
 
   match @crowd.inside[at].visit.place {
     :browsing(aisle, until) => if @now >= until { @finish_aisle(at, aisle) } else { none }
-    :stranded => {
-      @join_best_line(at)
-      @wait(at)
-    }
+    :stranded(_) => @wait(at)  // It's up to `reform_lines`, where any line opens.
     :queued(line, _) => {
       if (@crowd.inside[at].visit.waited + 1) % glance_interval == 0 {
         @consider_switching(at, line)
@@ -111,10 +108,11 @@ fn Day.finish_aisle(edit self, at: Size, aisle: Aisle) -> crowd.Outcome? {
   shopper = @stream[@crowd.inside[at].id]
   var visit = copy @crowd.inside[at].visit
   visit.items += @shelves[Int(aisle)].pick(shopper.wants[Int(aisle)], @now)
-  visit.place = next_stop(shopper, Int(aisle) + 1, @now) else :stranded
+  visit.place = next_stop(shopper, Int(aisle) + 1, @now) else :stranded(@next_ticket)
   @crowd.update(at, visit)
   if visit.place is :browsing(_, _) { return none }
   if visit.items == 0 { return :found_nothing }
+  @next_ticket += 1
   @join_best_line(at)
   none
 }

@@ -62,7 +62,7 @@ fn check_second(before: Day, after: Day) {
     was = before.crowd.inside.first_where(other => other.id == customer.id)?.visit else continue
     is_waiting = match was.place {
       :browsing(_, _) => false
-      :stranded | :queued(_, _) => true
+      :stranded(_) | :queued(_, _) => true
       :paying(checkout) => checkout.station is :kiosk(_) and checkout.stall?.helped == 0
     }
 
@@ -183,7 +183,7 @@ test "nobody is without a line while one that they'd use is open, so no newcomer
   watch_changes(
     u8(each(0..4) * 41),
     (_, after) => for customer in after.crowd.inside {
-      if customer.visit.place is :stranded {
+      if customer.visit.place is :stranded(_) {
         expect not has_line_for(after, customer.visit)
         times_stranded += 1
       }
