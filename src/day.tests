@@ -220,6 +220,14 @@ test "a large shelf can be the emptiest, though a small one has fewer items" {
   expect today.stocker_of(:pantry) == 1
 }
 
+test "an empty shelf is restocked before one that's nearly empty" {
+  shopper = Shopper { ..ready_at(1000, 30), arrival: 0, wants: [713, 180, 0, 0, 0, 0] }
+  var today = day_of([shopper], ["1", "bbbbbbbbs", "b", "b", "b"])
+  play_until(edit today, 4 * clock.hour + 60)
+  expect today.shelves[..2].map(shelf => shelf.stock) == [7, 0]
+  expect today.stocker_of(:bakery) == 1
+}
+
 test "a shelf's time empty runs from its last item until closing, if nobody restocks it" {
   var today = day_of([ready_at(10_000, 610), ready_at(clock.closing_time + 60, 5)], one_register)
   today.advance(24 * clock.hour)
