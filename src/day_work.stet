@@ -52,10 +52,30 @@ fn Day.work(edit self, id: WorkerId) {
 // The emptiest aisle that has room for a case, and that nobody is fetching one for. No case is
 // begun after closing, or the report wouldn't show the shelves as the day left them.
 fn Day.neediest_aisle(self) -> Aisle? {
+  claim (result is not none) == (@are_doors_open() and Aisle.all.any(aisle => @needs_case(aisle)))
+  claim if result is some(chosen) { @needs_case(chosen) }
+
+  // No other shelf that needs a case has a smaller share of its stock left.
+  claim every other: Aisle {
+    if result is some(chosen) and @needs_case(other) {
+      @shelves[Int(chosen)].stock * @shelves[Int(other)].capacity
+        <= @shelves[Int(other)].stock * @shelves[Int(chosen)].capacity
+    }
+  }
+
+  // Nobody walks past an empty shelf to fill one that isn't.
+  claim every other: Aisle {
+    if result is some(chosen) and @needs_case(other) and @shelves[Int(other)].stock == 0 {
+      @shelves[Int(chosen)].stock == 0
+    }
+  }
+
   if not @are_doors_open() { return none }
-  Aisle.all
-    .filter(aisle => @shelves[Int(aisle)].has_room_for_case() and @stocker_of(aisle) is none)
-    .min_by(aisle => @shelves[Int(aisle)].percent_full())
+  Aisle.all.filter(aisle => @needs_case(aisle)).min_by(aisle => @shelves[Int(aisle)].percent_full())
+}
+
+fn Day.needs_case(self, aisle: Aisle) -> Bool {
+  @shelves[Int(aisle)].has_room_for_case() and @stocker_of(aisle) is none
 }
 
 pub fn Day.stocker_of(self, aisle: Aisle) -> WorkerId? {
