@@ -47,6 +47,8 @@ For a first look, press `r` and `z`: the plan that you inherit loses 146 of 1,13
   to an express lane is within its limit. Which lanes are express is only tested.
 - A shopper gets what they want from a shelf or what's left, whichever is less. No shelf holds more
   than it has room for, and a case that has been fetched always fits.
+- The aisle that's picked for a restocker is the emptiest that has room for a case and that nobody
+  is filling. That they then fill that aisle is only tested.
 
 **The day and its report**
 - No day goes on for ever, whatever its shoppers, its plan and the orders that are given. The proof

@@ -71,7 +71,17 @@ fn Day.neediest_aisle(self) -> Aisle? {
   }
 
   if not @are_doors_open() { return none }
-  Aisle.all.filter(aisle => @needs_case(aisle)).min_by(aisle => @shelves[Int(aisle)].percent_full())
+  var neediest: Aisle? = none
+  for aisle in Aisle.all {
+    if not @needs_case(aisle) { continue }
+    if neediest is some(best) and not @shelves[Int(aisle)].is_emptier_than(@shelves[Int(best)]) {
+      continue
+    }
+
+    neediest = aisle
+  }
+
+  neediest
 }
 
 fn Day.needs_case(self, aisle: Aisle) -> Bool {

@@ -54,6 +54,11 @@ pub fn Shelf.add_case(edit self) {
   @stock += case_size
 }
 
+// Compares the shares that are left exactly, where `percent_full` rounds them.
+pub fn Shelf.is_emptier_than(self, other: Shelf) -> Bool {
+  @stock * other.capacity < other.stock * @capacity
+}
+
 pub fn Shelf.percent_full(self) -> Int { @stock * 100 / @capacity }
 
 // Call this once for each second that the doors are open.
