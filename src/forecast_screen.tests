@@ -31,3 +31,8 @@ test "a number that's out of range is refused, and the reason shows until the ne
 test "a day with no customers can be drawn" {
   expect screen_after("0\r".repeat(12)).contains("Day          0")
 }
+
+test "a typical basket of 8.5 isn't taken for 85" {
+  expect demand_after("{right}8.5", 0).basket == 8
+  expect screen_after("{right}8.5").contains("Typical basket has to be a whole number.")
+}
