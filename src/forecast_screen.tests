@@ -36,3 +36,17 @@ test "a typical basket of 8.5 isn't taken for 85" {
   expect demand_after("{right}8.5", 0).basket == 8
   expect screen_after("{right}8.5").contains("Typical basket has to be a whole number.")
 }
+
+type Digit = Int where 0 <= it <= 9
+
+test "nothing after a point or a comma changes a number, and each such key says why" (
+  whole: forecast.BasketSize,
+  fraction: List<Digit>,
+) {
+  field = each(Field.all)
+  var watched = after_typing(if field is :basket { "{right}{whole}" } else { "{whole}" })
+  for key in ["{each('.', ',')}"] + fraction.first_items(4).map(digit => "{digit}") {
+    expect watched.press(key).contains("{field.title} has to be a whole number.")
+    expect watched.app.forecast.get(0, field) == whole
+  }
+}
