@@ -33,8 +33,14 @@ pub fn Floor.change_speed(edit self, steps: Int) {
   if speeds.get(current + steps) is some(next) { @speed = next }
 }
 
-// While `is_typing`, a digit adds to the number under the cursor. Otherwise it replaces it.
-pub data ForecastCursor { hour: Hour = 0, field: Field = :customers, is_typing: Bool = false }
+// What the next digit does to the number under the cursor.
+pub type NextDigit = replaces | extends | is_refused
+
+pub data ForecastCursor {
+  hour: Hour = 0,
+  field: Field = :customers,
+  next_digit: NextDigit = :replaces,
+}
 
 pub data RosterCursor { worker: WorkerId = 0, slot: Slot = 0 }
 
@@ -71,20 +77,31 @@ fn App.set_entry(edit self, value: Int) -> Bool {
 }
 
 pub fn App.type_digit(edit self, digit: Int) {
-  value = if @forecast_cursor.is_typing { @entry() * 10 + digit } else { digit }
-  if @set_entry(value) { @forecast_cursor.is_typing = true }
+  value = match @forecast_cursor.next_digit {
+    :replaces => digit
+    :extends => @entry() * 10 + digit
+    :is_refused => return @refuse_fraction()
+  }
+
+  if @set_entry(value) { @forecast_cursor.next_digit = :extends }
+}
+
+// The digits after a point are refused with it, or 8.5 would become 85.
+pub fn App.refuse_fraction(edit self) {
+  @notice = "{@forecast_cursor.field.title} has to be a whole number."
+  @forecast_cursor.next_digit = :is_refused
 }
 
 // Erasing the only digit leaves the lowest value, which the next digit replaces.
 pub fn App.erase_digit(edit self) {
   rest = @entry() / 10
   _ = @set_entry(if rest > 0 { rest } else { @forecast_cursor.field.lowest })
-  @forecast_cursor.is_typing = rest > 0
+  @forecast_cursor.next_digit = if rest > 0 { :extends } else { :replaces }
 }
 
 pub fn App.adjust_entry(edit self, change: Int) {
   _ = @set_entry(@entry() + change)
-  @forecast_cursor.is_typing = false
+  @forecast_cursor.next_digit = :replaces
 }
 
 pub fn App.move_in_roster(edit self, workers: Int, slots: Int) {

@@ -18,6 +18,7 @@ pub fn handle_keys(edit app: App) {
     if ui.is_pressed(:char(Char(u8(48 + digit)))) { app.type_digit(digit) }
   }
 
+  if ui.is_pressed(:char('.')) or ui.is_pressed(:char(',')) { app.refuse_fraction() }
   if ui.is_pressed(:backspace) { app.erase_digit() }
   if ui.is_pressed(:char('+')) or ui.is_pressed(:char('=')) { app.adjust_entry(1) }
   if ui.is_pressed(:char('-')) { app.adjust_entry(-1) }
