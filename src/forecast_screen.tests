@@ -50,3 +50,7 @@ test "nothing after a point or a comma changes a number, and each such key says 
     expect watched.app.forecast.get(0, field) == whole
   }
 }
+
+test "a number that's typed after a day has been run replaces the one from before" {
+  expect demand_after("90rzf60", 0).customers == 60
+}
