@@ -1,4 +1,4 @@
-import ./desk { after_typing, backspace, down, right, screen_after, up }
+import ./desk { Desk, after_typing, backspace, down, right, screen_after, up }
 import ./forecast { Demand }
 
 fn demand_after(keys: Str, hour: Hour) -> Demand { after_typing(keys).app.forecast.hours[hour] }
@@ -53,4 +53,22 @@ test "nothing after a point or a comma changes a number, and each such key says 
 
 test "a number that's typed after a day has been run replaces the one from before" {
   expect demand_after("90rzf60", 0).customers == 60
+}
+
+fn Desk.return_to_forecast(edit self) {
+  if @app.overlay is not none { _ = @press("\x1b") }
+  if @app.screen is :floor { _ = @press("z") }
+  if @app.screen is not :forecast { _ = @press("f") }
+}
+
+test "every key that isn't part of a number ends it" {
+  var watched = after_typing(each("9", "9."))
+  others = watched.session.active_events()
+    .filter(event => event is not :key(:char('0'..='9' | '.' | ',') | :backspace, _))
+  watched.session.send_event(others[each(0..others.size)])
+  _ = watched.screen()
+  watched.return_to_forecast()
+  _ = watched.press("12")
+  cursor = watched.app.forecast_cursor
+  expect watched.app.forecast.get(cursor.hour, cursor.field) == 12
 }
