@@ -20,6 +20,7 @@
 - An hour has 0 to 999 customers, and exactly that many come. Its typical basket, from 1 to 99 items,
   is the mean, and a basket can be up to three times that.
 - The forecast takes whole numbers. A point or a comma is refused, and so are the digits after it.
+  Any other key but Backspace ends a number, so that the next digit replaces it.
 - A shopper goes without buying by abandoning a cart, or by finding none of their items. What's in
   an abandoned cart doesn't go back on the shelf.
 - A wait is the time in lines, with no line to join, or at a self-checkout that's calling for help.

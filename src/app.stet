@@ -99,10 +99,9 @@ pub fn App.erase_digit(edit self) {
   @forecast_cursor.next_digit = if rest > 0 { :extends } else { :replaces }
 }
 
-pub fn App.adjust_entry(edit self, change: Int) {
-  _ = @set_entry(@entry() + change)
-  @forecast_cursor.next_digit = :replaces
-}
+pub fn App.end_number(edit self) { @forecast_cursor.next_digit = :replaces }
+
+pub fn App.adjust_entry(edit self, change: Int) { _ = @set_entry(@entry() + change) }
 
 pub fn App.move_in_roster(edit self, workers: Int, slots: Int) {
   @roster_cursor = RosterCursor {

@@ -9,6 +9,12 @@ import ./forecast { Field }
 const first_row = 5
 
 pub fn handle_keys(edit app: App) {
+  // Any key that isn't part of a number ends it, including those that leave this screen.
+  ui.intercept_keys(event => {
+    if event is not :key(:char('0'..='9' | '.' | ',') | :backspace, _) { app.end_number() }
+    false
+  })
+
   field = app.forecast_cursor.field
   if ui.is_pressed(:up) { app.move_in_forecast(-1, field) }
   if ui.is_pressed(:down) or ui.is_pressed(:enter) { app.move_in_forecast(1, field) }
