@@ -5,6 +5,17 @@
   five workers, and is open from 8:00 to 20:00. Should the manager be able to change those?
 - The brief doesn't ask for anything to be saved, so nothing is. Should a forecast and a plan
   outlast the program?
+- A worker who's back from an ordered break takes their register from anyone, even a cashier whom
+  the roster has since put there. In the inherited plan, reopen register 1 at 12:01 and give its
+  cashier a break at 12:20: Ana is off it from 12:35 to 17:30, and 18 more shoppers are lost. Should
+  the roster win instead?
+- An ordered break's 15 minutes include finishing with a shopper and the walk, which can leave under
+  12, and a move in the roster cuts it short. Should it always give 15 minutes of rest?
+- On the floor, each press of `e`, `l` or `k` takes effect at once, even while paused. So going from
+  two self-checkouts to three passes through none, and sends their line to the registers. Should
+  only the last of several presses count?
+- `n` moves to the next day's shoppers with no way back, and `u` replaces a plan that hasn't been
+  run without asking. Should either be possible to undo?
 
 ## Rules that must always hold
 1. Everyone who entered is counted exactly once: still inside, served, or gone without buying.
@@ -40,9 +51,11 @@
 - When a line closes, or no longer takes a basket, its shoppers choose again in the order that they
   lined up. Those who find no line keep that order, and choose as soon as one opens.
 - An order on the floor stands until the roster next moves that worker, and doesn't change the plan.
-  A break that's ordered lasts 15 minutes, and then the worker goes back to the post that they left.
+  A break ends 15 minutes after it's ordered, and then the worker goes back to the post that they
+  left. Another order or a move in the roster ends it sooner.
 - At 20:00 the doors close and no new case is begun, but those inside finish their shopping.
 - A shelf's time empty is counted only while the doors are open. The report's hourly waits are means,
   by the hour in which shoppers left, and leave out those who found nothing.
+- A shopper has the same name in every run, but names repeat after 598 shoppers.
 - The table of runs starts again when a day ends with another forecast or day number. A day that's
   stopped early has no report.

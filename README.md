@@ -30,10 +30,12 @@ For a first look, press `r` and `z`: the plan that you inherit loses 146 of 1,13
   luck, how many come in each hour and that each is let in on time are only tested.
 - Of the lines in sight that a shopper would use, they join the one that they guess is quickest, and
   they switch only to one that they guess is quicker. The open lines are in sight, and no others.
-  What they see of a line, the guess itself and which lines they would use are only tested.
+  What they see of a line, the guess itself, which lines they would use and that they do switch are
+  only tested. So is the order in which a line forms and is served.
 - A delay leaves no trace until half of the basket is scanned, and then only its kind and the time
-  that it began. Its length decides nothing but the second in which it ends. No other code can look
-  a delay up. That nobody reacts to a shopper who's still to come is only tested.
+  that it began. Its length decides nothing but the second in which it ends. That's proved of the
+  only two functions that may look a delay up. That nothing finds out another way, and that nobody
+  reacts to a shopper who's still to come, is only tested.
 - In a shopper's turn, their wait grows by a second if they're waiting, and not otherwise, and they
   give up exactly when they're waiting with no patience left. That each gets one turn a second, and
   that the right reason for leaving is recorded, is only tested.
@@ -61,7 +63,8 @@ For a first look, press `r` and `z`: the plan that you inherit loses 146 of 1,13
 
 ## What's only tested
 - Whole days with random plans and orders are watched second by second. No stock appears or
-  vanishes, each second of waiting is counted, and a plan gives the same day at any speed.
+  vanishes, each second of waiting is counted, and a plan gives the same day at any speed. Those who
+  lose their line keep their order, and nobody is without a line while one that they'd use is open.
 - Days are played beside twins in which every stall lasts longer, or in which no more delays or
   shoppers are to come. The two must be alike until a stall ends or begins, or someone arrives.
 - What shoppers see of the lines is compared with a plain version.
