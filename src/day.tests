@@ -1,7 +1,8 @@
 import random
 import ./random_days { any_order, plan_from, stream_from }
 import ./sample {
-  day_of, needing_help, one_register, play_until, ready_at, two_registers, with_price_check,
+  day_of, needing_help, one_register, play_until, ready_at, two_registers, usual_day, wall_time,
+  with_price_check,
 }
 
 // Where the shopper with a basket of this size is, in a word or two.
@@ -305,6 +306,36 @@ test "after a break, a cashier takes their register back from whoever covered it
   expect today.workers[0].job == :resting and today.workers[1].job == :checking(0)
   play_until(edit today, break_length + 30)
   expect today.workers[0].job == :checking(0) and today.workers[1].job.post() == :shelves
+}
+
+test "Dev, back from a break, leaves register 1 to Ana, whom the roster has put there since" {
+  var today = usual_day()
+  play_until(edit today, wall_time(12, 1))
+  today.obey(:toggle_register(0))
+  expect today.posts.holder(:register(0)) == 3
+  play_until(edit today, wall_time(12, 20))
+  today.obey(:take_break(3))
+  play_until(edit today, wall_time(12, 30))
+  while today.now < wall_time(17, 0) {
+    expect today.posts.holder(:register(0)) == 0
+    if today.now == wall_time(12, 35) - 1 { expect today.posts.of[3] == :rest }
+    if today.now == wall_time(12, 35) { expect today.posts.of[3] == :shelves }
+    today.step()
+  }
+
+  today.advance(24 * clock.hour)
+  expect today.crowd.tally().served == 1000 and today.crowd.tally().gone_without_buying == 130
+}
+
+test "Ana, back from a break, takes register 1 from Cleo, who covered it" {
+  var today = usual_day()
+  play_until(edit today, wall_time(10, 0))
+  today.obey(:take_break(0))
+  today.obey(:toggle_register(0))
+  play_until(edit today, wall_time(10, 15) - 1)
+  expect today.posts.of[..3] == [:rest, :register(1), :register(0)]
+  today.step()
+  expect today.posts.of[..3] == [:register(0), :register(1), :shelves]
 }
 
 test "a break that's ordered lasts 15 minutes, unless the worker is given another post" {

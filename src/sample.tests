@@ -1,6 +1,7 @@
 // Made-up shoppers and plans for tests.
 import ./clock
 import ./day { Day }
+import ./forecast { Forecast }
 import ./layout { Layout }
 import ./plan { Plan }
 import ./shoppers { Delay, Habits, Luck, Shopper }
@@ -33,6 +34,16 @@ pub fn needing_help(shopper: Shopper, seconds: Int) -> Shopper {
 // The shoppers' ids follow the order in which they arrive.
 pub fn day_of(all: [Shopper], rows: [Str; 5], chosen: Layout = no_kiosks) -> Day {
   Day.new(all.sorted_by(shopper => shopper.arrival), Plan.of_rows(rows, chosen))
+}
+
+// The weekday forecast's first day, with the inherited roster.
+pub fn usual_day(chosen: Layout = Layout {}) -> Day {
+  Day.new(shoppers.stream(Forecast.weekday(), 1), Plan { ..Plan.usual(), layout: chosen })
+}
+
+// The time at which the clock on the wall shows this.
+pub fn wall_time(hour: Int, minute: Int) -> Int {
+  (hour - clock.opening_hour) * clock.hour + minute * clock.minute
 }
 
 pub fn play_until(edit played: Day, time: Int) { played.advance(time - played.now) }
