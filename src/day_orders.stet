@@ -59,9 +59,24 @@ fn Day.assign(edit self, edit new_posts: Posts, id: WorkerId, post: Post) {
   @breaks[id] = none
 }
 
+// The post that a worker has, or that they left for a break which is now over.
+spec fn Day.post_due(self, id: WorkerId) -> Post {
+  taken = @breaks[id] else return @posts.of[id]
+  if taken.ends <= @now { taken.post } else { :rest }
+}
+
 // Makes the moves that have come due, at the end of a break or by the roster.
 fn Day.follow_schedule(edit self) {
   claim @left_to_do() == (old self).left_to_do()
+
+  // Whoever has the register that the roster names them for keeps it, or gets it back if their own
+  // break has just ended, no matter who else comes back.
+  claim every id in 0..crew_size {
+    if @plan.roster[plan.slot_at(@now)].of[id] is :register(number)
+        and (old self).post_due(id) == :register(number) {
+      @posts.of[id] == :register(number)
+    }
+  }
 
   var new_posts = copy @posts
   for id in 0..crew_size {

@@ -193,6 +193,22 @@ test "nobody is without a line while one that they'd use is open, so no newcomer
   expect times_stranded >= 100
 }
 
+test "a cashier who's where the roster wants them is only ever moved by an order" {
+  set_time_limit(120s)
+  var kept = 0
+  watch_changes(u8(each(0..4) * 41), (before, after) => {
+    if after.orders_given > before.orders_given { return }
+    for id, rostered in after.plan.roster[plan.slot_at(after.now)].of {
+      if rostered is :register(_) and before.posts.of[id] == rostered {
+        expect after.posts.of[id] == rostered
+        kept += 1
+      }
+    }
+  })
+
+  expect kept >= 100
+}
+
 test "any plan meets all the shoppers, is followed, and gives the same day at any speed" {
   set_time_limit(120s)
   seed = u8(each(0..16) * 17)
