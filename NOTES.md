@@ -5,10 +5,6 @@
   five workers, and is open from 8:00 to 20:00. Should the manager be able to change those?
 - The brief doesn't ask for anything to be saved, so nothing is. Should a forecast and a plan
   outlast the program?
-- A worker who's back from an ordered break takes their register from anyone, even a cashier whom
-  the roster has since put there. In the inherited plan, reopen register 1 at 12:01 and give its
-  cashier a break at 12:20: Ana is off it from 12:35 to 17:30, and 18 more shoppers are lost. Should
-  the roster win instead?
 - An ordered break's 15 minutes include finishing with a shopper and the walk, which can leave under
   12, and a move in the roster cuts it short. Should it always give 15 minutes of rest?
 - On the floor, each press of `e`, `l` or `k` takes effect at once, even while paused. So going from
@@ -26,6 +22,8 @@
 5. An express lane never starts on a basket that's over its limit.
 6. Nobody takes what isn't on the shelf, and no shelf holds more than it has room for.
 7. The day always ends, whatever the plan and the orders, and its report tells what really happened.
+8. A worker who's back from a break never takes a register from the cashier whom the roster names
+   for it.
 
 ## Other rules
 - An hour has 0 to 999 customers, and exactly that many come. Its typical basket, from 1 to 99 items,
@@ -51,8 +49,10 @@
 - When a line closes, or no longer takes a basket, its shoppers choose again in the order that they
   lined up. Those who find no line keep that order, and choose as soon as one opens.
 - An order on the floor stands until the roster next moves that worker, and doesn't change the plan.
-  A break ends 15 minutes after it's ordered, and then the worker goes back to the post that they
-  left. Another order or a move in the roster ends it sooner.
+  A break ends 15 minutes after it's ordered, or sooner at another order or a move in the roster.
+- After those 15 minutes the worker goes back to the post that they left. But they go to restock if
+  it's a register that's now held by the worker whom the roster names for it in that half hour, even
+  one who's still walking there. After 20:00, the last half hour counts.
 - At 20:00 the doors close and no new case is begun, but those inside finish their shopping.
 - A shelf's time empty is counted only while the doors are open. The report's hourly waits are means,
   by the hour in which shoppers left, and leave out those who found nothing.

@@ -45,6 +45,9 @@ For a first look, press `r` and `z`: the plan that you inherit loses 146 of 1,13
   and never two of them. That they go where they're sent, and how fast they work, is only tested.
 - No register is given to two workers, two never stand at one, and nobody pays at one that has no
   cashier. A checkout has one shopper at a time, and a self-checkout has at most one helper.
+- When ordered breaks end, a cashier keeps the register that the roster names them for, or gets it
+  back if one of the breaks was theirs. Where the others then go, and that a new post ends a break,
+  is only tested.
 - Nobody stands in a closed line, or in an express lane with too many items, and whoever is called
   to an express lane is within its limit. Which lanes are express is only tested.
 - A shopper gets what they want from a shelf or what's left, whichever is less. No shelf holds more
@@ -65,6 +68,7 @@ For a first look, press `r` and `z`: the plan that you inherit loses 146 of 1,13
 - Whole days with random plans and orders are watched second by second. No stock appears or
   vanishes, each second of waiting is counted, and a plan gives the same day at any speed. Those who
   lose their line keep their order, and nobody is without a line while one that they'd use is open.
+  Only an order takes a cashier off the register that the roster names them for.
 - Days are played beside twins in which every stall lasts longer, or in which no more delays or
   shoppers are to come. The two must be alike until a stall ends or begins, or someone arrives.
 - What shoppers see of the lines is compared with a plain version.

@@ -338,6 +338,69 @@ test "Ana, back from a break, takes register 1 from Cleo, who covered it" {
   expect today.posts.of[..3] == [:register(0), :register(1), :shelves]
 }
 
+// Ben is sent to register 1 and at once given a break, which ends at this time. A late shopper
+// keeps the day going after closing.
+fn ben_due_back_at(time: Int, rows: [Str; 5]) -> Day {
+  var today = day_of([ready_at(clock.closing_time + 600, 50)], rows)
+  play_until(edit today, time - break_length)
+  today.obey(:send(1, :register(0)))
+  today.obey(:take_break(1))
+  today
+}
+
+test "a rostered cashier who's still walking to the register holds it" {
+  var today = ben_due_back_at(1810, ["b1", "s", "b", "b", "b"])
+  play_until(edit today, 1810)
+  expect today.workers[0].job is :walking(:register(0), _)
+  expect today.posts.of[..2] == [:register(0), :shelves]
+}
+
+test "a worker gets their register back if the rostered cashier doesn't have it" {
+  var today = ben_due_back_at(1000, ["1", "s", "s", "b", "b"])
+  today.obey(:send(0, :kiosks))
+  if each(false, true) { today.obey(:send(2, :register(0))) }
+  play_until(edit today, 1000)
+  expect today.posts.of[..3] == [:kiosks, :register(0), :shelves]
+}
+
+test "a break that ends on the half hour goes by the half hour that begins" {
+  var leaving = ben_due_back_at(1800, ["1b", "s", "b", "b", "b"])
+  leaving.obey(:send(0, :register(0)))
+  play_until(edit leaving, 1800)
+  expect leaving.posts.of[..2] == [:rest, :register(0)]
+
+  var coming = ben_due_back_at(1800, ["b1", "s", "b", "b", "b"])
+  play_until(edit coming, 1800)
+  expect coming.posts.of[..2] == [:register(0), :shelves]
+}
+
+test "a break that ends after closing goes by the last half hour" {
+  var today = ben_due_back_at(clock.closing_time + 300, ["b".repeat(23) + "1", "s", "b", "b", "b"])
+  today.obey(:send(0, :register(0)))
+  play_until(edit today, clock.closing_time + 300)
+  expect today.posts.of[..2] == [:register(0), :shelves]
+}
+
+test "the rostered cashier gets the register when her break ends together with her cover's" {
+  var today = day_of([], each(["1", "s", "b", "b", "b"], ["s", "1", "b", "b", "b"]))
+  rostered = today.posts
+  for _ in 0..2 {
+    today.obey(:take_break(today.posts.holder(:register(0)) else panic("it's open")))
+    today.obey(:toggle_register(0)) catch :nobody_free {}
+  }
+
+  play_until(edit today, break_length)
+  expect today.posts.of == rostered.of
+}
+
+test "a worker goes back to the self-checkouts beside the rostered attendant" {
+  var today = day_of([], ["h", "s", "b", "b", "b"])
+  today.obey(:send(1, :kiosks))
+  today.obey(:take_break(1))
+  play_until(edit today, break_length)
+  expect today.posts.of[..2] == [:kiosks, :kiosks]
+}
+
 test "a break that's ordered lasts 15 minutes, unless the worker is given another post" {
   var today = day_of([], ["1", "2", "3h", "b", "b"])
   play_until(edit today, 1000)

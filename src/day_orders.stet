@@ -59,10 +59,20 @@ fn Day.assign(edit self, edit new_posts: Posts, id: WorkerId, post: Post) {
   @breaks[id] = none
 }
 
-// The post that a worker has, or that they left for a break which is now over.
-spec fn Day.post_due(self, id: WorkerId) -> Post {
-  taken = @breaks[id] else return @posts.of[id]
-  if taken.ends <= @now { taken.post } else { :rest }
+// Whether this post is a register that's held by the worker whom the roster now names for it, even
+// if they're still walking there.
+fn Day.has_rostered_cashier(self, given: Posts, post: Post) -> Bool {
+  cashier = given.holder(post) else return false
+  post is :register(_) and @plan.roster[plan.slot_at(@now)].of[cashier] == post
+}
+
+// This worker has the register that the roster names them for, or left it for a break that's over.
+spec fn Day.is_due_at_register(self, id: WorkerId) -> Bool {
+  rostered = @plan.roster[plan.slot_at(@now)].of[id]
+  rostered is :register(_) and match @breaks[id] {
+    none => @posts.of[id] == rostered
+    some(taken) => @posts.of[id] is :rest and taken.ends <= @now and taken.post == rostered
+  }
 }
 
 // Makes the moves that have come due, at the end of a break or by the roster.
@@ -71,20 +81,32 @@ fn Day.follow_schedule(edit self) {
 
   // Whoever has the register that the roster names them for keeps it, or gets it back if their own
   // break has just ended, no matter who else comes back.
+  spec rostered = (old @plan).roster[plan.slot_at(old @now)]
   claim every id in 0..crew_size {
-    if @plan.roster[plan.slot_at(@now)].of[id] is :register(number)
-        and (old self).post_due(id) == :register(number) {
-      @posts.of[id] == :register(number)
-    }
+    if (old self).is_due_at_register(id) { @posts.of[id] == rostered.of[id] }
   }
 
   var new_posts = copy @posts
   for id in 0..crew_size {
-    if @breaks[id] is some(taken) and taken.ends <= @now { @assign(edit new_posts, id, taken.post) }
+    invariant every later in id..crew_size { @breaks[later] == (old @breaks)[later] }
+    invariant every other in 0..crew_size {
+      if (old self).is_due_at_register(other) and (other < id or (old @breaks)[other] is none) {
+        new_posts.of[other] == rostered.of[other]
+      }
+    }
+
+    if @breaks[id] is some(taken) and taken.ends <= @now {
+      post = if @has_rostered_cashier(new_posts, taken.post) { Post.shelves } else { taken.post }
+      @assign(edit new_posts, id, post)
+    }
   }
 
   if @are_doors_open() and @now % plan.slot_length == 0 {
     for id in 0..crew_size {
+      invariant every other in 0..crew_size {
+        if (old self).is_due_at_register(other) { new_posts.of[other] == rostered.of[other] }
+      }
+
       if @plan.move_at(plan.slot_at(@now), id) is some(post) { @assign(edit new_posts, id, post) }
     }
   }
