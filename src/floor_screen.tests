@@ -1,6 +1,8 @@
 import ./desk { after_typing, down, screen_after, up, watching }
 import ./layout { Layout }
-import ./sample { day_of, needing_help, one_register, play_until, ready_at, with_price_check }
+import ./sample {
+  day_of, needing_help, one_register, play_until, ready_at, usual_day, wall_time, with_price_check,
+}
 
 fn screen_at(take today: Day, time: Int) -> Text {
   play_until(edit today, time)
@@ -93,4 +95,13 @@ test "each of the layout's keys goes round its choices" {
     .contains("m merged line  e express at 4  l limit 15  k self-checkouts: 2")
   expect screen_after("reel").contains("e express at 3, 4  l limit 15  k self-checkouts: 3")
   expect screen_after("rmmeeellllllkkkk") == screen_after("r")
+}
+
+test "K opens a third self-checkout, and everyone keeps their place" {
+  var today = usual_day(Layout { kiosks: 2 })
+  play_until(edit today, wall_time(12, 21))
+  expect today.standing_in(:kiosks).size == 7
+  var watched = watching(today)
+  expect watched.press(" K").contains("self-checkouts: 3")
+  expect watched.app.floor?.day.crowd.inside == today.crowd.inside
 }

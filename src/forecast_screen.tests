@@ -72,3 +72,16 @@ test "every key that isn't part of a number ends it" {
   cursor = watched.app.forecast_cursor
   expect watched.app.forecast.get(cursor.hour, cursor.field) == 12
 }
+
+test "N goes back a day, to the same shoppers" {
+  var watched = Desk {}
+  expect watched.press("nnN").contains("Forecast for day 2")
+  expect watched.press("N").contains("Forecast for day 1")
+  expect watched.press("rz").contains("1,130 entered = 0 inside + 984 served + 146 gone")
+}
+
+test "on day 1, N changes nothing and says why" {
+  var watched = Desk {}
+  expect watched.press("N").contains("There's no day before day 1.")
+  expect App { ..watched.app, notice: "" } == App {}
+}

@@ -28,3 +28,9 @@ test "the day is run with the plan" {
 test "the plan can be drawn for a day with no customers" {
   expect screen_after("0\r".repeat(12) + "p").contains("Roster")
 }
+
+test "K, E and L go round their choices the other way" {
+  expect screen_after("pK").contains("self-checkouts: 0")
+  expect screen_after("pE").contains("express at 3, 4")
+  expect screen_after("pL").contains("limit 5 ") and screen_after("pLL").contains("limit 30")
+}
