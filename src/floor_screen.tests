@@ -105,3 +105,12 @@ test "K opens a third self-checkout, and everyone keeps their place" {
   expect watched.press(" K").contains("self-checkouts: 3")
   expect watched.app.floor?.day.crowd.inside == today.crowd.inside
 }
+
+test "one press gives a self-checkout more or fewer, and moves nobody while any stays on" {
+  (from, key, to) = each((1, "K", 2), (2, "K", 3), (3, "k", 2), (2, "k", 1))
+  var today = usual_day(Layout { kiosks: from })
+  while today.standing_in(:kiosks).size < 3 and not today.is_over() { today.advance(1) }
+  var watched = watching(today)
+  expect watched.press(key).contains("self-checkouts: {to}")
+  expect watched.app.floor?.day.crowd.inside == today.crowd.inside
+}

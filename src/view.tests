@@ -53,3 +53,19 @@ test "no keys break the program, or the count of shoppers" (choices: List<u8>) {
     )
   }
 }
+
+test "a capital undoes its layout key, and the key its capital, from every choice" {
+  key = each("e", "l", "k")
+  var watched = after_typing(each("p", "r") + key.repeat(each(0..6)))
+  before = watched.screen()
+  for (there, back) in [(key, key.upper_ascii()[..]), (key.upper_ascii()[..], key)] {
+    expect watched.press(there) != before
+    expect watched.press(back) == before
+  }
+}
+
+test "N undoes n on any day" (days: u8) {
+  var watched = after_typing("n".repeat(days % 20))
+  before = watched.screen()
+  expect watched.press("n") != before and watched.press("N") == before
+}
