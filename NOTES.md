@@ -7,11 +7,7 @@
   outlast the program?
 - An ordered break's 15 minutes include finishing with a shopper and the walk, which can leave under
   12, and a move in the roster cuts it short. Should it always give 15 minutes of rest?
-- On the floor, each press of `e`, `l` or `k` takes effect at once, even while paused. So going from
-  two self-checkouts to three passes through none, and sends their line to the registers. Should
-  only the last of several presses count?
-- `n` moves to the next day's shoppers with no way back, and `u` replaces a plan that hasn't been
-  run without asking. Should either be possible to undo?
+- `u` replaces a plan that hasn't been run without asking. Should it be possible to undo?
 
 ## Rules that must always hold
 1. Everyone who entered is counted exactly once: still inside, served, or gone without buying.
@@ -30,6 +26,7 @@
   is the mean, and a basket can be up to three times that.
 - The forecast takes whole numbers. A point or a comma is refused, and so are the digits after it.
   Any other key but Backspace ends a number, so that the next digit replaces it.
+- On day 1, `N` changes nothing, and says why.
 - A shopper goes without buying by abandoning a cart, or by finding none of their items. What's in
   an abandoned cart doesn't go back on the shelf.
 - A wait is the time in lines, with no line to join, or at a self-checkout that's calling for help.
@@ -46,6 +43,7 @@
   one sends its cashier to restock. Giving one to a second worker does the same to the first.
 - With nobody posted at the self-checkouts, one restocker answers a call after a minute.
 - The express lanes are register 4, or 3 and 4. They're never part of the merged line.
+- On the floor, each press of a layout key acts at once, even while paused.
 - When a line closes, or no longer takes a basket, its shoppers choose again in the order that they
   lined up. Those who find no line keep that order, and choose as soon as one opens.
 - An order on the floor stands until the roster next moves that worker, and doesn't change the plan.

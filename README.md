@@ -11,12 +11,16 @@ It needs a terminal of at least 80 by 24, and saves nothing.
 Each screen lists its keys at the bottom, and `?` explains the floor.
 
 1. **Forecast.** Type each hour's customers and typical basket, or keep the weekday that's there.
+   `n` goes on to the next day, which has other shoppers, and `N` goes back a day.
 2. **Plan** (`p`). Choose the lines, and give each of five workers a post for each half hour.
 3. **Floor** (`r`). Watch the day and step in. `1` to `4` open and close registers, `m` merges the
    lines and `e` makes express lanes. Pick a worker with the arrows, and send them to the shelves
    (`s`), to help at the self-checkouts (`h`) or on a break (`b`). `z` skips to the end.
 4. **Closing report.** See the longest waits and the shelves left empty. Then change the plan and
    rerun the day, and a table compares the runs.
+
+In the plan and on the floor, `e` goes round the express lanes, `l` their limit and `k` the number
+of self-checkouts. `E`, `L` and `K` go round the same choices the other way.
 
 For a first look, press `r` and `z`: the plan that you inherit loses 146 of 1,130 shoppers. Press
 `p`, `m`, `r` and `z`, and a merged line saves only five of them. The rest is up to the roster.

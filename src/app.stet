@@ -103,6 +103,10 @@ pub fn App.end_number(edit self) { @forecast_cursor.next_digit = :replaces }
 
 pub fn App.adjust_entry(edit self, change: Int) { _ = @set_entry(@entry() + change) }
 
+pub fn App.go_back_a_day(edit self) {
+  if @day_number > 1 { @day_number -= 1 } else { @notice = "There's no day before day 1." }
+}
+
 pub fn App.move_in_roster(edit self, workers: Int, slots: Int) {
   @roster_cursor = RosterCursor {
     worker: (@roster_cursor.worker + workers).floor_mod(posts.crew_size),

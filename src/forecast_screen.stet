@@ -29,6 +29,7 @@ pub fn handle_keys(edit app: App) {
   if ui.is_pressed(:char('+')) or ui.is_pressed(:char('=')) { app.adjust_entry(1) }
   if ui.is_pressed(:char('-')) { app.adjust_entry(-1) }
   if ui.is_pressed(:char('n')) { app.day_number += 1 }
+  if ui.is_pressed(:char('N')) { app.go_back_a_day() }
   if ui.is_pressed(:char('p')) { app.screen = :plan }
   if ui.is_pressed(:char('r')) { app.run_day() }
 }
@@ -49,7 +50,7 @@ pub fn paint(edit frame: Frame, app: App) {
     ("+ -", "adjust"),
     ("n", "next day, with other shoppers"),
   ])
-  draw.key_row(edit frame, 1, [("r", "run the day"), ("p", "plan")])
+  draw.key_row(edit frame, 1, [("N", "previous day"), ("r", "run the day"), ("p", "plan")])
 }
 
 fn paint_hour(edit frame: Frame, app: App, hour: Hour) {

@@ -19,6 +19,8 @@ const advice = [
   "Workers slow down after 3½ hours. A break from the floor lasts 15 minutes.",
   "An order on the floor stands until the roster next moves that worker.",
   "Every rerun meets the same shoppers, until you change the forecast.",
+  "On the floor and in the plan, E, L and K go the other way from e, l and k.",
+  "In the forecast, n goes on to the next day's shoppers, and N goes back a day.",
 ]
 
 pub fn paint(edit frame: Frame) {

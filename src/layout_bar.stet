@@ -6,29 +6,33 @@ import ./layout { Layout }
 
 const limit_step = 5
 
-// Returns the layout that a key asks for. Each key goes round its choices.
+// Returns the layout that a key asks for. Each key goes round its choices, and its capital goes the
+// other way.
 pub fn handle_keys(current: Layout) -> Layout? {
   if ui.is_pressed(:char('m')) {
     return Layout { ..current, is_merged: not current.is_merged }
   }
 
-  if ui.is_pressed(:char('e')) {
-    return Layout {
-      ..current,
-      express_lanes: (current.express_lanes + 1) % (layout.max_express_lanes + 1),
-    }
+  if step_from_keys('e', 'E') is some(step) {
+    lanes = (current.express_lanes + step).floor_mod(layout.max_express_lanes + 1)
+    return Layout { ..current, express_lanes: lanes }
   }
 
-  if ui.is_pressed(:char('l')) {
-    next = current.express_limit + limit_step
-    return Layout { ..current, express_limit: layout.ExpressLimit.of(next) else limit_step }
+  if step_from_keys('l', 'L') is some(step) {
+    next = current.express_limit + step * limit_step
+    other_end = if step > 0 { limit_step } else { layout.max_express_limit }
+    return Layout { ..current, express_limit: layout.ExpressLimit.of(next) else other_end }
   }
 
-  if ui.is_pressed(:char('k')) {
-    return Layout { ..current, kiosks: (current.kiosks - 1).floor_mod(layout.kiosk_count + 1) }
+  if step_from_keys('k', 'K') is some(step) {
+    return Layout { ..current, kiosks: (current.kiosks - step).floor_mod(layout.kiosk_count + 1) }
   }
 
   none
+}
+
+fn step_from_keys(forward: Char, back: Char) -> Int? {
+  if ui.is_pressed(:char(forward)) { 1 } else if ui.is_pressed(:char(back)) { -1 } else { none }
 }
 
 table express_text(lanes: layout.ExpressLanes) -> Str {

@@ -69,3 +69,9 @@ test "N undoes n on any day" (days: u8) {
   before = watched.screen()
   expect watched.press("n") != before and watched.press("N") == before
 }
+
+test "the help names the keys that go back, and has room for them" {
+  screen = desk.screen_after("?")
+  expect screen.contains("E, L and K go the other way from e, l and k.")
+  expect screen.contains("N goes back a day.") and screen.lines()[23] == " Esc back"
+}
