@@ -114,3 +114,21 @@ test "one press gives a self-checkout more or fewer, and moves nobody while any 
   expect watched.press(key).contains("self-checkouts: {to}")
   expect watched.app.floor?.day.crowd.inside == today.crowd.inside
 }
+
+fn staff_line(screen: Str, id: WorkerId) -> Text { screen.lines()[staff_row + 1 + id] }
+
+test "an order that's given while paused shows at once in the worker's row" {
+  var watched = after_typing("r {down}{down}")
+  expect staff_line(watched.press("b"), 2).contains("Cleo  tidying the aisles → break room")
+  screen = watched.press("3")
+  expect staff_line(screen, 3).contains("Dev   tidying the aisles → register 3")
+  expect screen.contains("8:00  Paused")
+}
+
+test "a cashier's row names their next post until they've finished with a shopper" {
+  var today = day_of([ready_at(1000, 10)], one_register)
+  play_until(edit today, 1001)
+  today.obey(:send(0, :kiosks))
+  expect screen_at(today, 1060).contains("Ana   at register 1 → self-checkouts")
+  expect screen_at(today, 1062).contains("Ana   → the self-checkouts  ")
+}
