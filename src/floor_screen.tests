@@ -1,5 +1,6 @@
 import ./desk { after_typing, down, screen_after, up, watching }
 import ./layout { Layout }
+import ./random_days { watch_changes }
 import ./sample {
   day_of, needing_help, one_register, play_until, ready_at, usual_day, wall_time, with_price_check,
 }
@@ -131,4 +132,40 @@ test "a cashier's row names their next post until they've finished with a shoppe
   today.obey(:send(0, :kiosks))
   expect screen_at(today, 1060).contains("Ana   at register 1 → self-checkouts")
   expect screen_at(today, 1062).contains("Ana   → the self-checkouts  ")
+}
+
+table post_name(post: Post) -> Text {
+  :register(number) => "register {number + 1}"
+  :kiosks           => "self-checkouts"
+  :shelves          => "aisles"
+  :rest             => "break room"
+}
+
+// The row has the worker's job, then this post if there's one, and then all of their energy.
+fn expect_row(screen: Str, id: WorkerId, member: worker.Worker, new_post: Post?) {
+  var shown = job_text(member.job)
+  if new_post is some(post) { shown.add(" → {post_name(post)}") }
+  (_, rest) = staff_line(screen, id).cut_text("  {shown} ")
+  energy = rest?.words().first() else ""
+  expect energy == "tired" or energy.count("■") + energy.count("·") == energy.char_count() == 5
+}
+
+test "a row names each new post from when it's given until the worker sets off, and no other" {
+  set_time_limit(120s)
+  var new_posts: [Post?; posts.crew_size] = [none; posts.crew_size], times_named = 0
+  watch_changes(
+    u8(each(0..4) * 41),
+    (before, after) => for id, member in after.workers {
+      given = after.posts.of[id]
+      is_given = given != before.posts.of[id]
+      if not is_given and member.job.post() == before.workers[id].job.post() { continue }
+      if is_given { new_posts[id] = given }
+      if member.job.post() == given { new_posts[id] = none }
+      var watched = watching(after)
+      expect_row(watched.screen(), id, member, new_posts[id])
+      times_named += Int(new_posts[id] is not none)
+    },
+  )
+
+  expect times_named >= 100
 }

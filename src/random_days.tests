@@ -1,6 +1,6 @@
 // Generated shoppers, plans and orders, for the tests that play whole days.
 import random
-import ./day { Order }
+import ./day { Day, Order }
 import ./forecast { Demand, Forecast }
 import ./layout { Layout }
 import ./plan { Plan }
@@ -44,5 +44,21 @@ pub fn any_order(edit rng: random.Rng) -> Order {
     1 => :send(rng.below(5), any_post(edit rng))
     2 => :take_break(rng.below(5))
     else => :rearrange(any_layout(edit rng))
+  }
+}
+
+// Plays a day with many orders, and calls `check` with the day before and after each order and each
+// second.
+pub fn watch_changes(seed: u8, check: fn(Day, Day)) {
+  var rng = random.stream(seed, 200), today = Day.new(stream_from(seed), plan_from(seed))
+  while not today.is_over() {
+    before = copy today
+    if rng.below(60) == 0 {
+      today.obey(any_order(edit rng)) catch day.Refusal(_) {}
+    } else {
+      today.advance(1)
+    }
+
+    check(before, today)
   }
 }

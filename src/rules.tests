@@ -6,7 +6,7 @@ import ./day { Day }
 import ./layout { Line, Station }
 import ./plan
 import ./posts
-import ./random_days { any_order, plan_from, stream_from }
+import ./random_days { any_order, plan_from, stream_from, watch_changes }
 import ./shelves
 import ./shoppers { Luck, Shopper }
 import ./worker { Job }
@@ -152,22 +152,6 @@ fn has_line_for(played: Day, visit: Visit) -> Bool {
       number < 4 - played.layout.express_lanes or visit.items <= played.layout.express_limit
     :kiosk(_) => visit.habits.uses_kiosks
   })
-}
-
-// Plays a day with many orders, and calls `check` with the day before and after each order and each
-// second.
-fn watch_changes(seed: u8, check: fn(Day, Day)) {
-  var rng = random.stream(seed, 200), today = Day.new(stream_from(seed), plan_from(seed))
-  while not today.is_over() {
-    before = copy today
-    if rng.below(60) == 0 {
-      today.obey(any_order(edit rng)) catch day.Refusal(_) {}
-    } else {
-      today.advance(1)
-    }
-
-    check(before, today)
-  }
 }
 
 test "whoever has to find a new line stays ahead of those who lost a later place" {
