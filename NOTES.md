@@ -51,6 +51,8 @@
 - After those 15 minutes the worker goes back to the post that they left. But they go to restock if
   it's a register that's now held by the worker whom the roster names for it in that half hour, even
   one who's still walking there. After 20:00, the last half hour counts.
+- From the moment that a worker is given a new post until they set off for it, their row names that
+  post as well as what they're doing. Answering a call from the aisles isn't a new post.
 - At 20:00 the doors close and no new case is begun, but those inside finish their shopping.
 - A shelf's time empty is counted only while the doors are open. The report's hourly waits are means,
   by the hour in which shoppers left, and leave out those who found nothing.

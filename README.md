@@ -15,7 +15,8 @@ Each screen lists its keys at the bottom, and `?` explains the floor.
 2. **Plan** (`p`). Choose the lines, and give each of five workers a post for each half hour.
 3. **Floor** (`r`). Watch the day and step in. `1` to `4` open and close registers, `m` merges the
    lines and `e` makes express lanes. Pick a worker with the arrows, and send them to the shelves
-   (`s`), to help at the self-checkouts (`h`) or on a break (`b`). `z` skips to the end.
+   (`s`), to help at the self-checkouts (`h`) or on a break (`b`). Their row shows the new post at
+   once, after an arrow. `z` skips to the end.
 4. **Closing report.** See the longest waits and the shelves left empty. Then change the plan and
    rerun the day, and a table compares the runs.
 
@@ -72,7 +73,8 @@ For a first look, press `r` and `z`: the plan that you inherit loses 146 of 1,13
 - Whole days with random plans and orders are watched second by second. No stock appears or
   vanishes, each second of waiting is counted, and a plan gives the same day at any speed. Those who
   lose their line keep their order, and nobody is without a line while one that they'd use is open.
-  Only an order takes a cashier off the register that the roster names them for.
+  Only an order takes a cashier off the register that the roster names them for, and a worker's row
+  names each new post until they set off for it.
 - Days are played beside twins in which every stall lasts longer, or in which no more delays or
   shoppers are to come. The two must be alike until a stall ends or begins, or someone arrives.
 - What shoppers see of the lines is compared with a plain version.

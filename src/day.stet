@@ -24,6 +24,9 @@ pub type Day {
   pub readonly crowd: Crowd = Crowd.new(),
   pub readonly orders_given: Size = 0,
   breaks: [Break?; crew_size] = [none; crew_size],
+  // Who has yet to set off for a new post. Their job can't tell, since a restocker who answers a
+  // call is away from their post too.
+  is_yet_to_set_off: [Bool; crew_size] = [false; crew_size],
   next_ticket: Int = 0,
 }
   // Nothing that happens in a day changes its shoppers or its plan.

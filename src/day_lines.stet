@@ -219,6 +219,10 @@ fn Day.reform_lines(edit self, new_posts: Posts, new_layout: Layout) {
     not open.has(line) or (new_layout.item_limit(line) is some(limit) and items > limit)
   })
 
+  for id, post in new_posts.of {
+    if post != @posts.of[id] { @is_yet_to_set_off[id] = @workers[id].job.post() != post }
+  }
+
   @posts = new_posts
   @layout = new_layout
   for done, waiter in choosing {

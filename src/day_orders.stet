@@ -43,6 +43,11 @@ pub fn Day.obey(edit self, order: Order) uses nothing {
   @reform_lines(new_posts, new_layout)
 }
 
+// The post that this worker has been given, until they set off for it.
+pub fn Day.next_post(self, id: WorkerId) -> Post? {
+  if @is_yet_to_set_off[id] { @posts.of[id] } else { none }
+}
+
 // The freshest restocker, or failing that, the freshest attendant.
 fn Day.spare_worker(self) -> WorkerId? {
   for post in [Post.shelves, Post.kiosks] {

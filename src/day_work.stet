@@ -36,6 +36,7 @@ fn Day.work(edit self, id: WorkerId) {
   goal = if @is_called_from_aisles(id) { Post.kiosks } else { @posts.of[id] }
   if @workers[id].job.post() != goal and not @is_with_shopper(@workers[id].job) {
     @workers[id].job = :walking(goal, worker.walk_seconds)
+    if goal == @posts.of[id] { @is_yet_to_set_off[id] = false }
   }
 
   match @workers[id].job {

@@ -18,7 +18,9 @@ import ./worker { Job }
 const aisles_row = 2
 const checkouts_row = 6
 const staff_row = 15
-const losses_column = 43
+const job_column = 8
+const energy_column = 45
+const losses_column = 52
 
 pub fn handle_keys(edit state: App) {
   edit floor = state.floor else panic("the floor is shown only while a day runs")
@@ -115,13 +117,14 @@ fn paint_worker(edit frame: Frame, floor: Floor, id: WorkerId) {
   is_selected = id == floor.selected
   if is_selected { frame.put(1, row, "▸", draw.key) }
   frame.put(2, row, posts.names[id], if is_selected { draw.chosen } else { draw.plain })
-  frame.put(8, row, job_text(member.job), draw.plain)
+  frame.put(job_column, row, job_text(member.job), draw.plain)
+  if floor.day.next_post(id) is some(post) { frame.append(next_post_text(post), draw.accent) }
   if member.is_tired() {
-    frame.put(34, row, "tired", draw.bad)
+    frame.put(energy_column, row, "tired", draw.bad)
   } else {
     energy = worker.tired_after - member.fatigue
-    frame.put(34, row, "·····", draw.faint)
-    frame.put(34, row, draw.bar(energy, worker.tired_after, 5), draw.good)
+    frame.put(energy_column, row, "·····", draw.faint)
+    frame.put(energy_column, row, draw.bar(energy, worker.tired_after, 5), draw.good)
   }
 }
 
@@ -145,6 +148,9 @@ fn post_text(post: Post) -> Text {
     :rest => "the break room"
   }
 }
+
+// There's no room for "the" after the longest jobs.
+fn next_post_text(post: Post) -> Text { " → {post_text(post).trim_prefix("the ")}" }
 
 // The latest shoppers to go without buying, newest first.
 fn paint_losses(edit frame: Frame, today: Day) {

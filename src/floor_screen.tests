@@ -134,6 +134,34 @@ test "a cashier's row names their next post until they've finished with a shoppe
   expect screen_at(today, 1062).contains("Ana   → the self-checkouts  ")
 }
 
+test "an attendant who's sent to restock shows it while calls keep them, unlike one who's called" {
+  all = [needing_help(ready_at(1000, 2), 30), needing_help(ready_at(1001, 4), 30)]
+  var sent = day_of(all, ["h", "b", "b", "b", "b"], Layout {})
+  play_until(edit sent, 1010)
+  sent.obey(:send(0, :shelves))
+  expect screen_at(sent, 1050).contains("Ana   helping self-checkout B → aisles")
+  expect screen_at(sent, 1070).contains("Ana   → the aisles  ")
+
+  called = day_of(all, ["s", "b", "b", "b", "b"], Layout {})
+  expect screen_at(called, 1100).contains("Ana   helping self-checkout A  ")
+}
+
+test "any job and next post, and the longest loss, fit in 80 columns" {
+  jobs: List<Job> = plan.all_posts.flat_map(post => [Job.at(post), :walking(post, 1)])
+    + Aisle.all.map(aisle => Job.stocking(aisle, 0))
+    + [Job.helping(0)]
+  for job in jobs {
+    for post in plan.all_posts {
+      if job.post() == post { continue }
+      expect job_column + (job_text(job) + next_post_text(post)).char_count() < energy_column
+    }
+  }
+
+  var hasty = ready_at(5000, 297)
+  hasty.habits.patience = 10
+  expect screen_at(day_of([hasty], ["b"; 5]), 5020).contains(" 9:23 Maya A. left 297 items")
+}
+
 table post_name(post: Post) -> Text {
   :register(number) => "register {number + 1}"
   :kiosks           => "self-checkouts"

@@ -8,6 +8,7 @@ const floor_key = [
   ("»8", "a shopper who has switched lines"),
   ("!8", "a shopper who's about to abandon their cart"),
   ("●●●", "shoppers in an aisle, below a bar that shows its stock"),
+  ("→", "the post that a worker is walking to, or has yet to set off for"),
 ]
 
 const advice = [
