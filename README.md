@@ -48,6 +48,8 @@ For a first look, press `r` and `z`: the plan that you inherit loses 146 of 1,13
 **Workers and checkouts**
 - Each worker gets one turn a second. In it they run a register, help a self-checkout or restock,
   and never two of them. That they go where they're sent, and how fast they work, is only tested.
+- A second in the break room makes up for ten of work, and any other second counts as work, even on
+  the walk there. That each second is counted once, and when they tire, is only tested.
 - No register is given to two workers, two never stand at one, and nobody pays at one that has no
   cashier. A checkout has one shopper at a time, and a self-checkout has at most one helper.
 - When ordered breaks end, a cashier keeps the register that the roster names them for, or gets it

@@ -271,6 +271,15 @@ test "3½ hours of any work tire a worker, and a minute's break makes up for ten
   expect worked - today.workers[0].fatigue == 10 * clock.minute
 }
 
+test "the walk to the break room counts as work" {
+  var today = usual_day()
+  play_until(edit today, wall_time(10, 0))
+  expect today.workers[2].fatigue == 7200
+  today.obey(:take_break(2))
+  today.advance(20)
+  expect today.workers[2].job is :walking(:rest, _) and today.workers[2].fatigue == 7220
+}
+
 test "opening a register pulls the freshest restocker, and then the attendant" {
   var today = day_of([], ["1", "s", "bs", "h", "b"])
   play_until(edit today, 2000)

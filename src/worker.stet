@@ -57,5 +57,9 @@ pub fn Worker.pace(self) -> Pace {
 }
 
 pub fn Worker.pass_second(edit self) {
+  // Only time in the break room makes up for work. Any other second is work, even the walk there.
+  claim if @job is not :resting { @fatigue == old @fatigue + 1 }
+  claim if @job is :resting { @fatigue == max(old @fatigue - 10, 0) }
+
   @fatigue = if @job is :resting { max(@fatigue - recovery, 0) } else { @fatigue + 1 }
 }
