@@ -35,8 +35,10 @@ For a first look, press `r` and `z`: the plan that you inherit loses 146 of 1,13
   luck, how many come in each hour and that each is let in on time are only tested.
 - Of the lines in sight that a shopper would use, they join the one that they guess is quickest, and
   they switch only to one that they guess is quicker. The open lines are in sight, and no others.
-  What they see of a line, the guess itself, which lines they would use and that they do switch are
-  only tested. So is the order in which a line forms and is served.
+  What they see of a line, which lines they would use and that they do switch are only tested. So is
+  the order in which a line forms and is served.
+- A shopper expects no wait exactly when they see fewer baskets than a line has checkouts. The rest
+  of the guess is only tested.
 - A delay leaves no trace until half of the basket is scanned, and then only its kind and the time
   that it began. Its length decides nothing but the second in which it ends. That's proved of the
   only two functions that may look a delay up. That nothing finds out another way, and that nobody

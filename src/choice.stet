@@ -41,6 +41,12 @@ pub fn guess_seconds(sight: Sight, chooser: Chooser) -> Int {
   own + (ahead + sight.stalled_for) / sight.checkouts
 }
 
+// A line looks as quick as an empty one exactly when it has a free checkout.
+pub proof fn free_checkout_means_no_wait(sight: Sight, chooser: Chooser) {
+  spec no_wait = guess_seconds(Sight { line: sight.line }, chooser)
+  claim (guess_seconds(sight, chooser) == no_wait) == (sight.baskets.size < sight.checkouts)
+}
+
 pub fn would_join(sight: Sight, chooser: Chooser) -> Bool {
   if sight.line is :kiosks and not chooser.uses_kiosks { return false }
   if sight.item_limit is some(limit) { chooser.items <= limit } else { true }

@@ -51,3 +51,7 @@ test "a shopper switches to save over a minute, or anything once a stall has las
   expect better_line(Sight { ..other, stalled_for: 14 }, [lane(2, [5])], few) is none
   expect better_line(Sight { ..other, stalled_for: 15 }, [lane(2, [5])], few) == :lane(2)
 }
+
+test "a shopper expects no wait at a shared line that has a free checkout" {
+  expect guess_seconds(Sight { line: :kiosks, checkouts: 3, baskets: [20, 20] }, few) == 20
+}
