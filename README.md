@@ -37,8 +37,8 @@ For a first look, press `r` and `z`: the plan that you inherit loses 146 of 1,13
   they switch only to one that they guess is quicker. The open lines are in sight, and no others.
   What they see of a line, which lines they would use and that they do switch are only tested. So is
   the order in which a line forms and is served.
-- A shopper expects no wait exactly when they see fewer baskets than a line has checkouts. The rest
-  of the guess is only tested.
+- A shopper expects no wait exactly when they see fewer baskets than a line has checkouts. Otherwise
+  a stall adds its time so far, divided among those checkouts. The rest of the guess is only tested.
 - A delay leaves no trace until half of the basket is scanned, and then only its kind and the time
   that it began. Its length decides nothing but the second in which it ends. That's proved of the
   only two functions that may look a delay up. That nothing finds out another way, and that nobody

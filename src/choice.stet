@@ -47,6 +47,15 @@ pub proof fn free_checkout_means_no_wait(sight: Sight, chooser: Chooser) {
   claim (guess_seconds(sight, chooser) == no_wait) == (sight.baskets.size < sight.checkouts)
 }
 
+// The wait that a stall adds is shared among the line's checkouts, to within a second.
+pub proof fn stall_is_shared(sight: Sight, chooser: Chooser) {
+  require sight.baskets.size >= sight.checkouts
+
+  spec moving = Sight { ..sight, stalled_for: 0 }
+  spec added = guess_seconds(sight, chooser) - guess_seconds(moving, chooser)
+  claim (added - 1) * sight.checkouts < sight.stalled_for < (added + 1) * sight.checkouts
+}
+
 pub fn would_join(sight: Sight, chooser: Chooser) -> Bool {
   if sight.line is :kiosks and not chooser.uses_kiosks { return false }
   if sight.item_limit is some(limit) { chooser.items <= limit } else { true }

@@ -55,3 +55,10 @@ test "a shopper switches to save over a minute, or anything once a stall has las
 test "a shopper expects no wait at a shared line that has a free checkout" {
   expect guess_seconds(Sight { line: :kiosks, checkouts: 3, baskets: [20, 20] }, few) == 20
 }
+
+test "a stall holds up a shared line less than a single one" {
+  shopper = Chooser { ..few, items: 10 }
+  merged = Sight { line: :merged, checkouts: 2, baskets: [10, 10], stalled_for: 60 }
+  expect guess_seconds(merged, shopper) == 125
+  expect guess_seconds(Sight { ..lane(0, [10]), stalled_for: 60 }, shopper) == 155
+}
