@@ -1,13 +1,7 @@
 # Notes
 
 ## Open questions
-- The brief gives no size for the shop. It has four registers, three self-checkouts, six aisles and
-  five workers, and is open from 8:00 to 20:00. Should the manager be able to change those?
-- The brief doesn't ask for anything to be saved, so nothing is. Should a forecast and a plan
-  outlast the program?
-- An ordered break's 15 minutes include finishing with a shopper and the walk, which can leave under
-  12, and a move in the roster cuts it short. Should it always give 15 minutes of rest?
-- `u` replaces a plan that hasn't been run without asking. Should it be possible to undo?
+None.
 
 ## Rules that must always hold
 1. Everyone who entered is counted exactly once: still inside, served, or gone without buying.
@@ -22,6 +16,8 @@
    for it.
 
 ## Other rules
+- The shop's size and hours are fixed. It has four registers, three self-checkouts, six aisles and
+  five workers, and is open from 8:00 to 20:00.
 - An hour has 0 to 999 customers, and exactly that many come. Its typical basket, from 1 to 99 items,
   is the mean, and a basket can be up to three times that.
 - The forecast takes whole numbers. A point or a comma is refused, and so are the digits after it.
@@ -48,6 +44,7 @@
   lined up. Those who find no line keep that order, and choose as soon as one opens.
 - An order on the floor stands until the roster next moves that worker, and doesn't change the plan.
   A break ends 15 minutes after it's ordered, or sooner at another order or a move in the roster.
+  That includes finishing with a shopper, and the walk.
 - After those 15 minutes the worker goes back to the post that they left. But they go to restock if
   it's a register that's now held by the worker whom the roster names for it in that half hour, even
   one who's still walking there. After 20:00, the last half hour counts.
@@ -59,3 +56,4 @@
 - A shopper has the same name in every run, but names repeat after 598 shoppers.
 - The table of runs starts again when a day ends with another forecast or day number. A day that's
   stopped early has no report.
+- In the report, `u` replaces the plan with the shown run's, without asking.
