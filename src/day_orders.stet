@@ -93,7 +93,6 @@ fn Day.follow_schedule(edit self) {
 
   var new_posts = copy @posts
   for id in 0..crew_size {
-    invariant every later in id..crew_size { @breaks[later] == (old @breaks)[later] }
     invariant every other in 0..crew_size {
       if (old self).is_due_at_register(other) and (other < id or (old @breaks)[other] is none) {
         new_posts.of[other] == rostered.of[other]
