@@ -30,6 +30,12 @@ fn main() {
   var screen = tui.Pane.new(80, 24, 0)
   wait_for(terminal, edit screen, "[ 40]")
 
+  // A capital reaches the program as a key of its own.
+  terminal.add("nnN".bytes)
+  wait_for(terminal, edit screen, "Forecast for day 2")
+  terminal.add("NN".bytes)
+  wait_for(terminal, edit screen, "There's no day before day 1.")
+
   // The usual day, watched for a moment with a third register, and then skipped to its end.
   terminal.add("r3".bytes)
   wait_for(terminal, edit screen, " 3 Cleo")
