@@ -1,7 +1,10 @@
 # Notes
 
 ## Open questions
-None.
+1. Is a worker who's sent home at the very moment that their shift begins "in at all"? For now they
+   are, since they turned up, so they get three hours. To pay them nothing, roster them off.
+2. May `o` send a worker home after 20:00? For now it may. "Whoever is still on at 20:00 stays" is
+   taken to mean that the roster's end sends nobody home.
 
 ## Rules that must always hold
 1. Everyone who entered is counted exactly once: still inside, served, or gone without buying.
@@ -14,14 +17,26 @@ None.
 7. The day always ends, whatever the plan and the orders, and its report tells what really happened.
 8. A worker who's back from a break never takes a register from the cashier whom the roster names
    for it.
+9. Every item that a shopper came for is counted exactly once: sold, left in a cart or missed. So
+   their total is the same under every plan.
+10. Nobody works a second that isn't paid.
+11. A worker who's off does nothing. They're never pulled to a register, and answer no call.
+12. With Fay off and the other five never off, a day has the same waits, counts and shelves as it
+    had before there were shifts.
+13. The wage and the margin change nothing on the floor.
 
 ## Other rules
 - The shop's size and hours are fixed. It has four registers, three self-checkouts, six aisles and
-  five workers, and is open from 8:00 to 20:00.
+  six workers, and is open from 8:00 to 20:00.
 - An hour has 0 to 999 customers, and exactly that many come. Its typical basket, from 1 to 99 items,
   is the mean, and a basket can be up to three times that.
-- The forecast takes whole numbers. A point or a comma is refused, and so are the digits after it.
+- An hour's two numbers are whole. A point or a comma is refused, and so are the digits after it.
   Any other key but Backspace ends a number, so that the next digit replaces it.
+- The wage is from 0.00 to 99.99 and the margin from 0.00 to 9.99. They take a point or a comma, and
+  two decimals. A third decimal, a second point or too large a number is refused, and so is the rest
+  of that number. `+` and `-` change them by 0.01.
+- In the forecast, ↑, ↓ and Enter go round the hours alone. From the wage or the margin they go to
+  the other, or back to the hours.
 - On day 1, `N` changes nothing, and says why.
 - A shopper goes without buying by abandoning a cart, or by finding none of their items. What's in
   an abandoned cart doesn't go back on the shelf.
@@ -35,6 +50,12 @@ None.
 - After 3½ hours of work, scanning and restocking take a third longer. A minute's break makes up for
   ten of work.
 - A worker takes 30 seconds to change posts, and first finishes with a shopper, but drops a case.
+- Coming on takes the same 30 seconds, except at 8:00. Going off, a worker finishes with a shopper,
+  drops a case and leaves with no walk. Orders are refused from the moment that they're due to leave.
+- Time off makes up for work as the break room does.
+- A worker who's sent home is off for the rest of the day. Their remaining roster displaces nobody.
+  Nor does a worker whose break ends just as they're due to leave.
+- The hours rostered are all those that aren't off, including breaks.
 - Opening a register pulls the freshest restocker, or else someone from the self-checkouts. Closing
   one sends its cashier to restock. Giving one to a second worker does the same to the first.
 - With nobody posted at the self-checkouts, one restocker answers a call after a minute.
@@ -51,9 +72,19 @@ None.
 - From the moment that a worker is given a new post until they set off for it, their row names that
   post as well as what they're doing. Answering a call from the aisles isn't a new post.
 - At 20:00 the doors close and no new case is begun, but those inside finish their shopping.
+  Whoever is still on stays until the last shopper has left.
 - A shelf's time empty is counted only while the doors are open. The report's hourly waits are means,
   by the hour in which shoppers left, and leave out those who found nothing.
 - A shopper has the same name in every run, but names repeat after 598 shoppers.
 - The table of runs starts again when a day ends with another forecast or day number. A day that's
   stopped early has no report.
 - In the report, `u` replaces the plan with the shown run's, without asking.
+- A worker is paid for every second in the shop, including walks, breaks, finishing with a shopper
+  and time after 20:00. The day's total is rounded up to a minute, and is at least three hours for
+  anyone who was in at all, however many shifts they had.
+- The refill costs two minutes' wage for each whole case that would fit on a shelf when the day ends.
+- Each worker's pay, and the refill as a whole, is rounded to the nearest cent, with halves going up.
+- The result is the margin on the items sold, less the wages and the refill. The best is the highest,
+  and the earliest in a tie.
+- Changing the wage or the margin keeps the table of runs, and prices all of them again.
+- A day ends on the report's first page. `c` goes back to the page that was last shown.
