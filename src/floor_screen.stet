@@ -1,6 +1,6 @@
 // The running shop floor: the aisles, the checkouts with their lines, and the staff.
 import extra/term_ui as ui
-import extra/tui { Frame }
+import extra/tui { Frame, Style }
 import ./app { App, Floor }
 import ./checkouts_panel
 import ./clock
@@ -18,6 +18,7 @@ import ./worker { Job }
 const aisles_row = 2
 const checkouts_row = 6
 const staff_row = 15
+const notice_column = 9
 const job_column = 8
 const energy_column = 45
 const losses_column = 52
@@ -77,6 +78,12 @@ pub fn paint(edit frame: Frame, floor: Floor) {
     ("z", "skip to the report"),
     ("p", "replan"),
   ])
+}
+
+// The floor has no row to spare, so a notice stands on its first rule, where it hides nothing.
+pub fn paint_notice(edit frame: Frame, notice: Str) {
+  if notice.is_empty() { return }
+  frame.put(notice_column, aisles_row, " {notice} ", Style { ..draw.warning, reverse: true })
 }
 
 fn outlook(today: Day) -> Text {
@@ -157,7 +164,7 @@ fn paint_losses(edit frame: Frame, today: Day) {
   frame.put(losses_column - 1, staff_row, " Gone without buying ", draw.strong)
   var row = staff_row + 1
   for gone in reverse today.crowd.departed {
-    if row >= frame.rows - 3 { return }
+    if row >= frame.rows - 2 { return }
     if gone.outcome is :served { continue }
     frame.put(losses_column, row, "{clock.time_of_day(gone.time).pad_start(5)} ", draw.faint)
     frame.append("{shoppers.name(gone.id)} {loss_text(gone)}", draw.plain)

@@ -91,6 +91,14 @@ test "an order that can't be followed says why" {
   expect screen_after("rb{up}b{up}b{up}b3").contains("Nobody is free")
 }
 
+test "a notice hides nothing on the floor" {
+  var watched = after_typing("r b")
+  before = watched.screen()
+  after = watched.press("b")
+  expect after.lines()[aisles_row].starts_with(" Aisles ─ Ana is already on a break. ─")
+  for row, line in before.lines() { expect row == aisles_row or after.lines()[row] == line }
+}
+
 test "each of the layout's keys goes round its choices" {
   expect screen_after("rmelk")
     .contains("m merged line  e express at 4  l limit 15  k self-checkouts: 2")

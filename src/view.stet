@@ -85,5 +85,9 @@ fn paint(edit frame: Frame, app: App) {
   // Each screen ends with its last row of keys.
   draw.append_key(edit frame, "?", "help")
   draw.append_key(edit frame, "q", "quit")
-  frame.put(1, frame.rows - 3, app.notice, draw.warning)
+  if app.screen is :floor {
+    floor_screen.paint_notice(edit frame, app.notice)
+  } else {
+    frame.put(1, frame.rows - 3, app.notice, draw.warning)
+  }
 }
