@@ -177,8 +177,9 @@ pub fn App.give(edit self, order: Order) {
   edit watched = @floor else panic("no day is running")
   watched.day.obey(order) catch refusal {
     @notice = match refusal {
-      :nobody_free => "Nobody is free: everyone is at a register or on a break."
+      :nobody_free => "Nobody is free: everyone is at a register, on a break or off."
       :already_resting => "{posts.names[watched.selected]} is already on a break."
+      :worker_is_off => "{posts.names[watched.selected]} is off, and takes no orders."
     }
   }
 }

@@ -264,7 +264,7 @@ test "3½ hours of any work tire a worker, and a minute's break makes up for ten
   play_until(edit today, 210 * clock.minute - 1)
   expect not today.workers.any(member => member.is_tired())
   today.step()
-  expect today.workers.map(member => member.is_tired()) == [true, true, true, true, false]
+  expect today.workers.map(member => member.is_tired()) == [true, true, true, true, false, false]
   while today.workers[0].job is not :resting { today.step() }
   worked = today.workers[0].fatigue
   today.advance(clock.minute)
@@ -284,10 +284,10 @@ test "opening a register pulls the freshest restocker, and then the attendant" {
   var today = day_of([], ["1", "s", "bs", "h", "b"])
   play_until(edit today, 2000)
   today.obey(:toggle_register(1))
-  expect today.posts.of == [:register(0), :shelves, :register(1), :kiosks, :rest]
+  expect today.posts.of == [:register(0), :shelves, :register(1), :kiosks, :rest, :off]
   today.obey(:toggle_register(2))
   today.obey(:toggle_register(3))
-  expect today.posts.of == [:register(0), :register(2), :register(1), :register(3), :rest]
+  expect today.posts.of == [:register(0), :register(2), :register(1), :register(3), :rest, :off]
   today.obey(:toggle_register(0))
   expect today.posts.of[0] == :shelves and today.orders_given == 4
 }

@@ -8,7 +8,7 @@ pub type Order =
   | take_break(WorkerId)
   | rearrange(Layout)
 
-pub type Refusal = nobody_free | already_resting
+pub type Refusal = nobody_free | already_resting | worker_is_off
 
 pub const break_length = 15 * clock.minute
 
@@ -21,6 +21,15 @@ pub fn Day.obey(edit self, order: Order) uses nothing {
 
   // Nor can any number of orders keep the day from ending.
   claim @left_to_do() == (old self).left_to_do()
+
+  // No order brings in someone who's off, or who's due to leave.
+  claim every id in 0..crew_size {
+    if (old @posts).of[id] is :off { @posts.of[id] is :off }
+  }
+
+  if order is :send(id, _) | :take_break(id) and @posts.of[id] is :off {
+    fail Refusal.worker_is_off
+  }
 
   var new_posts = copy @posts, new_layout = @layout
   match order {
@@ -71,6 +80,12 @@ fn Day.has_rostered_cashier(self, given: Posts, post: Post) -> Bool {
   post is :register(_) and @plan.roster[plan.slot_at(@now)].of[cashier] == post
 }
 
+// Someone who's due to leave just as their break ends mustn't displace their cover on the way out.
+fn Day.post_after_break(self, given: Posts, id: WorkerId, left: Post) -> Post {
+  if @plan.roster[plan.slot_at(@now)].of[id] is :off { return :off }
+  if @has_rostered_cashier(given, left) { :shelves } else { left }
+}
+
 // This worker has the register that the roster names them for, or left it for a break that's over.
 spec fn Day.is_due_at_register(self, id: WorkerId) -> Bool {
   rostered = @plan.roster[plan.slot_at(@now)].of[id]
@@ -100,8 +115,7 @@ fn Day.follow_schedule(edit self) {
     }
 
     if @breaks[id] is some(taken) and taken.ends <= @now {
-      post = if @has_rostered_cashier(new_posts, taken.post) { Post.shelves } else { taken.post }
-      @assign(edit new_posts, id, post)
+      @assign(edit new_posts, id, @post_after_break(new_posts, id, taken.post))
     }
   }
 

@@ -19,6 +19,13 @@ fn Day.work(edit self, id: WorkerId) {
   claim @shelves == old @shelves or (old @workers)[id].job is :stocking(_, _)
   claim @crowd == old @crowd or (old @workers)[id].job is :checking(_) | :attending | :helping(_)
 
+  // Whoever is due to leave goes at once, unless they're with a shopper, and nobody else does.
+  claim (@workers[id].job is :off)
+    == ((old @posts).of[id] is :off and not (old self).is_with_shopper((old @workers)[id].job))
+
+  // Someone who's off does nothing.
+  claim if @workers[id].job is :off { @shelves == old @shelves and @crowd == old @crowd }
+
   // A worker scans and restocks at their own pace, however tired they are.
   claim before Day.scan(_, _, pace) { pace == (old @workers)[id].pace() }
   claim if (old @workers)[id].job is :stocking(_, done)
@@ -35,7 +42,7 @@ fn Day.work(edit self, id: WorkerId) {
 
   goal = if @is_called_from_aisles(id) { Post.kiosks } else { @posts.of[id] }
   if @workers[id].job.post() != goal and not @is_with_shopper(@workers[id].job) {
-    @workers[id].job = :walking(goal, worker.walk_seconds)
+    @workers[id].job = if goal is :off { :off } else { :walking(goal, worker.walk_seconds) }
     if goal == @posts.of[id] { @is_yet_to_set_off[id] = false }
   }
 
@@ -46,7 +53,7 @@ fn Day.work(edit self, id: WorkerId) {
     :helping(number) => @help(id, number)
     :tidying => if @neediest_aisle() is some(aisle) { @workers[id].job = :stocking(aisle, 0) }
     :stocking(aisle, effort) => @stock(id, aisle, effort + @workers[id].pace())
-    :resting => {}
+    :resting | :off => {}
   }
 }
 

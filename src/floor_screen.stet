@@ -144,6 +144,7 @@ fn job_text(job: Job) -> Text {
     :tidying => "tidying the aisles"
     :stocking(aisle, _) => "restocking {aisle.name}"
     :resting => "on a break"
+    :off => "off"
   }
 }
 
@@ -153,6 +154,7 @@ fn post_text(post: Post) -> Text {
     :kiosks => "the self-checkouts"
     :shelves => "the aisles"
     :rest => "the break room"
+    :off => "off"
   }
 }
 

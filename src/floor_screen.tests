@@ -80,7 +80,7 @@ test "a register's key opens it with someone from the aisles, and closes it agai
 }
 
 test "the selected worker can be sent to help, to the shelves or on a break" {
-  var watched = after_typing("rb{down}s{up}{up}h")
+  var watched = after_typing("rb{down}s{up}{up}{up}h")
   screen = watched.wait(6)
   expect screen.contains(" Ana   on a break") and screen.contains(" Ben   tidying the aisles")
   expect screen.contains("▸Eli   by the self-checkouts")
@@ -88,7 +88,7 @@ test "the selected worker can be sent to help, to the shelves or on a break" {
 
 test "an order that can't be followed says why" {
   expect screen_after("rbb").contains("Ana is already on a break.")
-  expect screen_after("rb{up}b{up}b{up}b3").contains("Nobody is free")
+  expect screen_after("rb{up}{up}b{up}b{up}b3").contains("Nobody is free")
 }
 
 test "a notice hides nothing on the floor" {
@@ -175,6 +175,7 @@ table post_name(post: Post) -> Text {
   :kiosks           => "self-checkouts"
   :shelves          => "aisles"
   :rest             => "break room"
+  :off              => "off"
 }
 
 // The row has the worker's job, then this post if there's one, and then all of their energy.
@@ -204,4 +205,15 @@ test "a row names each new post from when it's given until the worker sets off, 
   )
 
   expect times_named >= 100
+}
+
+test "a worker's row says that they're off, and an order to them is refused" {
+  var watched = after_typing("p{up}{up}oooooooor {up}{up}")
+  expect staff_line(watched.screen(), 4).starts_with(" ▸Eli   off  ")
+  expect staff_line(watched.screen(), 5).starts_with("  Fay   off  ")
+  expect watched.press(each("s", "h", "b")).contains("Eli is off, and takes no orders.")
+  expect watched.app.floor?.day.orders_given == 0
+  screen = watched.press("34")
+  expect staff_line(screen, 2).contains("→ register 3")
+  expect staff_line(screen, 3).contains("→ register 4")
 }

@@ -21,10 +21,11 @@ pub fn symbol(post: Post) -> Char {
     :kiosks => 'h'
     :shelves => 's'
     :rest => 'b'
+    :off => 'o'
   }
 }
 
-pub const all_posts: [Post; 7] = [
+pub const all_posts: [Post; 8] = [
   :register(0),
   :register(1),
   :register(2),
@@ -32,6 +33,7 @@ pub const all_posts: [Post; 7] = [
   :kiosks,
   :shelves,
   :rest,
+  :off,
 ]
 
 // Builds a plan from a row of symbols for each worker, whose last symbol lasts the rest of the day.
@@ -56,7 +58,13 @@ pub fn Plan.usual() -> Plan {
     "ssssssbsssssssssbsssssss",
     "sssssssbsssssssssbssssss",
     "ssssssssssbsssssssssbsss",
+    "oooooooooooooooooooooooo",
   ])
+}
+
+// The half hours that anyone is on, including their breaks.
+pub fn Plan.slots_rostered(self) -> Int {
+  @roster.sum(rostered => rostered.of.count(post => post is not :off))
 }
 
 // The post that the roster moves this worker to at the start of this slot, if it moves them.

@@ -6,7 +6,7 @@ import ./clock
 import ./draw
 import ./forecast { Forecast }
 import ./layout_bar
-import ./plan { Slot, slot_count }
+import ./plan { Plan, Slot, slot_count }
 import ./posts { Post, WorkerId }
 
 const chart_row = 5
@@ -36,6 +36,7 @@ pub fn paint(edit frame: Frame, app: App) {
   frame.put(0, 2, " ", draw.plain)
   layout_bar.append(edit frame, app.plan.layout)
   draw.heading(edit frame, 4, "Roster")
+  draw.right(edit frame, frame.columns - 1, 4, " {hours_text(app.plan)} rostered ", draw.strong)
   paint_demand(edit frame, app.forecast)
   for id in posts.all_workers { paint_worker(edit frame, app, id) }
 
@@ -66,11 +67,17 @@ pub fn paint(edit frame: Frame, app: App) {
     ("s", "shelves"),
     ("h", "help at self-checkouts"),
     ("b", "break"),
+    ("o", "off"),
   ])
   draw.key_row(edit frame, 1, [("r", "run the day"), ("f", "forecast"), ("c", "closing report")])
 }
 
 fn column_of(slot: Int) -> Int { first_column + slot * slot_width }
+
+fn hours_text(shown: Plan) -> Text {
+  slots = shown.slots_rostered()
+  if slots % 2 == 0 { (slots / 2).with_noun("hour", "hours") } else { "{slots / 2}.5 hours" }
+}
 
 fn times_of(slot: Slot) -> Text {
   "{clock.time_of_day(slot * plan.slot_length)} to {clock.time_of_day((slot + 1) * plan.slot_length)}"
@@ -110,6 +117,7 @@ table style_of(post: Post) -> Style {
   :kiosks      => Style { color: :black, background: :cyan }
   :shelves     => Style { dim: true }
   :rest        => Style { color: :black, background: :yellow }
+  :off         => Style { color: :blue }
 }
 
 fn duty_text(post: Post) -> Text {
@@ -118,5 +126,6 @@ fn duty_text(post: Post) -> Text {
     :kiosks => "helping at the self-checkouts"
     :shelves => "restocking the shelves"
     :rest => "on a break"
+    :off => "off"
   }
 }

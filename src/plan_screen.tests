@@ -16,7 +16,7 @@ test "giving a register to a second worker moves the first to the shelves, and s
 }
 
 test "the cursor goes round the edges, but typing stops at the end of the day" {
-  expect screen_after("p{up}{left}hb").contains("Eli, 19:30 to 20:00: on a break")
+  expect screen_after("p{up}{left}hb").contains("Fay, 19:30 to 20:00: on a break")
 }
 
 test "the day is run with the plan" {
@@ -33,4 +33,13 @@ test "K, E and L go round their choices the other way" {
   expect screen_after("pK").contains("self-checkouts: 0")
   expect screen_after("pE").contains("express at 3, 4")
   expect screen_after("pL").contains("limit 5 ") and screen_after("pLL").contains("limit 30")
+}
+
+test "Fay is off in the inherited plan, and the hours rostered are those that aren't off" {
+  inherited = screen_after("p")
+  expect inherited.contains(" Fay  " + "  o".repeat(24))
+    and inherited.contains(" 60 hours rostered")
+  expect screen_after("po{left}").contains("Ana, 8:00 to 8:30: off")
+  expect screen_after("po").contains(" 59.5 hours rostered")
+  expect screen_after("p{up}1bsh").contains(" 62 hours rostered")
 }

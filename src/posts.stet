@@ -1,14 +1,14 @@
 // Where each worker has been told to be.
 import ./layout { Register }
 
-pub const crew_size = 5
-pub const names: [Str; crew_size] = ["Ana", "Ben", "Cleo", "Dev", "Eli"]
+pub const crew_size = 6
+pub const names: [Str; crew_size] = ["Ana", "Ben", "Cleo", "Dev", "Eli", "Fay"]
 
 pub type WorkerId = Int where 0 <= it < crew_size
 
-pub const all_workers: [WorkerId; crew_size] = [0, 1, 2, 3, 4]
+pub const all_workers: [WorkerId; crew_size] = [0, 1, 2, 3, 4, 5]
 
-pub type Post = register(Register) | kiosks | shelves | rest
+pub type Post = register(Register) | kiosks | shelves | rest | off
 
 pub type Posts { pub readonly of: [Post; crew_size] }
   // No register is given to two workers.
@@ -47,6 +47,6 @@ test "a register has one cashier, but any number can share another post" {
   posts.assign(1, :register(2))
   posts.assign(2, :rest)
   posts.assign(3, :rest)
-  expect posts.of == [:shelves, :register(2), :rest, :rest, :shelves]
+  expect posts.of == [:shelves, :register(2), :rest, :rest, :shelves, :shelves]
   expect posts.is_open(2) and not posts.is_open(0)
 }

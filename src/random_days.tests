@@ -17,7 +17,10 @@ pub fn stream_from(seed: u8) -> List<Shopper> {
   shoppers.stream(expected, seed)
 }
 
-fn any_post(edit rng: random.Rng) -> Post { plan.all_posts[rng.below(plan.all_posts.size)] }
+fn any_post(edit rng: random.Rng) -> Post {
+  in_shop = plan.all_posts.filter(post => post is not :off)
+  in_shop[rng.below(in_shop.size)]
+}
 
 fn any_layout(edit rng: random.Rng) -> Layout {
   Layout {

@@ -4,6 +4,7 @@ import ./day { Day }
 import ./forecast { Forecast }
 import ./layout { Layout }
 import ./plan { Plan }
+import ./posts
 import ./shoppers { Delay, Habits, Luck, Shopper }
 
 pub const no_kiosks = Layout { kiosks: 0 }
@@ -31,9 +32,11 @@ pub fn needing_help(shopper: Shopper, seconds: Int) -> Shopper {
   }
 }
 
-// The shoppers' ids follow the order in which they arrive.
-pub fn day_of(all: [Shopper], rows: [Str; 5], chosen: Layout = no_kiosks) -> Day {
-  Day.new(all.sorted_by(shopper => shopper.arrival), Plan.of_rows(rows, chosen))
+// The shoppers' ids follow the order in which they arrive. A worker who has no row is off.
+pub fn day_of(all: [Shopper], rows: [Str], chosen: Layout = no_kiosks) -> Day {
+  var all_rows: [Str; posts.crew_size] = ["o"; posts.crew_size]
+  for id, row in rows { all_rows[id] = row }
+  Day.new(all.sorted_by(shopper => shopper.arrival), Plan.of_rows(all_rows, chosen))
 }
 
 // The weekday forecast's first day, with the inherited roster.

@@ -15,6 +15,7 @@ pub type Job =
   | tidying  // in the aisles, with no case in hand
   | stocking(aisle: Aisle, effort: Int)
   | resting
+  | off  // not in the shop
 
 // The job that a worker begins on reaching a post.
 pub fn Job.at(post: Post) -> Job {
@@ -23,6 +24,7 @@ pub fn Job.at(post: Post) -> Job {
     :kiosks => :attending
     :shelves => :tidying
     :rest => :resting
+    :off => :off
   }
 }
 
@@ -34,12 +36,13 @@ pub fn Job.post(self) -> Post {
     :attending | :helping(_) => :kiosks
     :tidying | :stocking(_, _) => :shelves
     :resting => :rest
+    :off => :off
   }
 }
 
 claim every post: Post { Job.at(post).post() == post }
 
-// `fatigue` is the seconds of work that a break hasn't yet made up for.
+// `fatigue` is the seconds of work that a break or time off hasn't yet made up for.
 pub data Worker { job: Job, fatigue: Size = 0 }
 
 pub const tired_after = 3 * hour + 30 * minute
@@ -57,9 +60,9 @@ pub fn Worker.pace(self) -> Pace {
 }
 
 pub fn Worker.pass_second(edit self) {
-  // Only time in the break room makes up for work. Any other second is work, even the walk there.
-  claim if @job is not :resting { @fatigue == old @fatigue + 1 }
-  claim if @job is :resting { @fatigue == max(old @fatigue - 10, 0) }
+  // Only time off or in the break room makes up for work. Any other second is work, even a walk.
+  claim if @job is not :resting | :off { @fatigue == old @fatigue + 1 }
+  claim if @job is :resting | :off { @fatigue == max(old @fatigue - 10, 0) }
 
-  @fatigue = if @job is :resting { max(@fatigue - recovery, 0) } else { @fatigue + 1 }
+  @fatigue = if @job is :resting | :off { max(@fatigue - recovery, 0) } else { @fatigue + 1 }
 }
