@@ -23,6 +23,7 @@ pub type Day {
   pub readonly shelves: [Shelf; aisle_count],
   pub readonly crowd: Crowd = Crowd.new(),
   pub readonly orders_given: Size = 0,
+  pub readonly is_sent_home: [Bool; crew_size] = [false; crew_size],
   breaks: [Break?; crew_size] = [none; crew_size],
   // Who has yet to set off for a new post. Their job can't tell, since a restocker who answers a
   // call is away from their post too.
@@ -32,6 +33,19 @@ pub type Day {
   // Nothing that happens in a day changes its shoppers or its plan.
   claim every method { identical(@stream, old @stream) and @plan == old @plan }
   claim @crowd.entered <= @stream.size
+
+  // Whoever is sent home stays off for the rest of the day, and no break's end brings anyone in.
+  claim every method {
+    every id in 0..crew_size {
+      if (old @is_sent_home)[id] { @is_sent_home[id] }
+    }
+  }
+  claim every id in 0..crew_size {
+    if @is_sent_home[id] { @posts.of[id] is :off }
+  }
+  claim every id in 0..crew_size {
+    if @posts.of[id] is :off { @breaks[id] is none }
+  }
 
   // A checkout has one shopper at a time.
   claim every station: Station { @crowd.payers_at(station) <= 1 }

@@ -1,5 +1,5 @@
 // What the manager can do while the day runs. An order stands until she gives another, or the
-// roster next moves that worker.
+// roster next moves that worker. But one who's sent off is gone for the rest of the day.
 part of day
 
 pub type Order =
@@ -21,6 +21,8 @@ pub fn Day.obey(edit self, order: Order) uses nothing {
 
   // Nor can any number of orders keep the day from ending.
   claim @left_to_do() == (old self).left_to_do()
+
+  claim if succeeds and order is :send(id, :off) { @is_sent_home[id] }
 
   // No order brings in someone who's off, or who's due to leave.
   claim every id in 0..crew_size {
@@ -50,6 +52,7 @@ pub fn Day.obey(edit self, order: Order) uses nothing {
 
   @orders_given += 1
   @reform_lines(new_posts, new_layout)
+  if order is :send(id, :off) { @is_sent_home[id] = true }
 }
 
 // The post that this worker has been given, until they set off for it.
@@ -125,6 +128,7 @@ fn Day.follow_schedule(edit self) {
         if (old self).is_due_at_register(other) { new_posts.of[other] == rostered.of[other] }
       }
 
+      if @is_sent_home[id] { continue }
       if @plan.move_at(plan.slot_at(@now), id) is some(post) { @assign(edit new_posts, id, post) }
     }
   }

@@ -43,6 +43,7 @@ fn order_from_key(floor: Floor) -> Order? {
 
   if ui.is_pressed(:char('s')) { return :send(floor.selected, :shelves) }
   if ui.is_pressed(:char('h')) { return :send(floor.selected, :kiosks) }
+  if ui.is_pressed(:char('o')) { return :send(floor.selected, :off) }
   if ui.is_pressed(:char('b')) { return :take_break(floor.selected) }
   :rearrange(try layout_bar.handle_keys(floor.day.layout))
 }
@@ -66,15 +67,16 @@ pub fn paint(edit frame: Frame, floor: Floor) {
   paint_losses(edit frame, today)
 
   draw.key_row(edit frame, 2, [
-    ("1-4", "open or close a register"),
     ("↑↓", "pick a worker:"),
     ("s", "shelves"),
     ("h", "help"),
     ("b", "break"),
-  ])
-  draw.key_row(edit frame, 1, [
+    ("o", "home"),
     ("Space", "pause"),
     ("+ -", "speed"),
+  ])
+  draw.key_row(edit frame, 1, [
+    ("1-4", "open or close a register"),
     ("z", "skip to the report"),
     ("p", "replan"),
   ])

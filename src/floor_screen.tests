@@ -211,9 +211,18 @@ test "a worker's row says that they're off, and an order to them is refused" {
   var watched = after_typing("p{up}{up}oooooooor {up}{up}")
   expect staff_line(watched.screen(), 4).starts_with(" ▸Eli   off  ")
   expect staff_line(watched.screen(), 5).starts_with("  Fay   off  ")
-  expect watched.press(each("s", "h", "b")).contains("Eli is off, and takes no orders.")
+  expect watched.press(each("s", "h", "b", "o")).contains("Eli is off, and takes no orders.")
   expect watched.app.floor?.day.orders_given == 0
   screen = watched.press("34")
   expect staff_line(screen, 2).contains("→ register 3")
   expect staff_line(screen, 3).contains("→ register 4")
+}
+
+test "o sends the picked worker home, which shows at once" {
+  var watched = after_typing("r {down}{down}")
+  expect watched.screen().lines()[22].ends_with("b break  o home  Space pause  + - speed")
+  expect staff_line(watched.press("o"), 2).contains("Cleo  tidying the aisles → off")
+  expect watched.press("s").contains("Cleo is off, and takes no orders.")
+  _ = watched.press(" ")
+  expect staff_line(watched.wait(1), 2).starts_with(" ▸Cleo  off  ")
 }

@@ -19,7 +19,7 @@ test "coming on takes a walk of 30 seconds, except at 8:00" {
 test "a cashier who's due to leave takes no orders, finishes with a shopper, and then is gone" {
   var today = day_of([ready_at(1790, 10), ready_at(1791, 2)], ["1o"])
   play_until(edit today, 1800)
-  order = each(Order.send(0, :shelves), Order.take_break(0))
+  order = each(Order.send(0, :shelves), Order.take_break(0), Order.send(0, :off))
   expect today.obey(order) fails :worker_is_off
   play_until(edit today, 1851)
   expect today.workers[0].job == :checking(0) and today.crowd.tally().served == 1
@@ -78,4 +78,35 @@ test "whoever is on at 20:00 stays until the last shopper has left" {
   today.advance(24 * hour)
   expect today.crowd.tally().served == 1
   expect today.workers[..3].map(member => member.job) == [:checking(0), :tidying, :off]
+}
+
+test "a cashier who's sent home finishes with a shopper, and their roster displaces nobody" {
+  var today = day_of([ready_at(1000, 10)], ["1b2o1", "s"])
+  play_until(edit today, 1001)
+  today.obey(:send(0, :off))
+  today.obey(:send(1, :register(1)))
+  play_until(edit today, 1061)
+  expect today.workers[0].job == :checking(0) and today.crowd.tally().served == 1
+  while not today.is_over() {
+    today.advance(1)
+    expect today.workers[0].job == :off and today.posts.of[..2] == [:off, :register(1)]
+  }
+}
+
+test "someone who's sent home from a break doesn't come back when it would have ended" {
+  var today = day_of([], ["1", "s"])
+  today.obey(:take_break(0))
+  today.obey(:toggle_register(0))
+  today.obey(:send(0, :off))
+  play_until(edit today, hour)
+  expect today.posts.of[..2] == [:off, :register(0)]
+}
+
+test "a worker who's back from a break regains a register whose rostered cashier was sent home" {
+  var today = day_of([], ["1", "s"])
+  today.obey(:send(0, :off))
+  today.obey(:toggle_register(0))
+  today.obey(:take_break(1))
+  play_until(edit today, day.break_length)
+  expect today.posts.of[..2] == [:off, :register(0)]
 }
