@@ -1,6 +1,6 @@
 import ./desk { after_typing, down, screen_after, up, watching }
 import ./layout { Layout }
-import ./random_days { watch_changes }
+import ./random_days { Staffing, watch_changes }
 import ./sample {
   day_of, needing_help, one_register, play_until, ready_at, usual_day, wall_time, with_price_check,
 }
@@ -192,6 +192,7 @@ test "a row names each new post from when it's given until the worker sets off, 
   var new_posts: [Post?; posts.crew_size] = [none; posts.crew_size], times_named = 0
   watch_changes(
     u8(each(0..4) * 41),
+    each(Staffing.all),
     (before, after) => for id, member in after.workers {
       given = after.posts.of[id]
       is_given = given != before.posts.of[id]

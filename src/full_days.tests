@@ -32,6 +32,9 @@ test "days with random plans and orders, and no shifts, end as they always have"
   set_time_limit(120s)
   number = each(0..recorded.size)
   var ending = ""
-  watch_changes(u8(number * 23), (_, after) => if after.is_over() { ending = fingerprint(after) })
+  watch_changes(u8(number * 23), :full_days, (_, after) => if after.is_over() {
+    ending = fingerprint(after)
+  })
+
   expect ending == recorded[number]
 }

@@ -4,7 +4,7 @@ import ./day { Day, Order }
 import ./forecast { Demand, Forecast }
 import ./layout { Layout }
 import ./plan { Plan }
-import ./posts { Post }
+import ./posts { Post, WorkerId }
 import ./shoppers { Shopper }
 
 // A day with rushes and lulls, and baskets of many sizes.
@@ -15,6 +15,14 @@ pub fn stream_from(seed: u8) -> List<Shopper> {
   }
 
   shoppers.stream(expected, seed)
+}
+
+// With `full_days`, Fay is off and the other five never are. full_days.tests has recorded how such
+// days end, so they must go on drawing the same random numbers.
+pub type Staffing = full_days | shifts
+
+fn any_worker(edit rng: random.Rng, staffing: Staffing) -> WorkerId {
+  rng.below(if staffing is :shifts { 6 } else { 5 })
 }
 
 fn any_post(edit rng: random.Rng) -> Post {
@@ -31,33 +39,44 @@ fn any_layout(edit rng: random.Rng) -> Layout {
   }
 }
 
-pub fn plan_from(seed: u8) -> Plan {
+pub fn plan_from(seed: u8, staffing: Staffing = :full_days) -> Plan {
   var rng = random.stream(seed, 100), made = Plan.usual()
   made.layout = any_layout(edit rng)
   for _ in 0..seed {
-    made.roster[rng.below(plan.slot_count)].assign(rng.below(5), any_post(edit rng))
+    made.roster[rng.below(plan.slot_count)].assign(
+      any_worker(edit rng, staffing),
+      any_post(edit rng),
+    )
+  }
+
+  if staffing is :shifts {
+    for _ in 0..20 {
+      made.roster[rng.below(plan.slot_count)].assign(rng.below(6), :off)
+    }
   }
 
   made
 }
 
-pub fn any_order(edit rng: random.Rng) -> Order {
+pub fn any_order(edit rng: random.Rng, staffing: Staffing = :full_days) -> Order {
+  // This is rare, or the shop would be empty by ten.
+  if staffing is :shifts and rng.below(200) == 0 { return :send(rng.below(6), :off) }
   match rng.below(4) {
     0 => :toggle_register(rng.below(4))
-    1 => :send(rng.below(5), any_post(edit rng))
-    2 => :take_break(rng.below(5))
+    1 => :send(any_worker(edit rng, staffing), any_post(edit rng))
+    2 => :take_break(any_worker(edit rng, staffing))
     else => :rearrange(any_layout(edit rng))
   }
 }
 
 // Plays a day with many orders, and calls `check` with the day before and after each order and each
 // second.
-pub fn watch_changes(seed: u8, check: fn(Day, Day)) {
-  var rng = random.stream(seed, 200), today = Day.new(stream_from(seed), plan_from(seed))
+pub fn watch_changes(seed: u8, staffing: Staffing, check: fn(Day, Day)) {
+  var rng = random.stream(seed, 200), today = Day.new(stream_from(seed), plan_from(seed, staffing))
   while not today.is_over() {
     before = copy today
     if rng.below(60) == 0 {
-      today.obey(any_order(edit rng)) catch day.Refusal(_) {}
+      today.obey(any_order(edit rng, staffing)) catch day.Refusal(_) {}
     } else {
       today.advance(1)
     }

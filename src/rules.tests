@@ -6,7 +6,7 @@ import ./day { Day }
 import ./layout { Line, Station }
 import ./plan
 import ./posts
-import ./random_days { any_order, plan_from, stream_from, watch_changes }
+import ./random_days { Staffing, any_order, plan_from, stream_from, watch_changes }
 import ./shelves
 import ./shoppers { Luck, Shopper }
 import ./worker { Job }
@@ -104,10 +104,11 @@ test "the rules hold in every second of a day with a meddling manager" {
   set_time_limit(120s)
   seed = u8(each(0..6) * 50)
   all = stream_from(seed)
-  var rng = random.stream(seed, 200), today = Day.new(all, plan_from(seed))
+  staffing = each(Staffing.all)
+  var rng = random.stream(seed, 200), today = Day.new(all, plan_from(seed, staffing))
   while not today.is_over() and today.now < 2 * closing_time {
     if rng.below(150) == 0 {
-      today.obey(any_order(edit rng)) catch day.Refusal(_) {}
+      today.obey(any_order(edit rng, staffing)) catch day.Refusal(_) {}
     }
 
     before = copy today
@@ -157,7 +158,11 @@ fn has_line_for(played: Day, visit: Visit) -> Bool {
 test "whoever has to find a new line stays ahead of those who lost a later place" {
   set_time_limit(120s)
   var turns = Turns {}
-  watch_changes(u8(each(0..4) * 41), (before, after) => turns.check(before, after))
+  watch_changes(
+    u8(each(0..4) * 41),
+    each(Staffing.all),
+    (before, after) => turns.check(before, after),
+  )
   expect turns.pairs_checked >= 100
 }
 
@@ -166,6 +171,7 @@ test "nobody is without a line while one that they'd use is open, so no newcomer
   var times_stranded = 0
   watch_changes(
     u8(each(0..4) * 41),
+    each(Staffing.all),
     (_, after) => for customer in after.crowd.inside {
       if customer.visit.place is :stranded(_) {
         expect not has_line_for(after, customer.visit)
@@ -180,7 +186,7 @@ test "nobody is without a line while one that they'd use is open, so no newcomer
 test "a cashier who's where the roster wants them is only ever moved by an order" {
   set_time_limit(120s)
   var kept = 0
-  watch_changes(u8(each(0..4) * 41), (before, after) => {
+  watch_changes(u8(each(0..4) * 41), each(Staffing.all), (before, after) => {
     if after.orders_given > before.orders_given { return }
     for id, rostered in after.plan.roster[plan.slot_at(after.now)].of {
       if rostered is :register(_) and before.posts.of[id] == rostered {
@@ -193,11 +199,40 @@ test "a cashier who's where the roster wants them is only ever moved by an order
   expect kept >= 100
 }
 
+test "a worker is off exactly when the roster has them off or they were sent home" {
+  set_time_limit(120s)
+  var times_left = 0, times_kept = 0
+  watch_changes(
+    u8(each(0..6) * 41),
+    :shifts,
+    (before, after) => for id in posts.all_workers {
+      rostered = after.plan.roster[plan.slot_at(after.now)].of[id]
+      expect (after.posts.of[id] is :off) == (rostered is :off or after.is_sent_home[id])
+      if after.now == before.now { continue }
+
+      // In a second that they're due to be off, they're out of the shop, or still with a shopper.
+      (was, job) = (before.workers[id].job, after.workers[id].job)
+      if before.posts.of[id] is not :off {
+        expect job is not :off
+      } else if job is :off {
+        times_left += Int(was is not :off)
+      } else {
+        expect was is :helping(_)
+          or (was is :checking(number) and before.payer_at(:register(number)) is not none)
+        times_kept += 1
+      }
+    },
+  )
+
+  expect times_left >= 5 and times_kept >= 1
+}
+
 test "any plan meets all the shoppers, is followed, and gives the same day at any speed" {
   set_time_limit(120s)
   seed = u8(each(0..16) * 17)
   all = stream_from(seed)
-  var stepped = Day.new(all, plan_from(seed)), skipped = Day.new(all, plan_from(seed))
+  chosen = plan_from(seed, each(Staffing.all))
+  var stepped = Day.new(all, chosen), skipped = Day.new(all, chosen)
   while not stepped.is_over() and stepped.now < 2 * closing_time {
     stepped.advance(7)
     expect stepped.posts.of == stepped.plan.roster[plan.slot_at(stepped.now)].of
