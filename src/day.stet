@@ -114,6 +114,12 @@ fn Day.step(edit self) {
   claim @now == old @now + 1
   claim every id in 0..crew_size { Day.work(id: id).calls.size == 1 }
 
+  // The second is counted for everyone who spent it in the shop, and for nobody else.
+  claim every id in 0..crew_size {
+    @workers[id].seconds_in_shop
+      == (old @workers)[id].seconds_in_shop + Int(@workers[id].job is not :off)
+  }
+
   claim terminates
   claim (old self).is_over() or @left_to_do() < (old self).left_to_do()
 

@@ -13,6 +13,7 @@ fn Day.work(edit self, id: WorkerId) {
   claim Day.run_register.calls.size + Day.help.calls.size + Day.stock.calls.size <= 1
   claim Day.scan.calls.size + Day.sorted_out.calls.size + Shelf.add_case.calls.size <= 1
   claim every other in 0..crew_size { other == id or @workers[other] == (old @workers)[other] }
+  claim @workers[id].seconds_in_shop == (old @workers)[id].seconds_in_shop
 
   // Only someone who was restocking changes a shelf, and only someone at a checkout moves a shopper
   // on.

@@ -1,11 +1,16 @@
 // What a day came to.
+import arrays
 import ./clock
 import ./crowd { Departure, Tally }
 import ./day { Day }
 import ./plan { Plan }
+import ./posts { WorkerId, crew_size }
 import ./shelves { Shelf, aisle_count }
 
 const waits_listed = 6
+
+// Anyone who was in at all is paid for three hours.
+const least_paid_minutes = 180
 
 // The waits and the losses of some shoppers. One who found nothing never waited, so they're left
 // out of the mean, which is none if nobody else is left.
@@ -22,6 +27,7 @@ pub data Report {
   by_hour: List<Waits>,
   longest: List<Departure>,
   shelves: [Shelf; aisle_count],
+  paid_minutes: [Size; crew_size],
 }
 
 pub fn Report.of(played: Day) -> Report {
@@ -47,6 +53,13 @@ pub fn Report.of(played: Day) -> Report {
   // Nobody is on the list of longest waits twice.
   claim every id: Int { result.longest.count(gone => gone.id == id) <= 1 }
 
+  claim every id in 0..crew_size { result.paid_minutes[id] == paid_minutes(played, id) }
+
+  // Nobody has spent a second in the shop that isn't paid.
+  claim every id in 0..crew_size {
+    60 * result.paid_minutes[id] >= played.workers[id].seconds_in_shop
+  }
+
   departed = played.crowd.departed
   Report {
     plan: played.plan,
@@ -61,7 +74,23 @@ pub fn Report.of(played: Day) -> Report {
     ),
     longest: longest_waits(departed),
     shelves: played.shelves,
+    paid_minutes: arrays.map(posts.all_workers, id => paid_minutes(played, id)),
   }
+}
+
+// Someone who's sent home in their first moment has still turned up.
+fn paid_minutes(played: Day, id: WorkerId) -> Size {
+  spec seconds = played.workers[id].seconds_in_shop
+  claim if seconds == 0 and not played.is_sent_home[id] {
+    result == 0
+  } else if seconds <= 3 * 3600 {
+    result == 3 * 60
+  } else {
+    60 * (result - 1) < seconds <= 60 * result
+  }
+
+  minutes = played.workers[id].seconds_in_shop.ceil_div(clock.minute)
+  if minutes > 0 or played.is_sent_home[id] { max(minutes, least_paid_minutes) } else { 0 }
 }
 
 fn hour_of(gone: Departure) -> Int {

@@ -1,12 +1,13 @@
-import ./sample { day_of, one_register, ready_at, with_price_check }
+import ./sample { day_of, one_register, play_until, ready_at, with_price_check }
 import ./shelves { Aisle }
 import ./shoppers { Shopper }
 
-fn report_for(all: [Shopper]) -> Report {
-  var today = day_of(all, one_register)
+fn report_of(take today: Day) -> Report {
   today.advance(24 * clock.hour)
   Report.of(today)
 }
+
+fn report_for(all: [Shopper]) -> Report { report_of(day_of(all, one_register)) }
 
 test "the longest waits include those who gave up, and leave out those who didn't wait" {
   var hasty = ready_at(1002, 3)
@@ -46,4 +47,25 @@ test "someone who leaves after closing counts in the last hour" {
 test "a day with nobody in it has no waits" {
   closing = report_for([])
   expect closing.all_day.mean is none and closing.longest.is_empty() and closing.longest_wait() == 0
+}
+
+test "walks and breaks are paid, time off isn't, and all of a worker's shifts share one minimum" {
+  rows = ["1", "b", "os2bh3s4o", "sooso", "ssssoossssso", "o"]
+  expect report_of(day_of([], rows)).paid_minutes == [720, 720, 210, 180, 270, 0]
+}
+
+test "finishing with a shopper and staying after 20:00 are paid, rounded up to a minute" {
+  // Ana is due to leave at 11:00, and takes a minute over a basket that she begins just before.
+  (begun, paid) = each((10_739, 180), (10_740, 181), (10_799, 181))
+  all = [ready_at(begun, 10), ready_at(clock.closing_time + 60, 10)]
+  closing = report_of(day_of(all, ["111111o", "b".repeat(23) + "2"]))
+  expect closing.paid_minutes == [paid, 723, 0, 0, 0, 0]
+}
+
+test "someone who's sent home is paid until then, and for three hours even if they've just come" {
+  (row, time, paid) = each(("s", 0, 180), ("os", 1800, 180), ("s", 10_800, 180), ("s", 10_801, 181))
+  var today = day_of([], [row])
+  play_until(edit today, time)
+  today.obey(:send(0, :off))
+  expect report_of(today).paid_minutes[0] == paid
 }

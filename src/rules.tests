@@ -1,4 +1,5 @@
 // Plays whole days with generated plans and orders, and watches the rules in NOTES.md from outside.
+import arrays
 import random
 import ./clock { closing_time }
 import ./crowd { Checkout, Visit }
@@ -7,6 +8,7 @@ import ./layout { Line, Station }
 import ./plan
 import ./posts
 import ./random_days { Staffing, any_order, plan_from, stream_from, watch_changes }
+import ./report { Report }
 import ./shelves
 import ./shoppers { Luck, Shopper }
 import ./worker { Job }
@@ -225,6 +227,28 @@ test "a worker is off exactly when the roster has them off or they were sent hom
   )
 
   expect times_left >= 5 and times_kept >= 1
+}
+
+test "each worker is paid for every second that they're seen in the shop" {
+  set_time_limit(120s)
+  var seconds_seen = [0; posts.crew_size], closing: Report? = none
+  watch_changes(u8(each(0..6) * 43), :shifts, (before, after) => {
+    for id in posts.all_workers {
+      // This goes by where they should be, and by whether they've a shopper to finish with.
+      job = before.workers[id].job
+      is_busy = job is :helping(_)
+        or (job is :checking(number) and before.payer_at(:register(number)) is not none)
+      if before.posts.of[id] is not :off or is_busy { seconds_seen[id] += after.now - before.now }
+    }
+
+    if after.is_over() { closing = Report.of(after) }
+  })
+
+  expect closing?.paid_minutes == arrays.map(seconds_seen, seconds => if seconds == 0 {
+    0
+  } else {
+    max((seconds + 59) / 60, 180)
+  })
 }
 
 test "any plan meets all the shoppers, is followed, and gives the same day at any speed" {

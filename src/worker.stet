@@ -43,7 +43,7 @@ pub fn Job.post(self) -> Post {
 claim every post: Post { Job.at(post).post() == post }
 
 // `fatigue` is the seconds of work that a break or time off hasn't yet made up for.
-pub data Worker { job: Job, fatigue: Size = 0 }
+pub data Worker { job: Job, fatigue: Size = 0, seconds_in_shop: Size = 0 }
 
 pub const tired_after = 3 * hour + 30 * minute
 
@@ -64,5 +64,6 @@ pub fn Worker.pass_second(edit self) {
   claim if @job is not :resting | :off { @fatigue == old @fatigue + 1 }
   claim if @job is :resting | :off { @fatigue == max(old @fatigue - 10, 0) }
 
+  if @job is not :off { @seconds_in_shop += 1 }
   @fatigue = if @job is :resting | :off { max(@fatigue - recovery, 0) } else { @fatigue + 1 }
 }
