@@ -27,6 +27,8 @@ pub data Report {
   by_hour: List<Waits>,
   longest: List<Departure>,
   shelves: [Shelf; aisle_count],
+  items_sold: Int,
+  items_left_in_carts: Int,
   paid_minutes: [Size; crew_size],
 }
 
@@ -53,6 +55,11 @@ pub fn Report.of(played: Day) -> Report {
   // Nobody is on the list of longest waits twice.
   claim every id: Int { result.longest.count(gone => gone.id == id) <= 1 }
 
+  // What each shopper had in hand was either sold or left in a cart.
+  claim result.items_sold
+    == left.filter(gone => gone.outcome is :served).sum(gone => gone.visit.items)
+  claim result.items_sold + result.items_left_in_carts == left.sum(gone => gone.visit.items)
+
   claim every id in 0..crew_size { result.paid_minutes[id] == paid_minutes(played, id) }
 
   // Nobody has spent a second in the shop that isn't paid.
@@ -74,6 +81,12 @@ pub fn Report.of(played: Day) -> Report {
     ),
     longest: longest_waits(departed),
     shelves: played.shelves,
+    items_sold: departed.sum(gone => if gone.outcome is :served { gone.visit.items } else { 0 }),
+    items_left_in_carts: departed.sum(gone => if gone.outcome is :served {
+      0
+    } else {
+      gone.visit.items
+    }),
     paid_minutes: arrays.map(posts.all_workers, id => paid_minutes(played, id)),
   }
 }
@@ -152,3 +165,7 @@ pub fn Report.longest_wait(self) -> Int {
 }
 
 pub fn Report.items_missed(self) -> Int { @shelves.sum(shelf => shelf.missed) }
+
+pub fn Report.items_wanted(self) -> Int { @items_sold + @items_left_in_carts + @items_missed() }
+
+pub fn Report.cases_to_refill(self) -> Int { @shelves.sum(shelf => shelf.cases_that_fit()) }

@@ -69,3 +69,17 @@ test "someone who's sent home is paid until then, and for three hours even if th
   today.obey(:send(0, :off))
   expect report_of(today).paid_minutes[0] == paid
 }
+
+test "each item that a shopper came for is sold, left in a cart or missed" {
+  var hasty = ready_at(10_001, 30)
+  hasty.habits.patience = 10
+  closing = report_for([ready_at(10_000, 580), hasty, ready_at(10_002, 5)])
+  expect (closing.items_sold, closing.items_left_in_carts, closing.items_missed()) == (580, 20, 15)
+  expect closing.items_wanted() == 580 + 30 + 5
+}
+
+test "the refill counts whole cases, a shelf at a time" {
+  (from_produce, cases) = each((35, 0), (36, 1), (71, 1), (72, 2))
+  shopper = Shopper { ..ready_at(5000, 200), wants: [from_produce, 35, 35, 0, 0, 0] }
+  expect report_for([shopper]).cases_to_refill() == cases
+}

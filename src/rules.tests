@@ -100,6 +100,7 @@ fn check_ending(played: Day, all: [Shopper]) {
   found = played.crowd.departed.sum(gone => gone.visit.items)
   expect found + played.shelves.sum(shelf => shelf.missed)
     == all.sum(shopper => shopper.wants.sum())
+  expect Report.of(played).items_wanted() == all.sum(shopper => shopper.wants.sum())
 }
 
 test "the rules hold in every second of a day with a meddling manager" {

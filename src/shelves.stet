@@ -45,6 +45,12 @@ pub fn Shelf.pick(edit self, wanted: Size, now: Int) -> Size {
 
 pub fn Shelf.has_room_for_case(self) -> Bool { @stock + case_size <= @capacity }
 
+pub fn Shelf.cases_that_fit(self) -> Size {
+  claim @stock + result * case_size <= @capacity < @stock + (result + 1) * case_size
+
+  (@capacity - @stock) / case_size
+}
+
 pub fn Shelf.add_case(edit self) {
   require @has_room_for_case()
   proved require @has_room_for_case()
