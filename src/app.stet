@@ -3,6 +3,7 @@
 import ./clock { Hour }
 import ./day { Day, Order }
 import ./forecast { Field, Forecast }
+import ./money { Prices }
 import ./plan { Plan, Slot }
 import ./posts { Post, WorkerId }
 import ./report { Report }
@@ -49,6 +50,7 @@ pub data App {
   overlay: Overlay? = none,
   forecast: Forecast = Forecast.weekday(),
   forecast_cursor: ForecastCursor = ForecastCursor {},
+  prices: Prices = Prices {},
   // Which stream of shoppers the forecast gives.
   day_number: Int = 1,
   plan: Plan = Plan.usual(),
@@ -58,6 +60,7 @@ pub data App {
   runs: List<Report> = [],
   runs_shoppers: (Forecast, Int)? = none,
   shown_run: Size = 0,
+  shows_money: Bool = false,
   // Says why the last key was refused, or what else it changed.
   notice: Text = "",
 }
@@ -168,6 +171,7 @@ fn App.close_day(edit self, take closing: Report) {
   if @runs_shoppers != some((@forecast, @day_number)) { @runs.clear() }
   @runs_shoppers = (@forecast, @day_number)
   @shown_run = @runs.size
+  @shows_money = false
   @runs.push(closing)
   @floor = none
   @screen = :report

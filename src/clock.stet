@@ -22,6 +22,9 @@ pub fn span_with_units(seconds: Int) -> Text {
   "{seconds / minute}m{(seconds % minute).zero_pad(2)}s"
 }
 
+pub fn hours_and_minutes(minutes: Int) -> Text { "{minutes / 60}h{(minutes % 60).zero_pad(2)}m" }
+
+expect hours_and_minutes(181) == "3h01m"
 expect span_with_units(605) == "10m05s"
 expect span(0) == "0:00" and span(605) == "10:05"
 expect time_of_day(0) == "8:00"

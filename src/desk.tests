@@ -48,3 +48,16 @@ pub fn screen_after(keys: Str) -> Text {
   var desk = Desk {}
   desk.press(keys)
 }
+
+// Each line of the screen, with single spaces between its words.
+pub fn rows_of(screen: Str) -> List<Text> {
+  screen.lines().map(line => line.words().list().join(" "))
+}
+
+// Runs the inherited plan, then one with Cleo on register 3 from 16:30 to 19:00, and then one with
+// Fay there from 16:00 instead.
+pub fn after_three_runs() -> Desk {
+  with_cleo = "p{down}{down}{right.repeat(17)}33333rz"
+  with_fay = "{up}u{down.repeat(3)}{left.repeat(6)}333333rz"
+  after_typing("rz{with_cleo}{with_fay}")
+}

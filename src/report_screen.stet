@@ -5,18 +5,20 @@ import ./app { App }
 import ./clock { minute }
 import ./draw
 import ./layout { Layout }
+import ./money_page
 import ./report { Report }
+import ./runs_table
 import ./shelves { Aisle }
 import ./shoppers
 
 const lists_row = 3
 const shelves_column = 42
 const hours_row = 11
-const runs_row = 14
 
 pub fn handle_keys(edit app: App) {
   if ui.is_pressed(:up) { app.move_in_runs(-1) }
   if ui.is_pressed(:down) { app.move_in_runs(1) }
+  if ui.is_pressed(:char('m')) { app.shows_money = not app.shows_money }
   if ui.is_pressed(:char('p')) { app.screen = :plan }
   if ui.is_pressed(:char('u')) { app.use_shown_plan() }
   if ui.is_pressed(:char('f')) { app.screen = :forecast }
@@ -24,6 +26,23 @@ pub fn handle_keys(edit app: App) {
 }
 
 pub fn paint(edit frame: Frame, app: App) {
+  if app.shows_money {
+    money_page.paint(edit frame, app)
+  } else {
+    paint_first_page(edit frame, app)
+  }
+
+  draw.key_row(edit frame, 2, [
+    ("p", "change the plan"),
+    ("r", "rerun the day"),
+    ("↑↓", "see a run"),
+    ("u", "use its plan"),
+  ])
+  other_page = if app.shows_money { "waits and shelves" } else { "money" }
+  draw.key_row(edit frame, 1, [("m", other_page), ("f", "forecast")])
+}
+
+fn paint_first_page(edit frame: Frame, app: App) {
   shown = app.runs[app.shown_run]
   draw.title_bar(edit frame, "Closing report for run {app.shown_run + 1}")
   draw.tally(edit frame, 1, shown.tally)
@@ -34,14 +53,6 @@ pub fn paint(edit frame: Frame, app: App) {
   paint_shelves(edit frame, shown)
   paint_hours(edit frame, shown)
   paint_runs(edit frame, app)
-
-  draw.key_row(edit frame, 2, [
-    ("p", "change the plan"),
-    ("r", "rerun the day"),
-    ("↑↓", "see a run"),
-    ("u", "use its plan"),
-  ])
-  draw.key_row(edit frame, 1, [("f", "forecast")])
 }
 
 fn paint_longest(edit frame: Frame, shown: Report) {
@@ -124,19 +135,14 @@ fn layout_text(shown: Layout) -> Text {
   "{lines}{express}, {shown.kiosks} self"
 }
 
-fn run_columns(number: Str, described: Str, figures: [Text]) -> Text {
-  " {number.pad_start(3)}  {described.pad_end(24)}"
-    + figures.map(figure => figure.pad_start(8)).join("")
+fn run_columns(described: Str, figures: [Text]) -> Text {
+  described.pad_end(24) + figures.map(figure => figure.pad_start(8)).join("")
 }
 
-// The table scrolls to keep the shown run in sight.
 fn paint_runs(edit frame: Frame, app: App) {
-  draw.heading(edit frame, runs_row, "Runs with the same shoppers")
   titles: List<Text> = ["Orders", "Served", "Gone", "Mean", "Longest", "Missed"]
-  frame.put(0, runs_row + 1, run_columns("Run", "Planned lines", titles), draw.faint)
-  room = max(frame.rows - 3 - (runs_row + 2), 1)
-  first = max(min(app.shown_run, app.runs.size - room), 0)
-  for position, run in app.runs[first..].first_items(room) {
+  runs_table.paint(edit frame, app, run_columns("Planned lines", titles), position => {
+    run = app.runs[position]
     figures: List<Text> = [
       "{run.orders_given}",
       "{run.tally.served}",
@@ -146,13 +152,6 @@ fn paint_runs(edit frame: Frame, app: App) {
       "{run.items_missed()}",
     ]
 
-    number = first + position
-    text = run_columns("{number + 1}", layout_text(run.plan.layout), figures)
-    frame.put(
-      0,
-      runs_row + 2 + position,
-      text,
-      if number == app.shown_run { draw.chosen } else { draw.plain },
-    )
-  }
+    run_columns(layout_text(run.plan.layout), figures)
+  })
 }

@@ -1,5 +1,5 @@
 import ./day { Day }
-import ./desk { after_typing, down, screen_after, up, watching }
+import ./desk { after_typing, down, rows_of, screen_after, up, watching }
 import ./sample { day_of, one_register, ready_at, with_price_check }
 import ./shoppers { Shopper }
 
@@ -67,9 +67,6 @@ test "the first look that README.md describes" {
   expect runs.map(run => (run.tally.entered, run.tally.gone_without_buying))
     == [(1130, 146), (1130, 141)]
 }
-
-// Each line of the screen, with single spaces between its words.
-fn rows_of(screen: Str) -> List<Text> { screen.lines().map(line => line.words().list().join(" ")) }
 
 // Two wait behind a price check, and one of them gives up. Later the bakery and the pantry run out,
 // and two find nothing. Only the bakery is restocked in time.

@@ -1,14 +1,14 @@
 import ./desk { Desk, after_typing }
 
 test "q asks before it quits, on every screen" {
-  keys = each("", "p", "r", "rz")
+  keys = each("", "p", "r", "rz", "rzm")
   expect not after_typing("{keys}q").session.has_quit()
   expect not after_typing("{keys}qny").session.has_quit()
   expect after_typing("{keys}qy").session.has_quit()
 }
 
 test "every screen has room for its keys" {
-  expect desk.screen_after(each("", "p", "r", "rz")).lines()[23].ends_with("? help  q quit")
+  expect desk.screen_after(each("", "p", "r", "rz", "rzm")).lines()[23].ends_with("? help  q quit")
 }
 
 test "a day can be stopped to change the plan, and leaves no report" {
@@ -33,7 +33,7 @@ test "the day waits while the terminal is too small" {
 }
 
 test "a screen of any size can be drawn" (columns: u8, rows: u8, screen: u8) {
-  var watched = after_typing(["", "p", "r", "rz", "?", "rq"][screen % 6])
+  var watched = after_typing(["", "p", "r", "rz", "rzm", "?", "rq"][screen % 7])
   watched.session.resize((Int(columns), Int(rows)))
   _ = watched.screen()
 }

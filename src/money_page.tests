@@ -1,0 +1,51 @@
+import ./desk { after_three_runs, after_typing, down, rows_of, screen_after, up }
+
+test "each figure of the money page is in its place" {
+  rows = rows_of(screen_after("rzm"))
+  expect rows[0].ends_with("Money for run 1")
+  expect rows[1] == "At a wage of 18.00 an hour, and a margin of 1.00 on an item"
+  expect rows[3..13].join("\n") == """
+    Items Margin Paid time Pay
+    Sold 15,536 15,536.00 Ana 12h12m 219.60
+    Left in carts 1,676 1,676.00 Ben 12h12m 219.60
+    Missed on shelves 74 74.00 Cleo 12h12m 219.60
+    Total 17,286 17,286.00 Dev 12h12m 219.60
+    Eli 12h12m 219.60
+    Margin on the items sold 15,536.00 Fay 0h00m 0.00
+    Less the wages 1,098.00 Total 61h00m 1,098.00
+    Less the refill of 3 cases 1.80
+    Result 14,436.20
+    """
+  expect rows[15] == "Run Paid time Wages Margin lost Result"
+  expect rows[16] == "1 61h00m 1,098.00 1,750.00 14,436.20 ◂ best"
+}
+
+test "the table marks the best result, and the page is about the run that's shown" {
+  var watched = after_three_runs()
+  screen = watched.press("m")
+  expect rows_of(screen)[16..19].map(row => row.words().list()[3..].join(" "))
+    == ["1,750.00 14,436.20", "2,531.00 13,651.00", "684.00 15,448.50 ◂ best"]
+  expect rows_of(screen)[9].ends_with("Fay 3h01m 54.30") and screen.contains("Run 3 is best")
+  earlier = rows_of(watched.press(up))
+  expect earlier[0].ends_with("Money for run 2") and earlier[12] == "Result 13,651.00"
+  expect earlier[18].ends_with("◂ best")
+}
+
+test "the earliest of equal results is the best, even when it's out of sight" {
+  var watched = after_typing("0\r".repeat(12) + "rzrzm")
+  expect rows_of(watched.screen())[16..18]
+    == ["1 60h00m 1,080.00 0.00 -1,080.00 ◂ best", "2 60h00m 1,080.00 0.00 -1,080.00"]
+  scrolled = watched.press("rz".repeat(5) + "m")
+  expect scrolled.contains("Run 1 is best") and not scrolled.contains("◂")
+  expect watched.press(down).contains("◂ best")
+}
+
+test "m turns back, the other keys work on both pages, and a day ends on the first" {
+  expect screen_after("rzmm") == screen_after("rz")
+  keys = each("p", "f", "r", "rz", "{up}u", "?")
+  expect screen_after("rzpmrzm{keys}") == screen_after("rzpmrz{keys}")
+}
+
+test "c goes back to the page that was last shown" {
+  expect screen_after("rzmpc") == screen_after("rzm")
+}
