@@ -35,8 +35,8 @@
 - The wage is from 0.00 to 99.99 and the margin from 0.00 to 9.99. They take a point or a comma, and
   two decimals. A third decimal, a second point or too large a number is refused, and so is the rest
   of that number. `+` and `-` change them by 0.01.
-- In the forecast, ↑, ↓ and Enter go round the hours alone. From the wage or the margin they go to
-  the other, or back to the hours.
+- In the forecast, ↑, ↓ and Enter go round the hours alone, and `w` and `m` go to the prices. From
+  there, the arrows and Enter lead to the other price, or back to the hours.
 - On day 1, `N` changes nothing, and says why.
 - A shopper goes without buying by abandoning a cart, or by finding none of their items. What's in
   an abandoned cart doesn't go back on the shelf.

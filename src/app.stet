@@ -3,9 +3,10 @@
 import ./clock { Hour }
 import ./day { Day, Order }
 import ./forecast { Field, Forecast }
-import ./money { Prices }
+import ./money { Money, Price, Prices }
 import ./plan { Plan, Slot }
 import ./posts { Post, WorkerId }
+import ./price_entry { PriceEntry }
 import ./report { Report }
 import ./shoppers
 
@@ -51,6 +52,8 @@ pub data App {
   forecast: Forecast = Forecast.weekday(),
   forecast_cursor: ForecastCursor = ForecastCursor {},
   prices: Prices = Prices {},
+  // The forecast's cursor is on this price, and not in the hours.
+  price_cursor: PriceEntry? = none,
   // Which stream of shoppers the forecast gives.
   day_number: Int = 1,
   plan: Plan = Plan.usual(),
@@ -68,6 +71,39 @@ pub data App {
 pub fn App.move_in_forecast(edit self, hours: Int, field: Field) {
   hour = (@forecast_cursor.hour + hours).floor_mod(clock.open_hours)
   @forecast_cursor = ForecastCursor { hour, field }
+  @price_cursor = none
+}
+
+pub fn App.move_to_price(edit self, price: Price) { @price_cursor = PriceEntry(price) }
+
+// The wage is above the margin, and the hours go round on either side of them.
+pub fn App.move_from_price(edit self, price: Price, rows: Int) {
+  if Price.all.get(Int(price) + rows) is some(next) { return @move_to_price(next) }
+  @forecast_cursor.hour = if rows > 0 { 0 } else { clock.open_hours - 1 }
+  @price_cursor = none
+}
+
+pub fn App.type_in_price(edit self, key: Char) {
+  edit entry = @price_cursor else panic("the cursor is on a price")
+  entry.type_key(edit @prices, key) catch refusal { @notice = refusal_text(entry.price, refusal) }
+}
+
+pub fn App.erase_in_price(edit self) {
+  edit entry = @price_cursor else panic("the cursor is on a price")
+  entry.erase(edit @prices)
+}
+
+pub fn App.adjust_price(edit self, price: Price, change: Money) {
+  if not @prices.set(price, @prices.get(price) + change) {
+    @notice = refusal_text(price, :out_of_range)
+  }
+}
+
+fn refusal_text(price: Price, refusal: price_entry.Refusal) -> Text {
+  match refusal {
+    :out_of_range => "{price.title} can be from 0.00 to {price.highest}."
+    :too_many_decimals => "{price.title} can have only one point, and two decimals."
+  }
 }
 
 fn App.entry(self) -> Int { @forecast.get(@forecast_cursor.hour, @forecast_cursor.field) }
@@ -102,7 +138,10 @@ pub fn App.erase_digit(edit self) {
   @forecast_cursor.next_digit = if rest > 0 { :extends } else { :replaces }
 }
 
-pub fn App.end_number(edit self) { @forecast_cursor.next_digit = :replaces }
+pub fn App.end_number(edit self) {
+  @forecast_cursor.next_digit = :replaces
+  if @price_cursor?.price is some(price) { @move_to_price(price) }
+}
 
 pub fn App.adjust_entry(edit self, change: Int) { _ = @set_entry(@entry() + change) }
 

@@ -68,6 +68,12 @@ test "every key that isn't part of a number ends it" {
   watched.session.send_event(others[each(0..others.size)])
   _ = watched.screen()
   watched.return_to_forecast()
+  if watched.app.price_cursor?.price is some(price) {
+    _ = watched.press("2")
+    expect watched.app.prices.get(price) == 2.00 and watched.app.forecast.get(0, :customers) == 9
+    _ = watched.press(desk.left)
+  }
+
   _ = watched.press("12")
   cursor = watched.app.forecast_cursor
   expect watched.app.forecast.get(cursor.hour, cursor.field) == 12

@@ -14,6 +14,32 @@ pub type Margin = Money where 0 <= it <= max_margin
 // The wage is for an hour, and the margin for an item.
 pub data Prices { wage: Wage = 18.00, margin: Margin = 1.00 }
 
+pub table Price | highest: Money | title: Str {
+  wage          | max_wage       | "Hourly wage"
+  margin        | max_margin     | "Margin on an item"
+}
+
+pub fn Prices.get(self, price: Price) -> Money {
+  match price {
+    :wage => @wage
+    :margin => @margin
+  }
+}
+
+// Returns false if the amount is out of range.
+pub fn Prices.set(edit self, price: Price, amount: Money) -> Bool {
+  claim result == (0 <= amount <= price.highest)
+  claim if result { @get(price) == amount } else { self == old self }
+  claim every other: Price { other == price or @get(other) == (old self).get(other) }
+
+  match price {
+    :wage => @wage = Wage.of(amount) else return false
+    :margin => @margin = Margin.of(amount) else return false
+  }
+
+  true
+}
+
 const refill_minutes_per_case = 2
 
 pub fn text(amount: Money) -> Text { amount.text().with_commas() }
