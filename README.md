@@ -8,23 +8,50 @@ staff breaks against the same stream of shoppers.
 It needs a terminal of at least 80 by 24, and saves nothing.
 
 ## A day
-Each screen lists its keys at the bottom, and `?` explains the floor.
+Each screen lists its keys at the bottom, and `?` explains the floor, shifts and money.
 
 1. **Forecast.** Type each hour's customers and typical basket, or keep the weekday that's there.
-   `n` goes on to the next day, which has other shoppers, and `N` goes back a day.
-2. **Plan** (`p`). Choose the lines, and give each of five workers a post for each half hour.
+   `n` goes on to the next day, which has other shoppers, and `N` goes back a day. `w` picks the
+   hourly wage, and `m` the margin on an item.
+2. **Plan** (`p`). Choose the lines, and give each of six workers a post for each half hour, or `o`
+   for off. The plan shows the total of hours rostered.
 3. **Floor** (`r`). Watch the day and step in. `1` to `4` open and close registers, `m` merges the
    lines and `e` makes express lanes. Pick a worker with the arrows, and send them to the shelves
-   (`s`), to help at the self-checkouts (`h`) or on a break (`b`). Their row shows the new post at
-   once, after an arrow. `z` skips to the end.
+   (`s`), to help at the self-checkouts (`h`), on a break (`b`) or home (`o`). Their row shows the
+   new post at once, after an arrow. `z` skips to the end.
 4. **Closing report.** See the longest waits and the shelves left empty. Then change the plan and
-   rerun the day, and a table compares the runs.
+   rerun the day, and a table compares the runs. `m` turns to the money page, and back.
 
 In the plan and on the floor, `e` goes round the express lanes, `l` their limit and `k` the number
 of self-checkouts. `E`, `L` and `K` go round the same choices the other way.
 
 For a first look, press `r` and `z`: the plan that you inherit loses 146 of 1,130 shoppers. Press
 `p`, `m`, `r` and `z`, and a merged line saves only five of them. The rest is up to the roster.
+
+## Shifts
+A worker who's off does nothing, and takes no orders. Coming on takes a walk of 30 seconds, except
+at 8:00. Going off, they finish with a shopper, drop a case and leave at once. Time off makes up for
+work as a break does. Someone who's sent home is gone for the day, whatever the roster says, and
+whoever is still on at 20:00 stays until the last shopper has left.
+
+## Money
+The wage is from 0.00 to 99.99 and the margin from 0.00 to 9.99, typed with a point or a comma. They
+change nothing on the floor, so you can change them and go back to the report (`c`), where every run
+has been priced again.
+
+- **Wages.** Each second in the shop is paid, including walks, breaks, finishing with a shopper and
+  time after 20:00. A worker's day is rounded up to a minute, and anyone who was in at all gets at
+  least three hours.
+- **Refill.** Each whole case that would fit on a shelf at the end costs two minutes' wage.
+- **Result.** This is the margin on the items sold, less the wages and the refill. Each worker's pay
+  and the refill are first rounded to the nearest cent, with halves going up.
+
+The money page gives all of that for one run, with the margin on the items that were left in carts
+or missed on the shelves. Its table marks the run with the best result, and the earliest in a tie.
+
+The plan that you inherit makes 14,436.20, and has Fay off all day. Putting Cleo on register 3 from
+16:30 to 19:00 saves 40 shoppers, but the shelves run down and it makes 13,651.00. Bringing Fay in
+for that register from 16:00 makes 15,448.50.
 
 ## What's proved
 **Shoppers**
@@ -95,8 +122,8 @@ that a stall has a delay behind it, and that no counter overflows.
 | layout, posts, plan | The lines, the workers' posts and the roster |
 | crowd, choice, shelves, worker | Who's inside, how they pick a line, the stock and the jobs |
 | day and its parts | One second in the shop, the manager's orders, and why a day ends |
-| report | What a day came to |
-| app, view and the screens | The interface |
-| rules.tests, random_days.tests | The whole-day checks, and the days that they play |
+| report, money | What a day came to, and what that's worth |
+| app, price_entry, view and the screens | The interface |
+| rules.tests, full_days.tests, random_days.tests | The whole-day checks, and the days that they play |
 
 proofs/found/ keeps the proofs that took a long search. `stet prove` writes it, and it's committed.

@@ -13,7 +13,7 @@ import ./shoppers
 pub type Screen = forecast | plan | floor | report
 
 // What can be in front of a screen.
-pub type Overlay = help | ask_to_quit | ask_to_stop
+pub type Overlay = help | money_help | ask_to_quit | ask_to_stop
 
 // The floor moves on this often.
 pub const tick = 100ms

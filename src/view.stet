@@ -33,11 +33,7 @@ pub fn show(edit app: App) {
 fn show_in_full(edit app: App) {
   match app.overlay {
     none => handle_keys(edit app)
-    some(:help) => if ui.is_pressed(:escape)
-        or ui.is_pressed(:char('?'))
-        or ui.is_pressed(:char('q')) {
-      app.overlay = none
-    }
+    some(:help | :money_help) => help_screen.handle_keys(edit app)
     some(:ask_to_quit) => if is_confirmed(edit app, "Quit? Nothing is saved.") { ui.quit() }
     some(:ask_to_stop) => if is_confirmed(edit app, "Stop this day and go back to the plan?") {
       app.stop_day()
@@ -75,6 +71,7 @@ fn is_confirmed(edit app: App, question: Str) -> Bool {
 
 fn paint(edit frame: Frame, app: App) {
   if app.overlay is some(:help) { return help_screen.paint(edit frame) }
+  if app.overlay is some(:money_help) { return help_screen.paint_money(edit frame) }
   match app.screen {
     :forecast => forecast_screen.paint(edit frame, app)
     :plan => plan_screen.paint(edit frame, app)

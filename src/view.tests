@@ -18,7 +18,7 @@ test "a day can be stopped to change the plan, and leaves no report" {
 }
 
 test "the day waits behind the help or a question" {
-  var watched = after_typing("r" + each("?", "q", "p"))
+  var watched = after_typing("r" + each("?", "?m", "q", "p"))
   _ = watched.wait(20)
   expect watched.press("\x1b").contains("8:00  ▸")
   expect watched.wait(20).contains("8:02  ▸")
@@ -74,4 +74,12 @@ test "the help names the keys that go back, and has room for them" {
   screen = desk.screen_after("?")
   expect screen.contains("E, L and K go the other way from e, l and k.")
   expect screen.contains("N goes back a day.") and screen.lines()[23] == " Esc back"
+}
+
+test "m turns the help to shifts and money, and back, and leaves the floor alone" {
+  screen = desk.screen_after("r?m")
+  expect screen.contains("o sends the picked worker home") and screen.contains("the best result.")
+  expect desk.screen_after("r?").contains("m shifts and money")
+  expect desk.screen_after("r?mm") == desk.screen_after("r?")
+  expect desk.screen_after("r?m" + each("\x1b", "?", "q")) == desk.screen_after("r")
 }
