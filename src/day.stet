@@ -40,12 +40,10 @@ pub type Day {
       if (old @is_sent_home)[id] { @is_sent_home[id] }
     }
   }
-  claim every id in 0..crew_size {
-    if @is_sent_home[id] { @posts.of[id] is :off }
-  }
-  claim every id in 0..crew_size {
-    if @posts.of[id] is :off { @breaks[id] is none }
-  }
+  claim every id in 0..crew_size { stays_out(@posts.of[id], @is_sent_home[id], @breaks[id]) }
+
+  // Going off takes no walk.
+  claim every one in @workers { one.job is not :walking(:off, _) }
 
   // A checkout has one shopper at a time.
   claim every station: Station { @crowd.payers_at(station) <= 1 }

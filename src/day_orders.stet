@@ -15,6 +15,11 @@ pub const break_length = 15 * clock.minute
 // A break that the manager has ordered, and the post to go back to.
 data Break { ends: Int, post: Post }
 
+// Someone who was sent home is off, and someone who's off has no break to come back from.
+spec fn stays_out(post: Post, is_sent_home: Bool, taken: Break?) -> Bool {
+  if post is :off { taken is none } else { not is_sent_home }
+}
+
 pub fn Day.obey(edit self, order: Order) uses nothing {
   // An order takes no time, and gets no work done.
   claim @now == old @now and @workers == old @workers and @shelves == old @shelves
