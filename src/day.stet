@@ -45,6 +45,9 @@ pub type Day {
   // Going off takes no walk.
   claim every one in @workers { one.job is not :walking(:off, _) }
 
+  // Every item that a shopper came for is counted exactly once.
+  claim @items_counted() == @items_come_for()
+
   // A checkout has one shopper at a time.
   claim every station: Station { @crowd.payers_at(station) <= 1 }
 

@@ -10,6 +10,30 @@ const kiosk_pace = 2
 // How often someone in a line looks at the others.
 const glance_interval = 15
 
+// The items on the lists of all who have entered.
+pub spec fn Day.items_come_for(self) -> Int {
+  @stream.first_items(@crowd.entered).sum(shopper => wanted_from(shopper, 0))
+}
+
+// An item has been missed, or is with someone who has left, or is still some shopper's to settle.
+spec fn Day.items_counted(self) -> Int {
+  @shelves.sum(shelf => shelf.missed)
+    + @crowd.departed.sum(gone => gone.visit.items)
+    + @crowd.inside.sum(customer => items_to_settle(customer, @stream))
+}
+
+// What's in their basket, and what they have yet to look for.
+spec fn items_to_settle(customer: Customer, stream: [Shopper]) -> Int {
+  :browsing(aisle, _) = customer.visit.place else return customer.visit.items
+  shopper = stream.get(customer.id) else return customer.visit.items
+  customer.visit.items + wanted_from(shopper, Int(aisle))
+}
+
+// What they want from the aisle at this position, and from all the later ones.
+spec fn wanted_from(shopper: Shopper, first: Int) -> Int {
+  Aisle.all.sum(aisle => if Int(aisle) >= first { shopper.wants[Int(aisle)] } else { 0 })
+}
+
 fn Day.admit_arrivals(edit self) {
   claim @is_no_further_back_than(old self)
 
@@ -24,6 +48,13 @@ fn Day.admit_arrivals(edit self) {
 
 // The next aisle on the shopper's list, starting from the one at this position.
 fn next_stop(shopper: Shopper, first: Int, now: Int) -> crowd.Place? {
+  claim match result {
+    some(place) => place is :browsing(aisle, _)
+      and Int(aisle) >= first
+      and wanted_from(shopper, Int(aisle)) == wanted_from(shopper, first)
+    none => wanted_from(shopper, first) == 0
+  }
+
   aisle = try Aisle.all.first_where(later => Int(later) >= first and shopper.wants[Int(later)] > 0)
   :browsing(aisle, now + seconds_per_aisle + seconds_per_pick * shopper.wants[Int(aisle)])
 }
@@ -45,7 +76,14 @@ fn Day.move_shoppers(edit self) {
 
     decreases @crowd.inside.size - at
 
-    if @move_shopper(at) is some(outcome) { @crowd.leave(at, outcome, @now) } else { at += 1 }
+    if @move_shopper(at) is some(outcome) {
+      // This step makes the proof quicker.
+      prove items_to_settle(@crowd.inside[at], @stream) == @crowd.inside[at].visit.items
+
+      @crowd.leave(at, outcome, @now)
+    } else {
+      at += 1
+    }
   }
 }
 
@@ -64,6 +102,7 @@ fn Day.move_shopper(edit self, at: Size) -> crowd.Outcome? {
   claim (result == :gave_up) == (is_waiting(was) and was.waited >= was.habits.patience)
   claim @crowd.inside[at].visit.waited == was.waited + Int(is_waiting(was) and result is none)
 
+  claim if result is not none { @crowd.inside[at].visit.place is not :browsing(_, _) }
   claim if result == :found_nothing { @crowd.inside[at].visit.items == 0 }
   claim if result == :served {
     @crowd.inside[at].visit.place is :paying(checkout) and checkout.is_paid(was.items)

@@ -60,6 +60,10 @@ pub fn Report.of(played: Day) -> Report {
     == left.filter(gone => gone.outcome is :served).sum(gone => gone.visit.items)
   claim result.items_sold + result.items_left_in_carts == left.sum(gone => gone.visit.items)
 
+  // With those that were missed, that's just what they came for.
+  claim result.items_sold + result.items_left_in_carts + result.shelves.sum(shelf => shelf.missed)
+    == played.items_come_for()
+
   claim every id in 0..crew_size { result.paid_minutes[id] == paid_minutes(played, id) }
 
   // Nobody has spent a second in the shop that isn't paid.
