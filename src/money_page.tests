@@ -1,4 +1,4 @@
-import ./desk { after_three_runs, after_typing, down, rows_of, screen_after, up }
+import ./desk { after_three_runs, after_typing, down, right, rows_of, screen_after, up }
 
 test "each figure of the money page is in its place" {
   rows = rows_of(screen_after("rzm"))
@@ -48,4 +48,13 @@ test "m turns back, the other keys work on both pages, and a day ends on the fir
 
 test "c goes back to the page that was last shown" {
   expect screen_after("rzmpc") == screen_after("rzm")
+}
+
+test "the largest forecast and prices fit, with all six at work" {
+  set_time_limit(120s)
+  largest = "999\r".repeat(12) + right + "99\r".repeat(12) + "w99.99m9.99"
+  rows = rows_of(screen_after("{largest}p{up}{"3".repeat(24)}rzm"))
+  expect rows[7] == "Total 1,180,514 11,793,334.86 Dev 13h06m 1,309.87"
+  expect rows[10] == "Less the wages 7,859.22 Total 78h36m 7,859.22"
+  expect rows[16] == "1 78h36m 7,859.22 11,528,140.32 257,065.35 ◂ best"
 }

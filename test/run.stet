@@ -45,7 +45,11 @@ fn main() {
   // The most customers that can be entered, with the largest baskets and then the smallest.
   terminal.add("f{"999\r".repeat(12)}\x1b[C{"99\r".repeat(12)}rz".bytes)
   wait_for(terminal, edit screen, "11,988 entered = 0 inside")
-  terminal.add("f{"1\r".repeat(12)}rz".bytes)
+
+  // The highest prices, on all that those shoppers came for.
+  terminal.add("fw99.99m9,99cm".bytes)
+  wait_for(terminal, edit screen, "1,180,514  11,793,334.86")
+  terminal.add("f\x1b[C{"1\r".repeat(12)}rz".bytes)
   wait_for(terminal, edit screen, "No shelf ran out.")
   wait_for(terminal, edit screen, "11,988 entered = 0 inside")
   terminal.add("qy".bytes)
