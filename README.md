@@ -77,8 +77,12 @@ for that register from 16:00 makes 15,448.50.
 **Workers and checkouts**
 - Each worker gets one turn a second. In it they run a register, help a self-checkout or restock,
   and never two of them. That they go where they're sent, and how fast they work, is only tested.
-- A second in the break room makes up for ten of work, and any other second counts as work, even on
-  the walk there. That each second is counted once, and when they tire, is only tested.
+- A second off or in the break room makes up for ten of work, and any other second counts as work,
+  even on a walk. That each second is counted once, and when they tire, is only tested.
+- In their turn, a worker whose post is off leaves with no walk, unless they're with a shopper. Once
+  they've left, their turn changes no shelf and no shopper. No order brings them in, and whoever is
+  sent home keeps that post for the day. That the roster's shifts begin and end on time, and that a
+  sent-home worker's roster displaces nobody, is only tested.
 - No register is given to two workers, two never stand at one, and nobody pays at one that has no
   cashier. A checkout has one shopper at a time, and a self-checkout has at most one helper.
 - When ordered breaks end, a cashier keeps the register that the roster names them for, or gets it
@@ -100,20 +104,34 @@ for that register from 16:00 makes 15,448.50.
 - The longest waits are six different shoppers, or all who waited if they're fewer. They're in
   order, and leave out nobody who waited longer than someone on the list.
 
+**Money**
+- The items sold, left in carts and missed add up to those on the lists of all who entered. The
+  items sold are those that the served shoppers had.
+- Each second is counted for just the workers who weren't off in it. Their paid time is that count,
+  rounded up to a minute, and at least three hours if they were in at all.
+- Each worker's pay, and the refill, is the wage for its minutes to the nearest cent, with halves
+  going up. The result is the margin on the items sold, less those. A shelf's cases are the whole
+  ones that fit, and adding them up over the shelves is only tested.
+- The best of the priced runs has the highest result, and is the earliest in a tie. That the money
+  page shows these figures, and that typing gives the right price, is only tested.
+
 ## What's only tested
 - Whole days with random plans and orders are watched second by second. No stock appears or
   vanishes, each second of waiting is counted, and a plan gives the same day at any speed. Those who
   lose their line keep their order, and nobody is without a line while one that they'd use is open.
   Only an order takes a cashier off the register that the roster names them for, and a worker's row
   names each new post until they set off for it.
+- Those days are played with shifts and without. Twelve without them must end with the same waits,
+  counts and shelves that were recorded before there were shifts.
 - Days are played beside twins in which every stall lasts longer, or in which no more delays or
   shoppers are to come. The two must be alike until a stall ends or begins, or someone arrives.
 - What shoppers see of the lines is compared with a plain version.
 - The timings in NOTES.md, the orders, the keys and what the screens show have examples, and
-  test/run.stet runs the largest forecast through the built program.
+  test/run.stet runs the largest forecast and prices through the built program.
 
 Some things are checked as the program runs, and would panic: that every shopper wants something,
-that a stall has a delay behind it, and that no counter overflows.
+that a stall has a delay behind it, that what's been typed of a price can be read, and that no
+counter overflows.
 
 ## The code
 | In src/ | What it has |
