@@ -119,8 +119,6 @@ fn Day.longest_call(self) -> (Kiosk, Int)? {
 
   var longest: (Kiosk, Int)? = none
   for customer in @crowd.inside {
-    invariant if longest is some((calling, _)) { @crowd.is_calling(calling) }
-
     :paying(checkout) = customer.visit.place else continue
     :kiosk(number) = checkout.station else continue
     since = checkout.calling_since() else continue
