@@ -77,10 +77,19 @@ fn Day.move_shoppers(edit self) {
     decreases @crowd.inside.size - at
 
     if @move_shopper(at) is some(outcome) {
-      // This step makes the proof quicker.
-      prove items_to_settle(@crowd.inside[at], @stream) == @crowd.inside[at].visit.items
+      // These steps make the proof quicker.
+      spec before = @crowd
+      spec items = before.inside[at].visit.items
+      prove items_to_settle(before.inside[at], @stream) == items
 
       @crowd.leave(at, outcome, @now)
+
+      // And so do these.
+      prove every number: Kiosk { @crowd.helped_at(number) == before.helped_at(number) }
+      prove @crowd.departed.sum(gone => gone.visit.items)
+        == before.departed.sum(gone => gone.visit.items) + items
+      prove @crowd.inside.sum(customer => items_to_settle(customer, @stream))
+        == before.inside.sum(customer => items_to_settle(customer, @stream)) - items
     } else {
       at += 1
     }
@@ -103,6 +112,7 @@ fn Day.move_shopper(edit self, at: Size) -> crowd.Outcome? {
   claim @crowd.inside[at].visit.waited == was.waited + Int(is_waiting(was) and result is none)
 
   claim if result is not none { @crowd.inside[at].visit.place is not :browsing(_, _) }
+  claim if result is not none { needed_job(@crowd.inside[at].visit) is none }
   claim if result == :found_nothing { @crowd.inside[at].visit.items == 0 }
   claim if result == :served {
     @crowd.inside[at].visit.place is :paying(checkout) and checkout.is_paid(was.items)
