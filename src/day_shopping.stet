@@ -77,14 +77,11 @@ fn Day.move_shoppers(edit self) {
     decreases @crowd.inside.size - at
 
     if @move_shopper(at) is some(outcome) {
-      // These steps make the proof quicker.
       spec before = @crowd
       spec items = before.inside[at].visit.items
-      prove items_to_settle(before.inside[at], @stream) == items
-
       @crowd.leave(at, outcome, @now)
 
-      // And so do these.
+      // These steps make the proof quicker.
       prove every number: Kiosk { @crowd.helped_at(number) == before.helped_at(number) }
       prove @crowd.departed.sum(gone => gone.visit.items)
         == before.departed.sum(gone => gone.visit.items) + items
