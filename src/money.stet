@@ -1,5 +1,4 @@
 // What a run earned and cost. A report has no money in it, so any run can be priced again.
-import arrays
 import ./posts { crew_size }
 import ./report { Report }
 
@@ -83,7 +82,8 @@ pub fn Accounts.of(run: Report, prices: Prices) -> Accounts {
   claim result.margin_made.units + result.margin_lost.units
     == prices.margin.units * run.items_wanted()
 
-  pay = arrays.map(run.paid_minutes, minutes => prices.wage_for(minutes))
+  var pay: [Money; crew_size] = [0; crew_size]
+  for id, minutes in run.paid_minutes { pay[id] = prices.wage_for(minutes) }
   wages = pay.sum()
   refill = prices.wage_for(refill_minutes_per_case * run.cases_to_refill())
   margin_made = prices.margin_on(run.items_sold)

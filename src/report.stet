@@ -1,5 +1,4 @@
 // What a day came to.
-import arrays
 import ./clock
 import ./crowd { Departure, Tally }
 import ./day { Day }
@@ -72,6 +71,8 @@ pub fn Report.of(played: Day) -> Report {
   }
 
   departed = played.crowd.departed
+  var paid: [Size; crew_size] = [0; crew_size]
+  for id in 0..crew_size { paid[id] = paid_minutes(played, id) }
   Report {
     plan: played.plan,
     orders_given: played.orders_given,
@@ -91,7 +92,7 @@ pub fn Report.of(played: Day) -> Report {
     } else {
       gone.visit.items
     }),
-    paid_minutes: arrays.map(posts.all_workers, id => paid_minutes(played, id)),
+    paid_minutes: paid,
   }
 }
 

@@ -1,5 +1,4 @@
 // Plays whole days with generated plans and orders, and watches the rules in NOTES.md from outside.
-import arrays
 import random
 import ./clock { closing_time }
 import ./crowd { Checkout, Visit }
@@ -245,11 +244,10 @@ test "each worker is paid for every second that they're seen in the shop" {
     if after.is_over() { closing = Report.of(after) }
   })
 
-  expect closing?.paid_minutes == arrays.map(seconds_seen, seconds => if seconds == 0 {
-    0
-  } else {
-    max((seconds + 59) / 60, 180)
-  })
+  for id, seconds in seconds_seen {
+    minutes = if seconds == 0 { 0 } else { max((seconds + 59) / 60, 180) }
+    expect closing?.paid_minutes[id] == minutes
+  }
 }
 
 test "any plan meets all the shoppers, is followed, and gives the same day at any speed" {
