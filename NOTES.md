@@ -1,10 +1,10 @@
 # Notes
 
 ## Open questions
-1. Is a worker who's sent home at the very moment that their shift begins "in at all"? For now they
-   are, since they turned up, so they get three hours. To pay them nothing, roster them off.
-2. May `o` send a worker home after 20:00? For now it may. "Whoever is still on at 20:00 stays" is
-   taken to mean that the roster's end sends nobody home.
+1. What becomes of goods from an abandoned cart that no longer fit, because their shelf was restocked
+   while the shopper waited? The ticket puts them all back, but rule 6 outranks it. For now, what
+   fits goes back, and the rest is thrown away and isn't counted as having gone back. A case that a
+   restocker is already fetching keeps its room on the shelf.
 
 ## Rules that must always hold
 1. Everyone who entered is counted exactly once: still inside, served, or gone without buying.
@@ -21,9 +21,11 @@
    their total is the same under every plan.
 10. Nobody works a second that isn't paid.
 11. A worker who's off does nothing. They're never pulled to a register, and answer no call.
-12. With Fay off and the other five never off, a day has the same waits, counts and shelves as it
-    had before there were shifts.
+12. A day on which nobody abandons a cart ends exactly as it did before goods went back on the
+    shelves. With Fay off and the other five never off, that's also as it did before there were
+    shifts.
 13. The wage and the margin change nothing on the floor.
+14. A cart gives back only what was really in it, and only once.
 
 ## Other rules
 - The shop's size and hours are fixed. It has four registers, three self-checkouts, six aisles and
@@ -38,8 +40,14 @@
 - In the forecast, ↑, ↓ and Enter go round the hours alone, and `w` and `m` go to the prices. From
   there, the arrows and Enter lead to the other price, or back to the hours.
 - On day 1, `N` changes nothing, and says why.
-- A shopper goes without buying by abandoning a cart, or by finding none of their items. What's in
-  an abandoned cart doesn't go back on the shelf.
+- A shopper goes without buying by abandoning a cart, or by finding none of their items.
+- An abandoned cart's produce, bakery, pantry and drinks go back to their own aisles, as far as they
+  fit, and its dairy and frozen goods are thrown away. That happens as the shopper leaves, from
+  wherever they were and after 20:00 too, and takes no worker and no time.
+- The whole of an abandoned cart counts as left in carts, and as margin lost. The money page also
+  says how many items went back, where an item counts each time that it does.
+- An empty shelf that gets goods back stops counting as empty, but the report keeps the time at which
+  it first ran out.
 - A wait is the time in lines, with no line to join, or at a self-checkout that's calling for help.
   A shopper gives up after 3 to 12 minutes of that, plus 10 seconds for each item on their list.
 - Shoppers judge a basket to the next five items, and look at the other lines every 15 seconds. They
@@ -55,6 +63,7 @@
 - Time off makes up for work as the break room does.
 - A worker who's sent home is off for the rest of the day. Their remaining roster displaces nobody.
   Nor does a worker whose break ends just as they're due to leave.
+- `o` sends a worker home after 20:00 too.
 - The hours rostered are all those that aren't off, including breaks.
 - Opening a register pulls the freshest restocker, or else someone from the self-checkouts. Closing
   one sends its cashier to restock. Giving one to a second worker does the same to the first.
@@ -81,7 +90,8 @@
 - In the report, `u` replaces the plan with the shown run's, without asking.
 - A worker is paid for every second in the shop, including walks, breaks, finishing with a shopper
   and time after 20:00. The day's total is rounded up to a minute, and is at least three hours for
-  anyone who was in at all, however many shifts they had.
+  anyone who was in at all, however many shifts they had. That includes someone who's sent home at
+  the very moment that their shift begins.
 - The refill costs two minutes' wage for each whole case that would fit on a shelf when the day ends.
 - Each worker's pay, and the refill as a whole, is rounded to the nearest cent, with halves going up.
 - The result is the margin on the items sold, less the wages and the refill. The best is the highest,
