@@ -72,7 +72,12 @@ pub fn any_order(edit rng: random.Rng, staffing: Staffing = :full_days) -> Order
 // Plays a day with many orders, and calls `check` with the day before and after each order and each
 // second.
 pub fn watch_changes(seed: u8, staffing: Staffing, check: fn(Day, Day)) {
-  var rng = random.stream(seed, 200), today = Day.new(stream_from(seed), plan_from(seed, staffing))
+  watch_shoppers(stream_from(seed), seed, staffing, check)
+}
+
+// The same, for shoppers of the caller's own.
+pub fn watch_shoppers(take all: List<Shopper>, seed: u8, staffing: Staffing, check: fn(Day, Day)) {
+  var rng = random.stream(seed, 200), today = Day.new(all, plan_from(seed, staffing))
   while not today.is_over() {
     before = copy today
     if rng.below(60) == 0 {
