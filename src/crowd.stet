@@ -1,7 +1,7 @@
 // Everyone who has entered the shop. Only this module can add or remove a shopper, and it's proved
 // never to lose one or count one twice.
 import ./layout { Kiosk, Line, Station }
-import ./shelves { Aisle }
+import ./shelves { Aisle, aisle_count }
 import ./shoppers { Habits, Trouble }
 
 // A checkout that has stopped. `helped` is the seconds that a worker has spent on it so far. How
@@ -47,6 +47,8 @@ pub spec fn Place.is_waiting_to_pay(self) -> Bool { self is :stranded(_) | :queu
 pub data Visit {
   place: Place,
   habits: Habits,
+  // What they've taken from each aisle, and in all.
+  cart: [Size; aisle_count] = [0; aisle_count],
   items: Size = 0,
   // The seconds spent stranded, in a line, or at a self-checkout that's calling for help.
   waited: Size = 0,

@@ -88,6 +88,13 @@ test "a shopper who finds nothing leaves without lining up" {
   expect today.find(0) == "found_nothing"
 }
 
+test "a cart holds what was found in each aisle, and not what was wanted" {
+  shopper = Shopper { ..ready_at(5000, 210), wants: [3, 200, 0, 2, 0, 5] }
+  var today = day_of([shopper], one_register)
+  today.advance(24 * clock.hour)
+  expect today.crowd.departed[0].visit.cart == [3, 180, 0, 2, 0, 5] and today.find(190) == "served"
+}
+
 test "whoever is inside at closing time is still served" {
   fresh_cashier = "b".repeat(23) + "1"
   var today = day_of([ready_at(clock.closing_time + 60, 10)], [fresh_cashier, "b", "b", "b", "b"])

@@ -153,7 +153,9 @@ fn Day.finish_aisle(edit self, at: Size, aisle: Aisle) -> crowd.Outcome? {
 
   shopper = @stream[@crowd.inside[at].id]
   var visit = copy @crowd.inside[at].visit
-  visit.items += @shelves[Int(aisle)].pick(shopper.wants[Int(aisle)], @now)
+  picked = @shelves[Int(aisle)].pick(shopper.wants[Int(aisle)], @now)
+  visit.cart[Int(aisle)] += picked
+  visit.items += picked
   visit.place = next_stop(shopper, Int(aisle) + 1, @now) else :stranded(@next_ticket)
   @crowd.update(at, visit)
   if visit.place is :browsing(_, _) { return none }

@@ -87,7 +87,7 @@ fn check_ending(played: Day, all: [Shopper]) {
   for gone in played.crowd.departed {
     shopper = all[gone.id]
     expect gone.visit.waited <= min(gone.time - shopper.arrival, shopper.habits.patience)
-    expect gone.visit.items <= shopper.wants.sum()
+    expect gone.visit.items <= shopper.wants.sum() and gone.visit.items == gone.visit.cart.sum()
     expect (gone.outcome is :found_nothing) == (gone.visit.items == 0)
     if gone.outcome is :served {
       expect gone.visit.place is :paying(checkout) and checkout.is_paid(gone.visit.items)
@@ -99,6 +99,11 @@ fn check_ending(played: Day, all: [Shopper]) {
   found = played.crowd.departed.sum(gone => gone.visit.items)
   expect found + played.shelves.sum(shelf => shelf.missed)
     == all.sum(shopper => shopper.wants.sum())
+  for aisle, shelf in played.shelves {
+    expect played.crowd.departed.sum(gone => gone.visit.cart[aisle]) + shelf.missed
+      == all.sum(shopper => shopper.wants[aisle])
+  }
+
   expect Report.of(played).items_wanted() == all.sum(shopper => shopper.wants.sum())
 }
 
