@@ -340,7 +340,7 @@ test "Dev, back from a break, leaves register 1 to Ana, whom the roster has put 
   }
 
   today.advance(24 * clock.hour)
-  expect today.crowd.tally().served == 1000 and today.crowd.tally().gone_without_buying == 130
+  expect today.crowd.tally().served == 996 and today.crowd.tally().gone_without_buying == 134
 }
 
 test "Ana, back from a break, takes register 1 from Cleo, who covered it" {

@@ -79,7 +79,7 @@ fn Day.move_shoppers(edit self) {
     if @move_shopper(at) is some(outcome) {
       spec before = @crowd
       spec items = before.inside[at].visit.items
-      @crowd.leave(at, outcome, @now)
+      @see_out(at, outcome)
 
       // These steps make the proof quicker.
       prove every number: Kiosk { @crowd.helped_at(number) == before.helped_at(number) }
@@ -90,6 +90,18 @@ fn Day.move_shoppers(edit self) {
     } else {
       at += 1
     }
+  }
+}
+
+// Whoever gives up leaves their cart behind, and what isn't chilled goes back on sale.
+fn Day.see_out(edit self, at: Size, outcome: crowd.Outcome) {
+  cart = @crowd.inside[at].visit.cart
+  @crowd.leave(at, outcome, @now)
+  if outcome is not :gave_up { return }
+  for aisle in Aisle.all {
+    if aisle.is_chilled { continue }
+    is_case_coming = @stocker_of(aisle) is not none
+    @shelves[Int(aisle)].put_back(cart[Int(aisle)], is_case_coming)
   }
 }
 

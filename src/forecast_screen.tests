@@ -83,7 +83,7 @@ test "N goes back a day, to the same shoppers" {
   var watched = Desk {}
   expect watched.press("nnN").contains("Forecast for day 2")
   expect watched.press("N").contains("Forecast for day 1")
-  expect watched.press("rz").contains("1,130 entered = 0 inside + 984 served + 146 gone")
+  expect watched.press("rz").contains("1,130 entered = 0 inside + 980 served + 150 gone")
 }
 
 test "on day 1, N changes nothing and says why" {

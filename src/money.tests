@@ -26,29 +26,29 @@ fn Report.served_and_lost(self) -> (Int, Int) { (@tally.served, @tally.gone_with
 
 fn Report.items(self) -> (Int, Int, Int) { (@items_sold, @items_left_in_carts, @items_missed()) }
 
-test "the inherited plan makes 14,436.20" {
+test "the inherited plan makes 14,457.80" {
   run = report_of(usual_day())
-  expect run.served_and_lost() == (984, 146) and run.items() == (15_536, 1676, 74)
-  expect run.items_wanted() == 17_286 and run.cases_to_refill() == 3
+  expect run.served_and_lost() == (980, 150) and run.items() == (15_557, 1729, 0)
+  expect run.items_wanted() == 17_286 and run.cases_to_refill() == 2
   expect run.paid_minutes == [732, 732, 732, 732, 732, 0]
   expect Accounts.of(run, Prices {}) == Accounts {
     pay: [219.60, 219.60, 219.60, 219.60, 219.60, 0],
     wages: 1098.00,
-    refill: 1.80,
-    margin_made: 15_536.00,
-    margin_lost: 1750.00,
-    result: 14_436.20,
+    refill: 1.20,
+    margin_made: 15_557.00,
+    margin_lost: 1729.00,
+    result: 14_457.80,
   }
 
   other = Accounts.of(run, Prices { wage: 17.25, margin: 0.85 })
-  expect other.wages == 1052.25 and other.refill == 1.73 and other.result == 12_151.62
+  expect other.wages == 1052.25 and other.refill == 1.15 and other.result == 12_170.05
 }
 
 test "Cleo on register 3 from 16:30 saves shoppers, but doesn't pay" {
   run = usual_with(2, :register(2), wall_time(16, 30), wall_time(19, 0))
-  expect run.served_and_lost() == (1024, 106) and run.items() == (14_755, 425, 2106)
+  expect run.served_and_lost() == (1039, 91) and run.items() == (14_866, 426, 1994)
   accounts = Accounts.of(run, Prices {})
-  expect accounts.refill == 6.00 and accounts.result == 13_651.00
+  expect accounts.refill == 7.80 and accounts.result == 13_760.20
 }
 
 test "Fay on register 3 from 16:00 pays" {
@@ -64,8 +64,8 @@ test "Fay on register 3 from 16:00 pays" {
 test "Eli isn't missed before 12:00" {
   run = usual_with(4, :off, 0, wall_time(12, 0))
   accounts = Accounts.of(run, Prices {})
-  expect run.served_and_lost() == (984, 146) and run.paid_minutes[4] == 8 * 60 + 12
-  expect accounts.pay[4] == 147.60 and accounts.result == 14_508.20
+  expect run.served_and_lost() == (980, 150) and run.paid_minutes[4] == 8 * 60 + 12
+  expect accounts.pay[4] == 147.60 and accounts.result == 14_529.80
 }
 
 test "Cleo, sent home at 9:00, is paid for three hours and doesn't come back" {
@@ -73,20 +73,20 @@ test "Cleo, sent home at 9:00, is paid for three hours and doesn't come back" {
   play_until(edit today, wall_time(9, 0))
   today.obey(:send(2, :off))
   run = report_of(today)
-  expect run.served_and_lost() == (989, 141) and run.items() == (14_080, 1034, 2172)
+  expect run.served_and_lost() == (985, 145) and run.items() == (14_348, 1262, 1676)
   accounts = Accounts.of(run, Prices {})
   expect run.paid_minutes[2] == 180 and accounts.pay[2] == 54.00
-  expect run.cases_to_refill() == 41 and accounts.refill == 24.60 and accounts.result == 13_123.00
+  expect run.cases_to_refill() == 40 and accounts.refill == 24.00 and accounts.result == 13_391.60
 }
 
 test "with everyone off, the self-checkouts sell what they can" {
   var today = weekday_with(Plan.of_rows(["o"; crew_size]))
   expect today.obey(:toggle_register(0)) fails :nobody_free
   run = report_of(today)
-  expect run.served_and_lost() == (114, 1016) and run.items() == (900, 2100, 14_286)
+  expect run.served_and_lost() == (293, 837) and run.items() == (2245, 5903, 9138)
   accounts = Accounts.of(run, Prices {})
-  expect accounts.wages == 0 and run.cases_to_refill() == 81
-  expect accounts.refill == 48.60 and accounts.result == 851.40
+  expect accounts.wages == 0 and run.cases_to_refill() == 79
+  expect accounts.refill == 47.40 and accounts.result == 2197.60
 }
 
 test "a day with no customers costs its wages" {

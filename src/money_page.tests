@@ -6,28 +6,29 @@ test "each figure of the money page is in its place" {
   expect rows[1] == "At a wage of 18.00 an hour, and a margin of 1.00 on an item"
   expect rows[3..13].join("\n") == """
     Items Margin Paid time Pay
-    Sold 15,536 15,536.00 Ana 12h12m 219.60
-    Left in carts 1,676 1,676.00 Ben 12h12m 219.60
-    Missed on shelves 74 74.00 Cleo 12h12m 219.60
+    Sold 15,557 15,557.00 Ana 12h12m 219.60
+    Left in carts 1,729 1,729.00 Ben 12h12m 219.60
+    Missed on shelves 0 0.00 Cleo 12h12m 219.60
     Total 17,286 17,286.00 Dev 12h12m 219.60
     Eli 12h12m 219.60
-    Margin on the items sold 15,536.00 Fay 0h00m 0.00
+    Margin on the items sold 15,557.00 Fay 0h00m 0.00
     Less the wages 1,098.00 Total 61h00m 1,098.00
-    Less the refill of 3 cases 1.80
-    Result 14,436.20
+    Less the refill of 2 cases 1.20
+    Result 14,457.80
     """
   expect rows[15] == "Run Paid time Wages Margin lost Result"
-  expect rows[16] == "1 61h00m 1,098.00 1,750.00 14,436.20 ◂ best"
+  expect rows[16] == "1 61h00m 1,098.00 1,729.00 14,457.80 ◂ best"
 }
 
 test "the table marks the best result, and the page is about the run that's shown" {
   var watched = after_three_runs()
   screen = watched.press("m")
   expect rows_of(screen)[16..19].map(row => row.words().list()[3..].join(" "))
-    == ["1,750.00 14,436.20", "2,531.00 13,651.00", "684.00 15,448.50 ◂ best"]
+    == ["1,729.00 14,457.80", "2,420.00 13,760.20", "684.00 15,448.50 ◂ best"]
   expect rows_of(screen)[9].ends_with("Fay 3h01m 54.30") and screen.contains("Run 3 is best")
   earlier = rows_of(watched.press(up))
-  expect earlier[0].ends_with("Money for run 2") and earlier[12] == "Result 13,651.00"
+  expect earlier[0].ends_with("Money for run 2") and earlier[12] == "Result 13,760.20"
+  expect earlier[6].starts_with("Missed on shelves 1,994 1,994.00")
   expect earlier[18].ends_with("◂ best")
 }
 
@@ -56,5 +57,5 @@ test "the largest forecast and prices fit, with all six at work" {
   rows = rows_of(screen_after("{largest}p{up}{"3".repeat(24)}rzm"))
   expect rows[7] == "Total 1,180,514 11,793,334.86 Dev 13h06m 1,309.87"
   expect rows[10] == "Less the wages 7,859.22 Total 78h36m 7,859.22"
-  expect rows[16] == "1 78h36m 7,859.22 11,528,140.32 257,065.35 ◂ best"
+  expect rows[16] == "1 78h36m 7,859.22 11,525,213.25 259,992.42 ◂ best"
 }

@@ -17,8 +17,8 @@ pub fn stream_from(seed: u8) -> List<Shopper> {
   shoppers.stream(expected, seed)
 }
 
-// With `full_days`, Fay is off and the other five never are. full_days.tests has recorded how such
-// days end, so they must go on drawing the same random numbers.
+// With `full_days`, Fay is off and the other five never are. recorded_days.tests has how days of
+// both kinds end, so they must go on drawing the same random numbers.
 pub type Staffing = full_days | shifts
 
 fn any_worker(edit rng: random.Rng, staffing: Staffing) -> WorkerId {

@@ -171,6 +171,9 @@ pub fn Report.longest_wait(self) -> Int {
 
 pub fn Report.items_missed(self) -> Int { @shelves.sum(shelf => shelf.missed) }
 
+// These are among the items left in carts. One that's abandoned again is counted again.
+pub fn Report.items_returned(self) -> Int { @shelves.sum(shelf => shelf.returned) }
+
 pub fn Report.items_wanted(self) -> Int { @items_sold + @items_left_in_carts + @items_missed() }
 
 pub fn Report.cases_to_refill(self) -> Int { @shelves.sum(shelf => shelf.cases_that_fit()) }

@@ -65,7 +65,7 @@ test "looking back at the report keeps changes to the plan" {
 test "the first look that README.md describes" {
   runs = after_typing("rzpmrz").app.runs
   expect runs.map(run => (run.tally.entered, run.tally.gone_without_buying))
-    == [(1130, 146), (1130, 141)]
+    == [(1130, 150), (1130, 142)]
 }
 
 // Two wait behind a price check, and one of them gives up. Later the bakery and the pantry run out,
@@ -91,11 +91,11 @@ test "each figure of the report is in its place" {
   expect rows[2] == "1 abandoned a cart, 2 found nothing to buy, 0 switches of line"
   expect rows[4] == "4m20s Iris O. bought 2 items at 8:21 first for missed at end"
   expect rows[5] == "2m00s Omar H. left 3 items at 8:18 Bakery 9:40 83 min 3 100%"
-  expect rows[6] == "Pantry 19:06 53 min 16 empty"
+  expect rows[6] == "Pantry 19:06 53 min 13 empty"
   expect rows[11] == "Hour 8h 9h 10h 11h 12h 13h 14h 15h 16h 17h 18h 19h"
   expect rows[12] == "Wait 2:06 0:00 0:00"
   expect rows[13] == "Gave up 1 0 0 0 0 0 0 0 0 0 0 0"
-  expect rows[16] == "1 separate, 1 ≤15, 0 self 2 4 3 1m16s 4m20s 19"
+  expect rows[16] == "1 separate, 1 ≤15, 0 self 2 4 3 1m16s 4m20s 16"
 }
 
 test "an earlier run shows its own figures" {

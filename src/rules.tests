@@ -8,7 +8,8 @@ import ./plan
 import ./posts
 import ./random_days { Staffing, any_order, plan_from, stream_from, watch_changes }
 import ./report { Report }
-import ./shelves
+import ./sample { usual_day }
+import ./shelves { Aisle }
 import ./shoppers { Luck, Shopper }
 import ./worker { Job }
 
@@ -30,7 +31,38 @@ fn staff_at(station: Station, before: Day, after: Day) -> Int {
   posts.all_workers.count(id => before.workers[id].job == job or after.workers[id].job == job)
 }
 
-fn items_in_hand(played: Day) -> Int { played.crowd.inside.sum(customer => customer.visit.items) }
+// Stock only appears with a restocker's case or from a cart that has just been abandoned, and only
+// leaves in someone's cart. This plays the second again, and puts goods back an item at a time.
+fn check_stock(before: Day, after: Day) {
+  var stock = before.shelves.map(shelf => shelf.stock)
+  var returned = before.shelves.map(shelf => shelf.returned)
+  leavers = after.crowd.departed[before.crowd.departed.size..]
+  for customer in before.crowd.inside {
+    gone = leavers.first_where(other => other.id == customer.id)
+    stayed = after.crowd.inside.first_where(other => other.id == customer.id)
+    visit = gone?.visit else stayed?.visit else panic("nobody vanishes")
+    expect visit.items == visit.cart.sum()
+    for at, taken in visit.cart { stock[at] -= taken - customer.visit.cart[at] }
+    if gone?.outcome != :gave_up { continue }
+    for aisle in [Aisle.produce, Aisle.bakery, Aisle.pantry, Aisle.drinks] {
+      coming = before.workers.count(one => one.job is :stocking(taken, _) and taken == aisle)
+      for _ in 0..visit.cart[Int(aisle)] {
+        if stock[Int(aisle)] + coming * shelves.case_size >= aisle.capacity { break }
+        stock[Int(aisle)] += 1
+        returned[Int(aisle)] += 1
+      }
+    }
+  }
+
+  for id in posts.all_workers {
+    if before.workers[id].job is :stocking(aisle, _) and after.workers[id].job is :tidying {
+      stock[Int(aisle)] += shelves.case_size
+    }
+  }
+
+  expect after.shelves.map(shelf => shelf.stock) == stock
+  expect after.shelves.map(shelf => shelf.returned) == returned
+}
 
 fn check_second(before: Day, after: Day) {
   paying = checkouts(after)
@@ -70,15 +102,7 @@ fn check_second(before: Day, after: Day) {
     expect customer.visit.waited == was.waited + Int(is_waiting)
   }
 
-  // Stock only appears with a restocker's case, and only leaves in someone's hands.
-  carried_out = after.crowd.departed[before.crowd.departed.size..].sum(gone => gone.visit.items)
-  picked = items_in_hand(after) + carried_out - items_in_hand(before)
-  cases = posts.all_workers.count(
-    id => before.workers[id].job is :stocking(_, _) and after.workers[id].job is :tidying
-  )
-
-  gained = after.shelves.sum(shelf => shelf.stock) - before.shelves.sum(shelf => shelf.stock)
-  expect gained == cases * shelves.case_size - picked
+  check_stock(before, after)
 }
 
 fn check_ending(played: Day, all: [Shopper]) {
@@ -124,6 +148,20 @@ test "the rules hold in every second of a day with a meddling manager" {
   }
 
   check_ending(today, all)
+}
+
+test "the rules hold in every second of the inherited plan, whose shelves can't take it all back" {
+  set_time_limit(120s)
+  var today = usual_day()
+  while not today.is_over() {
+    before = copy today
+    today.advance(1)
+    check_second(before, today)
+  }
+
+  abandoned = today.crowd.departed.filter(gone => gone.outcome is :gave_up)
+  expect abandoned.sum(gone => gone.visit.cart[..4].sum()) == 1193
+  expect Report.of(today).items_returned() == 1184
 }
 
 // For each shopper who has lined up, the number of the order or second in which they took their

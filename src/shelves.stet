@@ -1,14 +1,14 @@
 // The aisles, and what's on their shelves.
 
 // `share` is the percentage of all items that shoppers want from this aisle. They walk the aisles
-// in this order.
-pub table Aisle | title: Str | share: Int | capacity: Int {
-  produce       | "Produce"  | 24         | 720
-  bakery        | "Bakery"   | 12         | 180
-  pantry        | "Pantry"   | 22         | 600
-  drinks        | "Drinks"   | 12         | 500
-  dairy         | "Dairy"    | 20         | 540
-  frozen        | "Frozen"   | 10         | 460
+// in this order. Chilled goods warm up in a cart, and can't go back on sale.
+pub table Aisle | title: Str | share: Int | capacity: Int | is_chilled: Bool {
+  produce       | "Produce"  | 24         | 720           | false
+  bakery        | "Bakery"   | 12         | 180           | false
+  pantry        | "Pantry"   | 22         | 600           | false
+  drinks        | "Drinks"   | 12         | 500           | false
+  dairy         | "Dairy"    | 20         | 540           | true
+  frozen        | "Frozen"   | 10         | 460           | true
 }
 
 pub const aisle_count = 6
@@ -21,6 +21,8 @@ pub type Shelf {
   pub readonly stock: Size,
   // Items that shoppers wanted and didn't find.
   pub readonly missed: Size = 0,
+  // Items that came back from abandoned carts.
+  pub readonly returned: Size = 0,
   pub readonly seconds_empty: Size = 0,
   pub readonly first_empty: Int? = none,
 }
@@ -41,6 +43,17 @@ pub fn Shelf.pick(edit self, wanted: Size, now: Int) -> Size {
   @missed += wanted - found
   if @stock == 0 and @first_empty is none { @first_empty = now }
   found
+}
+
+// The shelf may have been restocked since these items were taken, so it gets only those that fit,
+// and keeps room for a case that's on its way.
+pub fn Shelf.put_back(edit self, items: Size, is_case_coming: Bool) {
+  proved require if is_case_coming { @has_room_for_case() }
+
+  room = @capacity - @stock - if is_case_coming { case_size } else { 0 }
+  fitting = min(items, room)
+  @stock += fitting
+  @returned += fitting
 }
 
 pub fn Shelf.has_room_for_case(self) -> Bool { @stock + case_size <= @capacity }
@@ -83,4 +96,15 @@ test "a shelf gives what it has, and records the rest and how long it stood empt
   shelf.add_case()
   shelf.note_if_empty()
   expect shelf == Shelf { capacity: 180, stock: 36, missed: 15, seconds_empty: 2, first_empty: 6 }
+}
+
+test "a shelf takes back what fits beside a case that's coming, and remembers that it ran out" {
+  (items, is_case_coming, fitting) =
+    each((180, false, 180), (181, false, 180), (144, true, 144), (145, true, 144), (1, true, 1))
+  var shelf = Shelf.full(:bakery)
+  _ = shelf.pick(190, 5)
+  shelf.put_back(items, is_case_coming)
+  shelf.note_if_empty()
+  expect shelf
+    == Shelf { capacity: 180, stock: fitting, missed: 10, returned: fitting, first_empty: 5 }
 }
