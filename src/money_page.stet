@@ -10,6 +10,7 @@ import ./runs_table
 
 const lists_row = 2
 const result_row = 9
+const returned_row = 13
 const pay_column = 51
 
 // The columns just before which the figures end.
@@ -27,6 +28,7 @@ pub fn paint(edit frame: Frame, app: App) {
   paint_items(edit frame, shown, app.prices)
   paint_pay(edit frame, shown, priced[app.shown_run])
   paint_result(edit frame, shown, priced[app.shown_run])
+  paint_returned(edit frame, shown)
   paint_runs(edit frame, app, priced)
 }
 
@@ -78,6 +80,16 @@ fn paint_result(edit frame: Frame, shown: Report, accounts: Accounts) {
   paint_amount(edit frame, result_row + 1, "Less the wages", accounts.wages)
   paint_amount(edit frame, result_row + 2, "Less the refill of {cases}", accounts.refill)
   paint_amount(edit frame, result_row + 3, "Result", accounts.result, style)
+}
+
+fn paint_returned(edit frame: Frame, shown: Report) {
+  returned = shown.items_returned().with_noun("item", "items")
+  frame.put(
+    1,
+    returned_row,
+    "{returned} from abandoned carts went back on the shelves.",
+    draw.plain,
+  )
 }
 
 fn run_columns(figures: [Text]) -> Text { figures.map(figure => figure.pad_start(15)).join("") }

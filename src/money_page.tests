@@ -1,4 +1,5 @@
-import ./desk { after_three_runs, after_typing, down, right, rows_of, screen_after, up }
+import ./desk { after_three_runs, after_typing, down, right, rows_of, screen_after, up, watching }
+import ./sample { day_of, one_register, ready_at }
 
 test "each figure of the money page is in its place" {
   rows = rows_of(screen_after("rzm"))
@@ -16,6 +17,7 @@ test "each figure of the money page is in its place" {
     Less the refill of 2 cases 1.20
     Result 14,457.80
     """
+  expect rows[13] == "1,184 items from abandoned carts went back on the shelves."
   expect rows[15] == "Run Paid time Wages Margin lost Result"
   expect rows[16] == "1 61h00m 1,098.00 1,729.00 14,457.80 ◂ best"
 }
@@ -29,6 +31,7 @@ test "the table marks the best result, and the page is about the run that's show
   earlier = rows_of(watched.press(up))
   expect earlier[0].ends_with("Money for run 2") and earlier[12] == "Result 13,760.20"
   expect earlier[6].starts_with("Missed on shelves 1,994 1,994.00")
+  expect earlier[13].starts_with("299 items from abandoned carts")
   expect earlier[18].ends_with("◂ best")
 }
 
@@ -39,6 +42,15 @@ test "the earliest of equal results is the best, even when it's out of sight" {
   scrolled = watched.press("rz".repeat(5) + "m")
   expect scrolled.contains("Run 1 is best") and not scrolled.contains("◂")
   expect watched.press(down).contains("◂ best")
+}
+
+test "the page says what went back, even if that's one item or none" {
+  (patience, returned) = each((10, "1 item"), (600, "0 items"))
+  var shopper = ready_at(1001, 1)
+  shopper.habits.patience = patience
+  var watched = watching(day_of([ready_at(1000, 10), shopper], one_register))
+  expect rows_of(watched.press("zm"))[13]
+    == "{returned} from abandoned carts went back on the shelves."
 }
 
 test "m turns back, the other keys work on both pages, and a day ends on the first" {
@@ -57,5 +69,6 @@ test "the largest forecast and prices fit, with all six at work" {
   rows = rows_of(screen_after("{largest}p{up}{"3".repeat(24)}rzm"))
   expect rows[7] == "Total 1,180,514 11,793,334.86 Dev 13h06m 1,309.87"
   expect rows[10] == "Less the wages 7,859.22 Total 78h36m 7,859.22"
+  expect rows[13] == "1,342 items from abandoned carts went back on the shelves."
   expect rows[16] == "1 78h36m 7,859.22 11,525,213.25 259,992.42 ◂ best"
 }
