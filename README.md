@@ -25,8 +25,17 @@ Each screen lists its keys at the bottom, and `?` explains the floor, shifts and
 In the plan and on the floor, `e` goes round the express lanes, `l` their limit and `k` the number
 of self-checkouts. `E`, `L` and `K` go round the same choices the other way.
 
-For a first look, press `r` and `z`: the plan that you inherit loses 146 of 1,130 shoppers. Press
-`p`, `m`, `r` and `z`, and a merged line saves only five of them. The rest is up to the roster.
+For a first look, press `r` and `z`: the plan that you inherit loses 150 of 1,130 shoppers. Press
+`p`, `m`, `r` and `z`, and a merged line saves only eight of them. The rest is up to the roster.
+
+## Abandoned carts
+When a shopper gives up, their produce, bakery, pantry and drinks go straight back to their aisles,
+where later shoppers can take them. That takes no worker, and happens after 20:00 too. Dairy and
+frozen goods have warmed up, and are thrown away. So is anything that no longer fits, because its
+shelf has been restocked or a case is on its way there.
+
+The plan that you inherit leaves 1,729 items in carts. Of those, 1,184 go back, 536 are dairy or
+frozen, and nine don't fit.
 
 ## Shifts
 A worker who's off does nothing, and takes no orders. Coming on takes a walk of 30 seconds, except
@@ -47,10 +56,11 @@ has been priced again.
   and the refill are first rounded to the nearest cent, with halves going up.
 
 The money page gives all of that for one run, with the margin on the items that were left in carts
-or missed on the shelves. Its table marks the run with the best result, and the earliest in a tie.
+or missed on the shelves. The whole of an abandoned cart counts as left, and the page also says how
+many items went back. Its table marks the run with the best result, and the earliest in a tie.
 
-The plan that you inherit makes 14,436.20, and has Fay off all day. Putting Cleo on register 3 from
-16:30 to 19:00 saves 40 shoppers, but the shelves run down and it makes 13,651.00. Bringing Fay in
+The plan that you inherit makes 14,457.80, and has Fay off all day. Putting Cleo on register 3 from
+16:30 to 19:00 saves 59 shoppers, but the shelves run down and it makes 13,760.20. Bringing Fay in
 for that register from 16:00 makes 15,448.50.
 
 ## What's proved
@@ -121,8 +131,9 @@ for that register from 16:00 makes 15,448.50.
   lose their line keep their order, and nobody is without a line while one that they'd use is open.
   Only an order takes a cashier off the register that the roster names them for, and a worker's row
   names each new post until they set off for it.
-- Those days are played with shifts and without. Twelve without them must end with the same waits,
-  counts and shelves that were recorded before there were shifts.
+- Those days are played with shifts and without. Twelve of each, with shoppers who never give up,
+  must end with the same waits, counts and shelves that were recorded before goods went back on
+  sale. Those without shifts were recorded before there were shifts.
 - Days are played beside twins in which every stall lasts longer, or in which no more delays or
   shoppers are to come. The two must be alike until a stall ends or begins, or someone arrives.
 - What shoppers see of the lines is compared with a plain version.
@@ -142,6 +153,6 @@ counter overflows.
 | day and its parts | One second in the shop, the manager's orders, and why a day ends |
 | report, money | What a day came to, and what that's worth |
 | app, price_entry, view and the screens | The interface |
-| rules.tests, full_days.tests, random_days.tests | The whole-day checks, and the days that they play |
+| rules.tests, recorded_days.tests, random_days.tests | The whole-day checks, and the days that they play |
 
 proofs/found/ keeps the proofs that took a long search. `stet prove` writes it, and it's committed.

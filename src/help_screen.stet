@@ -16,6 +16,7 @@ const floor_key = [
 const advice = [
   "Shoppers join the line that looks quickest. They can't foresee a price check.",
   "Opening a register pulls a worker from restocking, and the shelves run down.",
+  "An abandoned cart's goods go back on sale if they fit, except dairy and frozen.",
   "A merged line feeds every open register that isn't an express lane.",
   "A self-checkout that calls for help stands still until a worker comes. With",
   "nobody posted there, a restocker notices after a minute and drops their work.",
@@ -43,6 +44,7 @@ const money = [
   "shelf at the end. It and each worker's pay go to the nearest cent, halves up.",
   "The result is the margin on the items sold, less the wages and the refill.",
   "The margin lost is on the items left in carts and missed on the shelves.",
+  "All of an abandoned cart counts as left, even what went back on the shelves.",
   "In the report, m turns to the money page and back. It marks the best result.",
 ]
 

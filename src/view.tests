@@ -76,6 +76,11 @@ test "the help names the keys that go back, and has room for them" {
   expect screen.contains("N goes back a day.") and screen.lines()[23] == " Esc back"
 }
 
+test "the help says what becomes of an abandoned cart, on the floor and in the money" {
+  expect desk.screen_after("?").contains("go back on sale if they fit, except dairy and frozen.")
+  expect desk.screen_after("?m").contains("even what went back on the shelves")
+}
+
 test "m turns the help to shifts and money, and back, and leaves the floor alone" {
   screen = desk.screen_after("r?m")
   expect screen.contains("o sends the picked worker home") and screen.contains("the best result.")
