@@ -105,6 +105,17 @@ for that register from 16:00 makes 15,448.50.
 - The aisle that's picked for a restocker is the emptiest that has room for a case and that nobody
   is filling. That they then fill that aisle is only tested.
 
+**Abandoned carts**
+- What a shopper takes from a shelf goes into their cart as that aisle's, and a cart's aisles add up
+  to its items. That nothing else moves an item from one aisle to another is only tested.
+- When a shopper who gave up is seen out, the produce, bakery, pantry and drinks shelves each get
+  what the cart had from them, as far as it fits beside any case that's on its way. Just that is
+  counted as having gone back, and the time at which a shelf first ran out stays. The other two
+  shelves get nothing, and no shelf gets anything from a shopper who leaves in any other way.
+- Goods go back only as their shopper leaves, which takes no worker and no time. No shelf gets back
+  more in a day than was abandoned of its own goods. That this happens in the very second that the
+  shopper gives up, and the total on the money page, are only tested.
+
 **The day and its report**
 - No day goes on for ever, whatever its shoppers, its plan and the orders that are given. The proof
   doesn't say how long a day takes, or rule out that it stops with a panic. Those are only tested.
@@ -126,11 +137,11 @@ for that register from 16:00 makes 15,448.50.
   page shows these figures, and that typing gives the right price, is only tested.
 
 ## What's only tested
-- Whole days with random plans and orders are watched second by second. No stock appears or
-  vanishes, each second of waiting is counted, and a plan gives the same day at any speed. Those who
-  lose their line keep their order, and nobody is without a line while one that they'd use is open.
-  Only an order takes a cashier off the register that the roster names them for, and a worker's row
-  names each new post until they set off for it.
+- Whole days with random plans and orders are watched second by second. Each shelf's stock follows
+  from its cases and the carts, each second of waiting is counted, and a plan gives the same day at
+  any speed. Those who lose their line keep their order, and nobody is without a line while one that
+  they'd use is open. Only an order takes a cashier off the register that the roster names them for,
+  and a worker's row names each new post until they set off for it.
 - Those days are played with shifts and without. Twelve of each, with shoppers who never give up,
   must end with the same waits, counts and shelves that were recorded before goods went back on
   sale. Those without shifts were recorded before there were shifts.

@@ -34,6 +34,15 @@ spec fn wanted_from(shopper: Shopper, first: Int) -> Int {
   Aisle.all.sum(aisle => if Int(aisle) >= first { shopper.wants[Int(aisle)] } else { 0 })
 }
 
+// What those who gave up had in their carts from this aisle.
+spec fn Day.abandoned_from(self, aisle: Aisle) -> Int {
+  @crowd.departed.sum(gone => if gone.outcome is :gave_up {
+    gone.visit.cart[Int(aisle)]
+  } else {
+    0
+  })
+}
+
 fn Day.admit_arrivals(edit self) {
   claim @is_no_further_back_than(old self)
 
@@ -76,33 +85,61 @@ fn Day.move_shoppers(edit self) {
 
     decreases @crowd.inside.size - at
 
-    if @move_shopper(at) is some(outcome) {
-      spec before = @crowd
-      spec items = before.inside[at].visit.items
-      @see_out(at, outcome)
-
-      // These steps make the proof quicker.
-      prove every number: Kiosk { @crowd.helped_at(number) == before.helped_at(number) }
-      prove @crowd.departed.sum(gone => gone.visit.items)
-        == before.departed.sum(gone => gone.visit.items) + items
-      prove @crowd.inside.sum(customer => items_to_settle(customer, @stream))
-        == before.inside.sum(customer => items_to_settle(customer, @stream)) - items
-    } else {
-      at += 1
-    }
+    if @move_shopper(at) is some(outcome) { @see_out(at, outcome) } else { at += 1 }
   }
 }
 
 // Whoever gives up leaves their cart behind, and what isn't chilled goes back on sale.
 fn Day.see_out(edit self, at: Size, outcome: crowd.Outcome) {
+  proved require at < @crowd.inside.size
+    and @crowd.inside[at].visit.place is not :browsing(_, _)
+    and needed_job(@crowd.inside[at].visit) is none
+
+  // It takes no worker and no time.
+  claim identical(self, Day { ..old self, crowd: @crowd, shelves: @shelves })
+
+  // The shopper is then gone, so their cart can't be put back again, and all of it is on record.
+  spec id = (old @crowd).inside[at].id
+  spec was = (old @crowd).inside[at].visit
+  claim @crowd.departed
+    == old @crowd.departed + [crowd.Departure { id, visit: was, outcome, time: @now }]
+
+  // Each shelf gets what the cart had from it, as far as that fits beside any case that's coming.
+  claim every aisle: Aisle {
+    if outcome is :gave_up and aisle is :produce | :bakery | :pantry | :drinks {
+      has_got_back(
+        @shelves[Int(aisle)],
+        (old @shelves)[Int(aisle)],
+        was.cart[Int(aisle)],
+        @workers.count(one => one.job is :stocking(taken, _) and taken == aisle),
+      )
+    } else {
+      @shelves[Int(aisle)] == (old @shelves)[Int(aisle)]
+    }
+  }
+
   cart = @crowd.inside[at].visit.cart
   @crowd.leave(at, outcome, @now)
+
+  // These steps make the proof quicker.
+  prove every number: Kiosk { @crowd.helped_at(number) == (old @crowd).helped_at(number) }
+  prove @crowd.departed.sum(gone => gone.visit.items)
+    == (old @crowd).departed.sum(gone => gone.visit.items) + was.items
+  prove @crowd.inside.sum(customer => items_to_settle(customer, @stream))
+    == (old @crowd).inside.sum(customer => items_to_settle(customer, @stream)) - was.items
+
   if outcome is not :gave_up { return }
   for aisle in Aisle.all {
     if aisle.is_chilled { continue }
     is_case_coming = @stocker_of(aisle) is not none
     @shelves[Int(aisle)].put_back(cart[Int(aisle)], is_case_coming)
   }
+}
+
+spec fn has_got_back(shelf: Shelf, before: Shelf, items: Int, cases_coming: Int) -> Bool {
+  shelf.stock == min(before.stock + items, before.capacity - cases_coming * shelves.case_size)
+    and shelf.returned - before.returned == shelf.stock - before.stock
+    and shelf.first_empty == before.first_empty
 }
 
 // In a line, with no line to join, or at a self-checkout that's calling for help.
@@ -161,6 +198,11 @@ fn Day.finish_aisle(edit self, at: Size, aisle: Aisle) -> crowd.Outcome? {
   spec was = (old @crowd).inside[at]
   spec found = min((old @stream)[was.id].wants[Int(aisle)], (old @shelves)[Int(aisle)].stock)
   claim @crowd.inside[at].visit.items == was.visit.items + found
+  claim every other: Aisle {
+    @crowd.inside[at].visit.cart[Int(other)]
+      == was.visit.cart[Int(other)] + if other == aisle { found } else { 0 }
+  }
+
   claim @shelves[Int(aisle)].stock == (old @shelves)[Int(aisle)].stock - found
 
   shopper = @stream[@crowd.inside[at].id]

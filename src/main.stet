@@ -18,6 +18,9 @@ claim never uses Day.run_register except [Day.work]
 claim never uses Day.sorted_out except [Day.work]
 claim never uses Shelf.add_case except [Day.work]
 
+// Goods only go back on a shelf as their shopper leaves.
+claim never uses Shelf.put_back except [Day.see_out]
+
 // Nothing else reads a shopper's luck, and these two are proved to give none of it away early.
 claim never uses Luck.at except [Day.scan, Day.sorted_out]
 

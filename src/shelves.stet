@@ -50,6 +50,10 @@ pub fn Shelf.pick(edit self, wanted: Size, now: Int) -> Size {
 pub fn Shelf.put_back(edit self, items: Size, is_case_coming: Bool) {
   proved require if is_case_coming { @has_room_for_case() }
 
+  claim identical(self, Shelf { ..old self, stock: @stock, returned: @returned })
+  claim @returned - old @returned == @stock - old @stock
+  claim @stock == min(old @stock + items, @capacity - case_size * Int(is_case_coming))
+
   room = @capacity - @stock - if is_case_coming { case_size } else { 0 }
   fitting = min(items, room)
   @stock += fitting
