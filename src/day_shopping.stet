@@ -47,7 +47,6 @@ fn Day.admit_arrivals(edit self) {
   claim @is_no_further_back_than(old self)
 
   while @stream.get(@crowd.entered) is some(shopper) and shopper.arrival <= @now {
-    invariant @is_no_further_back_than(old self)
     decreases @stream.size - @crowd.entered
 
     place = next_stop(shopper, 0, @now) else panic("every shopper wants something")
@@ -123,8 +122,6 @@ fn Day.see_out(edit self, at: Size, outcome: crowd.Outcome) {
 
   // These steps make the proof quicker.
   prove every number: Kiosk { @crowd.helped_at(number) == (old @crowd).helped_at(number) }
-  prove @crowd.departed.sum(gone => gone.visit.items)
-    == (old @crowd).departed.sum(gone => gone.visit.items) + was.items
   prove @crowd.inside.sum(customer => items_to_settle(customer, @stream))
     == (old @crowd).inside.sum(customer => items_to_settle(customer, @stream)) - was.items
 
