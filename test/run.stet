@@ -49,7 +49,7 @@ fn main() {
   // The highest prices, on all that those shoppers came for.
   terminal.add("fw99.99m9,99cm".bytes)
   wait_for(terminal, edit screen, "1,180,514  11,793,334.86")
-  wait_for(terminal, edit screen, " abandoned carts went back on the shelves.")
+  wait_for(terminal, edit screen, "30,122 items from abandoned carts went back on the shelves.")
   terminal.add("f\x1b[C{"1\r".repeat(12)}rz".bytes)
   wait_for(terminal, edit screen, "No shelf ran out.")
   wait_for(terminal, edit screen, "11,988 entered = 0 inside")
