@@ -1,10 +1,11 @@
 # Notes
 
 ## Open questions
-1. What becomes of goods from an abandoned cart that no longer fit, because their shelf was restocked
-   while the shopper waited? The ticket puts them all back, but rule 6 outranks it. For now, what
-   fits goes back, and the rest is thrown away and isn't counted as having gone back. A case that a
-   restocker is already fetching keeps its room on the shelf.
+1. What becomes of goods from an abandoned cart that no longer fit, because their shelf was
+   restocked while the shopper waited? The ticket puts them all back, but rule 6 outranks it. For
+   now, what fits goes back, and the rest is thrown away and isn't counted as having gone back. A
+   case that a restocker is already fetching keeps its room on the shelf. Under the inherited plan,
+   that loses nine items.
 
 ## Rules that must always hold
 1. Everyone who entered is counted exactly once: still inside, served, or gone without buying.
@@ -46,8 +47,8 @@
   wherever they were and after 20:00 too, and takes no worker and no time.
 - The whole of an abandoned cart counts as left in carts, and as margin lost. The money page also
   says how many items went back, where an item counts each time that it does.
-- An empty shelf that gets goods back stops counting as empty, but the report keeps the time at which
-  it first ran out.
+- An empty shelf that gets goods back stops counting as empty, but the report keeps the time at
+  which it first ran out.
 - A wait is the time in lines, with no line to join, or at a self-checkout that's calling for help.
   A shopper gives up after 3 to 12 minutes of that, plus 10 seconds for each item on their list.
 - Shoppers judge a basket to the next five items, and look at the other lines every 15 seconds. They
