@@ -64,77 +64,81 @@ The plan that you inherit makes 14,457.80, and has Fay off all day. Putting Cleo
 for that register from 16:00 makes 15,448.50.
 
 ## What's proved
+The day is played a second at a time, and in each second every shopper and worker has a turn. Many
+of these rules are proved of one step, such as joining a line or leaving the shop. Unless a rule says
+so, it's only tested that the step is taken at the right moment. What the screens show, and what the
+keys do, is only tested too.
+
 **Shoppers**
-- Everyone who entered is counted exactly once, and the counts of those inside, served and gone
-  without buying add up to those who entered.
-- A day's shoppers depend only on the forecast and the day's number. There are as many as were
-  forecast, and no order or passing second changes them or the plan. Their baskets, patience and
-  luck, how many come in each hour and that each is let in on time are only tested.
-- Of the lines in sight that a shopper would use, they join the one that they guess is quickest, and
-  they switch only to one that they guess is quicker. The open lines are in sight, and no others.
-  What they see of a line, which lines they would use and that they do switch are only tested. So is
-  the order in which a line forms and is served.
+- Everyone who entered is counted exactly once: inside, served or gone without buying.
+- A day's shoppers depend only on the forecast and the day's number, and there are as many as were
+  forecast. Nothing that happens in the day changes them or the plan. Their baskets, patience and
+  luck, and how many come in each hour, are only tested.
+- Shoppers consider every open line, and no other. Of those that they'd use, they join the one that
+  they guess is quickest, and switch only to one that they guess is quicker. What they see of a
+  line, which lines they'd use and that they do switch are only tested. So is the order in which a
+  line forms and is served.
 - A shopper expects no wait exactly when they see fewer baskets than a line has checkouts. Otherwise
   a stall adds its time so far, divided among those checkouts. The rest of the guess is only tested.
-- A delay leaves no trace until half of the basket is scanned, and then only its kind and the time
-  that it began. Its length decides nothing but the second in which it ends. That's proved of the
-  only two functions that may look a delay up. That nothing finds out another way, and that nobody
-  reacts to a shopper who's still to come, is only tested.
-- In a shopper's turn, their wait grows by a second if they're waiting, and not otherwise, and they
-  give up exactly when they're waiting with no patience left. That each gets one turn a second, and
+- A delay shows nothing until half of the basket is scanned, and then only its kind and when it
+  began. Its length decides only when it ends. That's proved of the only code that may look a delay
+  up. That nothing finds out another way, and that nobody reacts to a shopper who's still to come,
+  is only tested.
+- In a shopper's turn, their wait grows by a second if they're waiting, and not otherwise. They give
+  up exactly when they're waiting with no patience left. That nothing else changes their wait, and
   that the right reason for leaving is recorded, is only tested.
 
 **Workers and checkouts**
-- Each worker gets one turn a second. In it they run a register, help a self-checkout or restock,
-  and never two of them. That they go where they're sent, and how fast they work, is only tested.
+- Each worker gets one turn a second, and does at most one job in it: running a register, helping at
+  a self-checkout or restocking. That they go where they're sent, and how fast they work, is only
+  tested.
 - A second off or in the break room makes up for ten of work, and any other second counts as work,
-  even on a walk. That each second is counted once, and when they tire, is only tested.
-- In their turn, a worker whose post is off leaves with no walk, unless they're with a shopper. Once
-  they've left, their turn changes no shelf and no shopper. No order brings them in, and whoever is
-  sent home keeps that post for the day. That the roster's shifts begin and end on time, and that a
-  sent-home worker's roster displaces nobody, is only tested.
+  even on a walk. When they tire is only tested.
+- A worker who's due to go off leaves with no walk, unless they're with a shopper. Once they've left,
+  they change no shelf and serve no shopper. No order brings them in, and whoever is sent home stays
+  off for the day. It's only tested that shifts keep to the roster, that an idle worker is never
+  taken to be with a shopper, and that a sent-home worker's roster displaces nobody.
 - No register is given to two workers, two never stand at one, and nobody pays at one that has no
   cashier. A checkout has one shopper at a time, and a self-checkout has at most one helper.
-- When ordered breaks end, a cashier keeps the register that the roster names them for, or gets it
-  back if one of the breaks was theirs. Where the others then go, and that a new post ends a break,
-  is only tested.
+- Nobody who's back from an ordered break takes a register from the cashier whom the roster names
+  for it. If the break was that cashier's own, they get the register back. Where the others then go,
+  and that a new post ends a break, is only tested.
 - Nobody stands in a closed line, or in an express lane with too many items, and whoever is called
   to an express lane is within its limit. Which lanes are express is only tested.
 - A shopper gets what they want from a shelf or what's left, whichever is less. No shelf holds more
   than it has room for, and a case that has been fetched always fits.
-- The aisle that's picked for a restocker is the emptiest that has room for a case and that nobody
-  is filling. That they then fill that aisle is only tested.
+- A case is fetched only for a shelf that has room for it, and that nobody else is filling. Of the
+  shelves that are found to need one, the emptiest is picked. That none is overlooked, and that the
+  restocker then fills the one that was picked, is only tested.
 
 **Abandoned carts**
-- What a shopper takes from a shelf goes into their cart as that aisle's, and a cart's aisles add up
-  to its items. That nothing else moves an item from one aisle to another is only tested.
-- When a shopper who gave up is seen out, the produce, bakery, pantry and drinks shelves each get
-  what the cart had from them, as far as it fits beside any case that's on its way. Just that is
-  counted as having gone back, and the time at which a shelf first ran out stays. The other two
-  shelves get nothing, and no shelf gets anything from a shopper who leaves in any other way.
+- A cart keeps count of what was taken from each aisle, and those counts add up to its items. That
+  no item later moves to another aisle's count is only tested.
+- When a shopper gives up and leaves, the produce, bakery, pantry and drinks shelves each get what
+  the cart had from them, as far as it fits beside any case that's on its way. Just that is counted
+  as having gone back, and the time at which a shelf first ran out stays. Dairy and frozen get
+  nothing back, and nothing comes back from a shopper who leaves in any other way.
 - Goods go back only as their shopper leaves, which takes no worker and no time. No shelf gets back
-  more in a day than was abandoned of its own goods. That this happens in the very second that the
-  shopper gives up, and the total on the money page, are only tested.
+  more in a day than was abandoned of its own goods. Their total is only tested.
 
 **The day and its report**
-- No day goes on for ever, whatever its shoppers, its plan and the orders that are given. The proof
-  doesn't say how long a day takes, or rule out that it stops with a panic. Those are only tested.
+- No day goes on for ever, whatever its shoppers, its plan and the orders that are given. How long a
+  day takes, and that it doesn't crash, is only tested.
 - The report's counts and mean waits are those of the shoppers who left, for the day and for each
-  hour, and the means leave out those who found nothing. Its shelves are the day's own. How long a
-  shelf stood empty is only tested.
+  hour, and the means leave out those who found nothing. Its shelves are as the day left them. When
+  a shelf first ran out, and how long it stood empty, is only tested.
 - The longest waits are six different shoppers, or all who waited if they're fewer. They're in
   order, and leave out nobody who waited longer than someone on the list.
 
 **Money**
 - The items sold, left in carts and missed add up to those on the lists of all who entered. The
   items sold are those that the served shoppers had.
-- Each second is counted for just the workers who weren't off in it. Their paid time is that count,
-  rounded up to a minute, and at least three hours if they were in at all.
+- A worker's paid time is every second in which they weren't off, rounded up to a minute, and at
+  least three hours if they were in at all.
 - Each worker's pay, and the refill, is the wage for its minutes to the nearest cent, with halves
-  going up. The result is the margin on the items sold, less those. A shelf's cases are the whole
-  ones that fit, and adding them up over the shelves is only tested.
-- The best of the priced runs has the highest result, and is the earliest in a tie. That the money
-  page shows these figures, and that typing gives the right price, is only tested.
+  going up. The result is the margin on the items sold, less those. A shelf's cases to refill are
+  the whole ones that fit, and adding them up over the shelves is only tested.
+- The best run has the highest result, and is the earliest in a tie.
 
 ## What's only tested
 - Whole days with random plans and orders are watched second by second. Each shelf's stock follows
