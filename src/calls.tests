@@ -6,6 +6,7 @@ import ./layout { Kiosk }
 import ./money { Accounts, Prices }
 import ./plan { Plan }
 import ./posts { Post, WorkerId }
+import ./random_days { Staffing, watch_changes }
 import ./report { Report }
 import ./sample { play_until, wall_time }
 import ./shoppers
@@ -65,4 +66,63 @@ test "a call doesn't wait for Fay, who's to restock, to finish with a shopper" {
   var today = Day.new(shoppers.stream(Forecast.weekday(), 2), chosen)
   play_until(edit today, wall_time(13, 0))
   expect next_help(edit today, kiosk_b) == (dev, wall_time(13, 1) + 29)
+}
+
+// The age of each call as the workers found it in the second that has just been played.
+fn call_ages(played: Day) -> List<Int> {
+  played.crowd.inside.filter_map(customer => {
+    :paying(checkout) = customer.visit.place else return none
+    stall = try checkout.stall
+    if checkout.station is :kiosk(_) and stall.helped <= 1 {
+      played.now - 1 - stall.since
+    } else {
+      none
+    }
+  })
+}
+
+test "no call that's over a minute old is ignored while a restocker is in the aisles" {
+  set_time_limit(120s)
+  var seconds_checked = 0
+  watch_changes(u8(each(0..6) * 23), each(Staffing.all), (before, after) => {
+    if after.now == before.now or not call_ages(after).any(age => age >= 60) { return }
+    if after.workers.any(one => one.job is :tidying | :stocking(_, _)) {
+      expect after.workers.any(one => one.job.post() is :kiosks)
+      seconds_checked += 1
+    }
+  })
+
+  expect seconds_checked >= 30
+}
+
+// A plain version of NOTES.md's rule for who leaves the aisles.
+fn due_to_answer(before: Day, ages: [Int]) -> WorkerId? {
+  var under_way: WorkerId? = none, last: WorkerId? = none
+  for id in posts.all_workers {
+    job = before.workers[id].job
+    if job is :checking(number) and before.payer_at(:register(number)) is not none { continue }
+    if before.posts.of[id] is :kiosks { return none }
+    if before.posts.of[id] is not :shelves { continue }
+    last = id
+    if job is :walking(:kiosks, _) | :attending | :helping(_) { under_way = id }
+  }
+
+  oldest = try ages.max()
+  under_way else (if oldest >= 60 { last } else { none })
+}
+
+test "in every second, just the restocker who's due to answer a call does so" {
+  set_time_limit(120s)
+  var seconds_answering = 0
+  watch_changes(u8(each(0..6) * 29), each(Staffing.all), (before, after) => {
+    if after.now == before.now { return }
+    due = due_to_answer(before, call_ages(after))
+    seconds_answering += Int(due is not none)
+    for id in posts.all_workers {
+      if before.posts.of[id] is :kiosks or before.workers[id].job is :helping(_) { continue }
+      expect (after.workers[id].job.post() is :kiosks) == (due == id)
+    }
+  })
+
+  expect seconds_answering >= 30
 }
