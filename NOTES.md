@@ -24,9 +24,11 @@
 11. A worker who's off does nothing. They're never pulled to a register, and answer no call.
 12. A day on which nobody abandons a cart ends exactly as it did before goods went back on the
     shelves. With Fay off and the other five never off, that's also as it did before there were
-    shifts.
+    shifts. The only exceptions are days that the rules below for answering calls change.
 13. The wage and the margin change nothing on the floor.
 14. A cart gives back only what was really in it, and only once.
+15. No call that's over a minute old is ignored while a restocker is in the aisles: someone is at the
+    self-checkouts, or on the way.
 
 ## Other rules
 - The shop's size and hours are fixed. It has four registers, three self-checkouts, six aisles and
@@ -68,7 +70,11 @@
 - The hours rostered are all those that aren't off, including breaks.
 - Opening a register pulls the freshest restocker, or else someone from the self-checkouts. Closing
   one sends its cashier to restock. Giving one to a second worker does the same to the first.
-- With nobody posted at the self-checkouts, one restocker answers a call after a minute.
+- With nobody posted at the self-checkouts, a restocker who's there or on the way carries on until
+  all are quiet. Failing that, a restocker sets off when a call is a minute old. Where several
+  qualify, it's the last in the roster.
+- For calls, a worker who's still finishing with a shopper at a register counts neither as a
+  restocker nor as posted at the self-checkouts. They count from the second after that shopper left.
 - The express lanes are register 4, or 3 and 4. They're never part of the merged line.
 - On the floor, each press of a layout key acts at once, even while paused.
 - When a line closes, or no longer takes a basket, its shoppers choose again in the order that they

@@ -146,9 +146,11 @@ keys do, is only tested too.
   any speed. Those who lose their line keep their order, and nobody is without a line while one that
   they'd use is open. Only an order takes a cashier off the register that the roster names them for,
   and a worker's row names each new post until they set off for it.
-- Those days are played with shifts and without. Twelve of each, with shoppers who never give up,
-  must end with the same waits, counts and shelves that were recorded before goods went back on
-  sale. Those without shifts were recorded before there were shifts.
+- On such days, no call that's over a minute old is ignored while a restocker is in the aisles, and
+  who answers is compared with a plain version.
+- Those days are played with shifts and without. Twelve of each, with shoppers who'll wait all day,
+  must end with the waits, counts and shelves that were recorded. They're played again with no
+  calls, and must then end as they did before goods went back on sale.
 - Days are played beside twins in which every stall lasts longer, or in which no more delays or
   shoppers are to come. The two must be alike until a stall ends or begins, or someone arrives.
 - What shoppers see of the lines is compared with a plain version.

@@ -2,13 +2,13 @@
 import ./clock
 import ./day { Day }
 import ./forecast { Forecast }
-import ./layout { Kiosk }
+import ./layout { Kiosk, Layout }
 import ./money { Accounts, Prices }
 import ./plan { Plan }
 import ./posts { Post, WorkerId }
 import ./random_days { Staffing, watch_changes }
 import ./report { Report }
-import ./sample { play_until, wall_time }
+import ./sample { day_of, needing_help, play_until, ready_at, wall_time }
 import ./shoppers
 
 const dev = 3
@@ -66,6 +66,23 @@ test "a call doesn't wait for Fay, who's to restock, to finish with a shopper" {
   var today = Day.new(shoppers.stream(Forecast.weekday(), 2), chosen)
   play_until(edit today, wall_time(13, 0))
   expect next_help(edit today, kiosk_b) == (dev, wall_time(13, 1) + 29)
+}
+
+test "a restocker who's on the way carries on when a later one comes back from a break" {
+  var today = day_of([needing_help(ready_at(1720, 2), 30)], ["s", "bs"], Layout {})
+  expect next_help(edit today, 0) == (0, 1816)
+}
+
+test "a restocker turns back in the same second that the new attendant sets off" {
+  all = [ready_at(1720, 22), needing_help(ready_at(1730, 2), 30)]
+  (rows, cashier) = each((["1h", "s"], 0), (["s", "1h"], 1))
+  var today = day_of(all, rows, Layout {})
+  play_until(edit today, 1811)
+  expect today.workers[cashier].job == :checking(0)
+  expect today.workers[1 - cashier].job.post() == :kiosks
+  today.advance(1)
+  expect today.workers[cashier].job.post() == :kiosks
+  expect today.workers[1 - cashier].job.post() == :shelves
 }
 
 // The age of each call as the workers found it in the second that has just been played.

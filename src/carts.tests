@@ -126,8 +126,8 @@ fn first_ran_out(run: Report, aisle: Aisle) -> Text? {
 
 test "with Cleo off, 891 items go back" {
   run = run_without([2])
-  expect outcomes(run) == (985, 120, 25) and items(run) == (14_348, 1262, 1676, 891)
-  expect run.items_wanted() == 17_286 and takings(run) == (40, 24.00, 13_445.60)
+  expect outcomes(run) == (985, 120, 25) and items(run) == (14_341, 1262, 1683, 891)
+  expect run.items_wanted() == 17_286 and takings(run) == (40, 24.00, 13_438.60)
 }
 
 test "with Cleo and Dev off, what goes back keeps produce going until 13:59" {

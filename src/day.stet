@@ -133,6 +133,10 @@ fn Day.step(edit self) {
   @admit_arrivals()
   @move_shoppers()
   @fill_kiosks()
+
+  // This is settled before anyone's turn, or a restocker could turn back for a cashier who has just
+  // finished with a shopper, and won't set off until the next second.
+  called = @called_from_aisles()
   proof needed_worker_is_there(self)
   for id in 0..crew_size {
     invariant @is_no_further_back_than(old self)
@@ -140,7 +144,7 @@ fn Day.step(edit self) {
       @is_held_up(first.visit) and @has_worker_for(first.visit, id)
     }
 
-    @work(id)
+    @work(id, is_called: called == id)
   }
 
   for edit each_worker in @workers { each_worker.pass_second() }

@@ -7,7 +7,9 @@ const heard_in_aisles = 60
 // A fresh worker takes two minutes to fetch and shelve a case.
 const effort_per_case = 480
 
-fn Day.work(edit self, id: WorkerId) {
+fn Day.work(edit self, id: WorkerId, is_called: Bool) {
+  proved require if is_called { @posts.of[id] is :shelves }
+
   // In one turn, a worker runs a register, helps a self-checkout or restocks, and never two of
   // them.
   claim Day.run_register.calls.size + Day.help.calls.size + Day.stock.calls.size <= 1
@@ -41,7 +43,7 @@ fn Day.work(edit self, id: WorkerId) {
     @has_moved_on_from(old self)
   }
 
-  goal = if @is_called_from_aisles(id) { Post.kiosks } else { @posts.of[id] }
+  goal = if is_called { Post.kiosks } else { @posts.of[id] }
   if @workers[id].job.post() != goal and not @is_with_shopper(@workers[id].job) {
     @workers[id].job = if goal is :off { :off } else { :walking(goal, worker.walk_seconds) }
     if goal == @posts.of[id] { @is_yet_to_set_off[id] = false }
@@ -128,15 +130,22 @@ fn Day.longest_call(self) -> (Kiosk, Int)? {
   longest
 }
 
-// With nobody posted at the self-checkouts, the last of the restockers answers a call that they
-// hear, and stays until all of them are quiet.
-fn Day.is_called_from_aisles(self, id: WorkerId) -> Bool {
-  if @posts.of.has(:kiosks) or @posts.of.find_last_where(post => post is :shelves) != id {
-    return false
-  }
+// With nobody posted at the self-checkouts, a restocker who's there or on the way carries on until
+// all of them are quiet. Failing that, one sets off for a call that they hear.
+fn Day.called_from_aisles(self) -> WorkerId? {
+  claim if result is some(id) { @is_free_for(id, :shelves) }
 
-  (_, since) = @longest_call() else return false
-  @workers[id].job.post() is :kiosks or @now - since >= heard_in_aisles
+  (_, since) = try @longest_call()
+  if posts.all_workers.any(id => @is_free_for(id, :kiosks)) { return none }
+  restockers = posts.all_workers.filter(id => @is_free_for(id, :shelves))
+  if restockers.last_where(id => @workers[id].job.post() is :kiosks) is some(id) { return id }
+  if @now - since >= heard_in_aisles { restockers.last() } else { none }
+}
+
+// This worker has this post, and isn't still finishing with a shopper at a register.
+fn Day.is_free_for(self, id: WorkerId, post: Post) -> Bool {
+  job = @workers[id].job
+  @posts.of[id] == post and not (job is :checking(_) and @is_with_shopper(job))
 }
 
 fn Day.help(edit self, id: WorkerId, number: Kiosk) {

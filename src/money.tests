@@ -73,10 +73,10 @@ test "Cleo, sent home at 9:00, is paid for three hours and doesn't come back" {
   play_until(edit today, wall_time(9, 0))
   today.obey(:send(2, :off))
   run = report_of(today)
-  expect run.served_and_lost() == (985, 145) and run.items() == (14_348, 1262, 1676)
+  expect run.served_and_lost() == (985, 145) and run.items() == (14_341, 1262, 1683)
   accounts = Accounts.of(run, Prices {})
   expect run.paid_minutes[2] == 180 and accounts.pay[2] == 54.00
-  expect run.cases_to_refill() == 40 and accounts.refill == 24.00 and accounts.result == 13_391.60
+  expect run.cases_to_refill() == 40 and accounts.refill == 24.00 and accounts.result == 13_384.60
 }
 
 test "with everyone off, the self-checkouts sell what they can" {

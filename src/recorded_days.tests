@@ -24,19 +24,18 @@ fn fingerprint(played: Day) -> Text {
   codec.hex(sha256.sha256("{exits} {left}")).first_bytes(12)
 }
 
-// The first were recorded from the program that had no shifts, and the second from the one that put
-// nothing back on the shelves.
+// These were recorded when the rule for answering calls last changed.
 const patient_full_days: [Str; 12] = [
-  "ea4801df8273", "b5c67f06d3e6", "58550da04334", "82eff006ac01", "71529fbf78a7", "90f06344f542",
-  "10d8b7f2dda9", "a85fb5c5f37a", "51ed9b7846bd", "f69ecf85b25f", "91a7838cf17f", "66c688c09d38",
+  "eeb551aa2699", "d1986c0e8d9b", "562c46846c5b", "fbc9f05cc900", "5f1f15bcc9e2", "f2be35f18ef9",
+  "21bef6971fdd", "d6333c3402a6", "2f22a3aa429c", "34681b0bfb9d", "91a7838cf17f", "bca8d4b973c1",
 ]
 
 const patient_shifts: [Str; 12] = [
-  "b2b2e277e7e7", "09d5f900825a", "0230edfb7d8e", "c5c5810d6682", "4785ba4947f3", "9ab790f43c7c",
-  "3aadaa967f08", "3143b7803edd", "64b44af21fd5", "0234f2604221", "14d78feebf83", "ea5128813b90",
+  "6caedeec3f74", "15253d9026c8", "62b9e3bd8b5b", "0258fdf4acb4", "bfa0b447f21c", "917976ae6dae",
+  "066499a2c803", "0c190aadeeec", "b19ead90de8d", "d9ed79f13d0f", "d492e2fd30b6", "779f929737f1",
 ]
 
-// The same days with no delay at a self-checkout, also from the program that put nothing back.
+// The same days with no delay at a self-checkout, from the program that put nothing back.
 const quiet_full_days: [Str; 12] = [
   "a1945e1cd312", "b72e8b080054", "b6d8d3694d72", "af88904110bc", "935a94559aae", "5381ddbb66a1",
   "6a35f2e7bbbe", "1c2a26c25063", "002b0c4f959e", "7d9067e368f8", "21dc16b8ce84", "b2b64e28aeb1",
@@ -58,14 +57,16 @@ fn patient_ending(number: Int, staffing: Staffing, has_calls: Bool) -> Text {
   }
 
   watch_shoppers(all, seed, staffing, (_, after) => if after.is_over() {
-    expect after.crowd.departed.all(gone => gone.outcome is not :gave_up)
+    // On one of these days, the last worker is sent home before the last shopper has been served.
+    deserted = Int(has_calls and staffing is :shifts and number == 7)
+    expect after.crowd.departed.count(gone => gone.outcome is :gave_up) == deserted
     ending = fingerprint(after)
   })
 
   ending
 }
 
-test "days on which nobody abandons a cart end as they always have, with any plan and orders" {
+test "days with patient shoppers end as they were recorded, with any plan and orders" {
   set_time_limit(120s)
   number = each(0..12)
   staffing = each(Staffing.all)
