@@ -1,5 +1,7 @@
 import random
+import ./money { Accounts, Prices }
 import ./random_days { any_order, plan_from, stream_from }
+import ./report { Report }
 import ./sample {
   day_of, needing_help, one_register, play_until, ready_at, two_registers, usual_day, wall_time,
   with_price_check,
@@ -352,6 +354,36 @@ test "Ana, back from a break, takes register 1 from Cleo, who covered it" {
   expect today.posts.of[..3] == [:rest, :register(1), :register(0)]
   today.step()
   expect today.posts.of[..3] == [:register(0), :register(1), :shelves]
+}
+
+// Ana is given a break at this time, and Cleo covers. Ana's rostered break is from 12:00 to 12:30.
+fn covered_from(time: Int) -> Day {
+  var today = usual_day()
+  play_until(edit today, time)
+  today.obey(:take_break(0))
+  today.obey(:toggle_register(0))
+  today
+}
+
+test "Cleo keeps register 1 when Ana's break runs straight into her rostered one" {
+  var today = covered_from(wall_time(11, 45))
+  while today.now < wall_time(12, 30) {
+    expect today.posts.of[0] == :rest and today.posts.of[2] == :register(0)
+    today.step()
+  }
+
+  expect today.posts.holder(:register(0)) == 0
+  today.advance(24 * clock.hour)
+  expect today.crowd.tally().gone_without_buying == 127
+  expect Accounts.of(Report.of(today), Prices {}).result == 14_631.80
+}
+
+test "Ana takes register 1 back if her break ends even a second before her rostered one" {
+  var today = covered_from(wall_time(11, 45) - each(1, 60))
+  play_until(edit today, wall_time(12, 0) - 1)
+  expect today.posts.of[..3] == [:register(0), :register(1), :shelves]
+  today.advance(24 * clock.hour)
+  expect today.crowd.tally().gone_without_buying == 150
 }
 
 // Ben is sent to register 1 and at once given a break, which ends at this time. A late shopper
