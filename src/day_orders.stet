@@ -103,6 +103,14 @@ spec fn Day.is_due_at_register(self, id: WorkerId) -> Bool {
   }
 }
 
+// This worker has a register, and no move of their own is due.
+spec fn Day.is_left_at_register(self, id: WorkerId) -> Bool {
+  is_half_hour = @now < clock.closing_time and @now % plan.slot_length == 0
+  @posts.of[id] is :register(_)
+    and @breaks[id] is none
+    and not (is_half_hour and @plan.move_at(plan.slot_at(@now), id) is not none)
+}
+
 // Makes the moves that have come due, at the end of a break or by the roster.
 fn Day.follow_schedule(edit self) {
   claim @left_to_do() == (old self).left_to_do()
@@ -112,6 +120,11 @@ fn Day.follow_schedule(edit self) {
   spec rostered = (old @plan).roster[plan.slot_at(old @now)]
   claim every id in 0..crew_size {
     if (old self).is_due_at_register(id) { @posts.of[id] == rostered.of[id] }
+  }
+
+  // No register closes unless the roster moves its cashier, whoever comes back from a break.
+  claim every id in 0..crew_size {
+    if (old self).is_left_at_register(id) { @posts.of.has((old @posts).of[id]) }
   }
 
   var new_posts = copy @posts

@@ -244,6 +244,30 @@ test "a cashier who's where the roster wants them is only ever moved by an order
   expect kept >= 100
 }
 
+test "whatever move a break runs into, its worker makes just that move" {
+  set_time_limit(120s)
+  seed = u8(each(0..12) * 23)
+  var rng = random.stream(seed, 300), rested = Day.new([], plan_from(seed, :shifts))
+  for slot in 1..plan.slot_count {
+    // In one day the worker has a break that's covered. In the other they're only sent to rest.
+    rested.advance(slot * plan.slot_length - day.break_length - rested.now)
+    moving = posts.all_workers.filter(id => rested.plan.move_at(slot, id) is not none)
+    id = rng.choice(moving) else continue
+    left = rested.posts.of[id]
+    var sent = copy rested
+    rested.obey(:take_break(id)) catch day.Refusal(_) { continue }
+    sent.obey(:send(id, :rest))
+    if left is :register(number) {
+      rested.obey(:toggle_register(number)) catch day.Refusal(_) {}
+      sent.obey(:toggle_register(number)) catch day.Refusal(_) {}
+    }
+
+    rested.advance(day.break_length)
+    sent.advance(day.break_length)
+    expect rested.posts.of == sent.posts.of and rested.workers == sent.workers
+  }
+}
+
 test "a worker is off exactly when the roster has them off or they were sent home" {
   set_time_limit(120s)
   var times_left = 0, times_kept = 0
