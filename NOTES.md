@@ -24,7 +24,8 @@
 11. A worker who's off does nothing. They're never pulled to a register, and answer no call.
 12. A day on which nobody abandons a cart ends exactly as it did before goods went back on the
     shelves. With Fay off and the other five never off, that's also as it did before there were
-    shifts. The only exceptions are days that the rules below for answering calls change.
+    shifts. The only exceptions are days that are changed by the rules below for answering calls, or
+    for a break that ends just as the roster moves its worker.
 13. The wage and the margin change nothing on the floor.
 14. A cart gives back only what was really in it, and only once.
 15. No call that's over a minute old is ignored while a restocker is in the aisles: someone is at the
@@ -65,7 +66,6 @@
   drops a case and leaves with no walk. Orders are refused from the moment that they're due to leave.
 - Time off makes up for work as the break room does.
 - A worker who's sent home is off for the rest of the day. Their remaining roster displaces nobody.
-  Nor does a worker whose break ends just as they're due to leave.
 - `o` sends a worker home after 20:00 too.
 - The hours rostered are all those that aren't off, including breaks.
 - Opening a register pulls the freshest restocker, or else someone from the self-checkouts. Closing
@@ -85,6 +85,8 @@
 - After those 15 minutes the worker goes back to the post that they left. But they go to restock if
   it's a register that's now held by the worker whom the roster names for it in that half hour, even
   one who's still walking there. After 20:00, the last half hour counts.
+- When an ordered break ends just as the roster moves that worker, they go straight to the roster's
+  post, and displace nobody from the post that they left.
 - From the moment that a worker is given a new post until they set off for it, their row names that
   post as well as what they're doing. Answering a call from the aisles isn't a new post.
 - At 20:00 the doors close and no new case is begun, but those inside finish their shopping.

@@ -88,10 +88,14 @@ fn Day.has_rostered_cashier(self, given: Posts, post: Post) -> Bool {
   post is :register(_) and @plan.roster[plan.slot_at(@now)].of[cashier] == post
 }
 
-// Someone who's due to leave just as their break ends mustn't displace their cover on the way out.
-fn Day.post_after_break(self, given: Posts, id: WorkerId, left: Post) -> Post {
-  if @plan.roster[plan.slot_at(@now)].of[id] is :off { return :off }
+fn Day.post_after_break(self, given: Posts, left: Post) -> Post {
   if @has_rostered_cashier(given, left) { :shelves } else { left }
+}
+
+// The post that the roster moves this worker to at this very second, if it moves them.
+fn Day.roster_move(self, id: WorkerId) -> Post? {
+  if not @are_doors_open() or @now % plan.slot_length != 0 or @is_sent_home[id] { return none }
+  @plan.move_at(plan.slot_at(@now), id)
 }
 
 // This worker has the register that the roster names them for, or left it for a break that's over.
@@ -103,12 +107,14 @@ spec fn Day.is_due_at_register(self, id: WorkerId) -> Bool {
   }
 }
 
-// This worker has a register, and no move of their own is due.
-spec fn Day.is_left_at_register(self, id: WorkerId) -> Bool {
+// This register has a cashier, and no move of their own is due.
+spec fn Day.is_left_open(self, number: Register) -> Bool {
   is_half_hour = @now < clock.closing_time and @now % plan.slot_length == 0
-  @posts.of[id] is :register(_)
-    and @breaks[id] is none
-    and not (is_half_hour and @plan.move_at(plan.slot_at(@now), id) is not none)
+  any id in 0..crew_size {
+    @posts.of[id] == :register(number)
+      and @breaks[id] is none
+      and not (is_half_hour and @plan.move_at(plan.slot_at(@now), id) is not none)
+  }
 }
 
 // Makes the moves that have come due, at the end of a break or by the roster.
@@ -123,32 +129,51 @@ fn Day.follow_schedule(edit self) {
   }
 
   // No register closes unless the roster moves its cashier, whoever comes back from a break.
-  claim every id in 0..crew_size {
-    if (old self).is_left_at_register(id) { @posts.of.has((old @posts).of[id]) }
+  claim every number: Register {
+    if (old self).is_left_open(number) { @posts.is_open(number) }
   }
 
   var new_posts = copy @posts
   for id in 0..crew_size {
     invariant every other in 0..crew_size {
-      if (old self).is_due_at_register(other) and (other < id or (old @breaks)[other] is none) {
+      if (old self).is_due_at_register(other)
+          and ((old @breaks)[other] is none or (other < id and @roster_move(other) is none)) {
         new_posts.of[other] == rostered.of[other]
       }
     }
 
-    if @breaks[id] is some(taken) and taken.ends <= @now {
-      @assign(edit new_posts, id, @post_after_break(new_posts, id, taken.post))
+    invariant every number: Register {
+      if (old self).is_left_open(number) {
+        any other in 0..crew_size {
+          new_posts.of[other] == :register(number)
+            and @breaks[other] is none
+            and @roster_move(other) is none
+        }
+      }
+    }
+
+    // Someone whom the roster is about to move mustn't displace their cover on the way.
+    if @breaks[id] is some(taken) and taken.ends <= @now and @roster_move(id) is none {
+      @assign(edit new_posts, id, @post_after_break(new_posts, taken.post))
     }
   }
 
-  if @are_doors_open() and @now % plan.slot_length == 0 {
-    for id in 0..crew_size {
-      invariant every other in 0..crew_size {
-        if (old self).is_due_at_register(other) { new_posts.of[other] == rostered.of[other] }
+  for id in 0..crew_size {
+    invariant every other in 0..crew_size {
+      if (old self).is_due_at_register(other) and (other < id or @roster_move(other) is none) {
+        new_posts.of[other] == rostered.of[other]
       }
-
-      if @is_sent_home[id] { continue }
-      if @plan.move_at(plan.slot_at(@now), id) is some(post) { @assign(edit new_posts, id, post) }
     }
+
+    invariant every number: Register {
+      if (old self).is_left_open(number) {
+        any other in 0..crew_size {
+          new_posts.of[other] == :register(number) and (other < id or @roster_move(other) is none)
+        }
+      }
+    }
+
+    if @roster_move(id) is some(post) { @assign(edit new_posts, id, post) }
   }
 
   if new_posts.of != @posts.of { @reform_lines(new_posts, @layout) }
