@@ -1,5 +1,7 @@
 import ./day { Day }
-import ./desk { after_typing, down, rows_of, screen_after, up, watching }
+import ./desk {
+  Desk, after_three_runs, after_typing, down, right, rows_of, screen_after, up, watching,
+}
 import ./sample { day_of, one_register, ready_at, with_price_check }
 import ./shoppers { Shopper }
 
@@ -55,6 +57,47 @@ test "runs are compared only while the shoppers stay the same" {
   expect after_typing("rzf+-rz").app.runs.size == 2
   other_day = after_typing("rzfnrz").app.runs
   expect other_day.size == 1 and other_day != after_typing("rz").app.runs
+}
+
+// Both pages name this day, and both warn of a new table or neither does.
+fn Desk.expect_report(edit self, day_number: Int, has_warning: Bool) {
+  for _ in 0..2 {
+    screen = @press("m")
+    expect rows_of(screen)[0].ends_with("on day {day_number}")
+    expect screen.contains("the next run starts a new table.") == has_warning
+  }
+}
+
+test "a report of another day than the forecast's says so, and r asks before it wipes the runs" {
+  var watched = after_three_runs()
+  _ = watched.press("fnc" + each("", "m"))
+  watched.expect_report(1, has_warning: true)
+  before = copy watched.app
+  expect watched.press("r").contains("Run day 2 and start a new table?")
+  expect rows_of(watched.press(each("n", "\x1b")))[18].starts_with("3 ") and watched.app == before
+  _ = watched.press("fNc")
+  watched.expect_report(1, has_warning: false)
+  _ = watched.press("r")
+  expect watched.app.screen == :floor and watched.press("z").contains("run 4 on day 1")
+}
+
+test "a change of hours brings the warning, and one of prices or plan doesn't" {
+  (keys, has_warning) =
+    each(("f41", true), ("f{right}9", true), ("f40", false), ("fw20m2", false), ("pm3", false))
+  var watched = after_typing("rz{keys}c")
+  watched.expect_report(1, has_warning)
+}
+
+test "y runs the forecast's day, which the report then names" {
+  var watched = after_typing("rzfncryz")
+  watched.expect_report(2, has_warning: false)
+  expect watched.app.runs.map(run => run.tally.gone_without_buying) == [127]
+  _ = watched.press("fNc")
+  watched.expect_report(2, has_warning: true)
+}
+
+test "r doesn't ask in the forecast or the plan" {
+  expect after_typing("rzfn" + each("r", "pr")).app.screen == :floor
 }
 
 test "looking back at the report keeps changes to the plan" {
