@@ -1,3 +1,4 @@
+import random
 import ./day { Day }
 import ./desk {
   Desk, after_three_runs, after_typing, down, right, rows_of, screen_after, up, watching,
@@ -98,6 +99,42 @@ test "y runs the forecast's day, which the report then names" {
 
 test "r doesn't ask in the forecast or the plan" {
   expect after_typing("rzfn" + each("r", "pr")).app.screen == :floor
+}
+
+test "whatever has been changed, the report names its day, and loses no run without asking" {
+  set_time_limit(120s)
+  var rng = random.new(each(0..6)), watched = after_typing("0\r".repeat(12) + "rz")
+  var ran = (watched.app.day_number, watched.app.forecast), runs = 1
+  changes = [
+    "fn",
+    "fN",
+    "fN",
+    "f1",
+    "f0",
+    "f0",
+    "f{right}9{desk.left}",
+    "fw+{desk.left}",
+    "pm",
+    "prpy",
+  ]
+  for _ in 0..20 {
+    _ = watched.press(changes[rng.below(changes.size)] + "c")
+    next = (watched.app.day_number, watched.app.forecast)
+    watched.expect_report(ran.0, has_warning: next != ran)
+    if rng.below(2) == 0 { continue }
+    expect watched.press("r").contains("start a new table?") == (next != ran)
+    if next == ran {
+      _ = watched.press("z")
+      runs += 1
+    } else if rng.below(2) == 0 {
+      _ = watched.press("yz")
+      (ran, runs) = (next, 1)
+    } else {
+      _ = watched.press(["n", "ypyc"][rng.below(2)])
+    }
+
+    expect watched.app.screen == :report and watched.app.runs.size == runs
+  }
 }
 
 test "looking back at the report keeps changes to the plan" {
