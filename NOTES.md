@@ -95,7 +95,7 @@
   by the hour in which shoppers left, and leave out those who found nothing.
 - A shopper has the same name in every run, but names repeat after 598 shoppers.
 - The table of runs starts again when a day ends with another forecast or day number. A day that's
-  stopped early has no report.
+  stopped early has no report, and leaves the table as it was, even after `y` to a new one.
 - In the report, `u` replaces the plan with the shown run's, without asking.
 - A worker is paid for every second in the shop, including walks, breaks, finishing with a shopper
   and time after 20:00. The day's total is rounded up to a minute, and is at least three hours for

@@ -20,7 +20,10 @@ Each screen lists its keys at the bottom, and `?` explains the floor, shifts and
    (`s`), to help at the self-checkouts (`h`), on a break (`b`) or home (`o`). Their row shows the
    new post at once, after an arrow. `z` skips to the end.
 4. **Closing report.** See the longest waits and the shelves left empty. Then change the plan and
-   rerun the day, and a table compares the runs. `m` turns to the money page, and back.
+   rerun the day, and a table compares the runs. `m` turns to the money page, and back. Both pages
+   name the day that the runs were on. While the forecast's hours or day differ from theirs, both
+   warn that the next run starts a new table, and `r` there asks first: `y` runs the day, and `n` or
+   Escape changes nothing. In the forecast and the plan, `r` never asks.
 
 In the plan and on the floor, `e` goes round the express lanes, `l` their limit and `k` the number
 of self-checkouts. `E`, `L` and `K` go round the same choices the other way.

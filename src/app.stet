@@ -13,7 +13,7 @@ import ./shoppers
 pub type Screen = forecast | plan | floor | report
 
 // What can be in front of a screen.
-pub type Overlay = help | money_help | ask_to_quit | ask_to_stop
+pub type Overlay = help | money_help | ask_to_quit | ask_to_stop | ask_to_start_table
 
 // The floor moves on this often.
 pub const tick = 100ms
@@ -206,8 +206,14 @@ pub fn App.stop_day(edit self) {
   @screen = :plan
 }
 
+pub fn App.next_run_starts_table(self) -> Bool { @runs_shoppers != some((@forecast, @day_number)) }
+
+pub fn App.rerun_day(edit self) {
+  if @next_run_starts_table() { @overlay = :ask_to_start_table } else { @run_day() }
+}
+
 fn App.close_day(edit self, take closing: Report) {
-  if @runs_shoppers != some((@forecast, @day_number)) { @runs.clear() }
+  if @next_run_starts_table() { @runs.clear() }
   @runs_shoppers = (@forecast, @day_number)
   @shown_run = @runs.size
   @shows_money = false
@@ -233,6 +239,11 @@ pub fn App.show_report(edit self) {
   } else {
     @screen = :report
   }
+}
+
+pub fn App.shown_run_title(self) -> Text {
+  (_, day_number) = @runs_shoppers else panic("there's a report only after a run")
+  "run {@shown_run + 1} on day {day_number}"
 }
 
 pub fn App.move_in_runs(edit self, rows: Int) {

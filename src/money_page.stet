@@ -22,7 +22,7 @@ const pay_end = 79
 pub fn paint(edit frame: Frame, app: App) {
   priced = app.runs.map(run => Accounts.of(run, app.prices))
   shown = app.runs[app.shown_run]
-  draw.title_bar(edit frame, "Money for run {app.shown_run + 1}")
+  draw.title_bar(edit frame, "Money for {app.shown_run_title()}")
   frame.put(1, 1, "At a wage of {app.prices.wage} an hour, ", draw.plain)
   frame.append("and a margin of {app.prices.margin} on an item", draw.plain)
   paint_items(edit frame, shown, app.prices)

@@ -3,7 +3,7 @@ import ./sample { day_of, one_register, ready_at }
 
 test "each figure of the money page is in its place" {
   rows = rows_of(screen_after("rzm"))
-  expect rows[0].ends_with("Money for run 1")
+  expect rows[0].ends_with("Money for run 1 on day 1")
   expect rows[1] == "At a wage of 18.00 an hour, and a margin of 1.00 on an item"
   expect rows[3..13].join("\n") == """
     Items Margin Paid time Pay
@@ -29,7 +29,7 @@ test "the table marks the best result, and the page is about the run that's show
     == ["1,729.00 14,457.80", "2,420.00 13,760.20", "684.00 15,448.50 ◂ best"]
   expect rows_of(screen)[9].ends_with("Fay 3h01m 54.30") and screen.contains("Run 3 is best")
   earlier = rows_of(watched.press(up))
-  expect earlier[0].ends_with("Money for run 2") and earlier[12] == "Result 13,760.20"
+  expect earlier[0].ends_with("Money for run 2 on day 1") and earlier[12] == "Result 13,760.20"
   expect earlier[6].starts_with("Missed on shelves 1,994 1,994.00")
   expect earlier[13].starts_with("299 items from abandoned carts")
   expect earlier[18].ends_with("◂ best")

@@ -22,7 +22,7 @@ pub fn handle_keys(edit app: App) {
   if ui.is_pressed(:char('p')) { app.screen = :plan }
   if ui.is_pressed(:char('u')) { app.use_shown_plan() }
   if ui.is_pressed(:char('f')) { app.screen = :forecast }
-  if ui.is_pressed(:char('r')) { app.run_day() }
+  if ui.is_pressed(:char('r')) { app.rerun_day() }
 }
 
 pub fn paint(edit frame: Frame, app: App) {
@@ -30,6 +30,11 @@ pub fn paint(edit frame: Frame, app: App) {
     money_page.paint(edit frame, app)
   } else {
     paint_first_page(edit frame, app)
+  }
+
+  if app.next_run_starts_table() {
+    warning = "The forecast's hours or day have changed, so the next run starts a new table."
+    frame.put(1, frame.rows - 3, warning, draw.warning)
   }
 
   draw.key_row(edit frame, 2, [
@@ -44,7 +49,7 @@ pub fn paint(edit frame: Frame, app: App) {
 
 fn paint_first_page(edit frame: Frame, app: App) {
   shown = app.runs[app.shown_run]
-  draw.title_bar(edit frame, "Closing report for run {app.shown_run + 1}")
+  draw.title_bar(edit frame, "Closing report for {app.shown_run_title()}")
   draw.tally(edit frame, 1, shown.tally)
   frame.put(1, 2, "{shown.all_day.gave_up.with_commas()} abandoned a cart, ", draw.plain)
   frame.append("{shown.found_nothing.with_commas()} found nothing to buy, ", draw.plain)

@@ -38,6 +38,10 @@ fn show_in_full(edit app: App) {
     some(:ask_to_stop) => if is_confirmed(edit app, "Stop this day and go back to the plan?") {
       app.stop_day()
     }
+    some(:ask_to_start_table) => {
+      question = "Run day {app.day_number} and start a new table? These runs will be lost."
+      if is_confirmed(edit app, question) { app.run_day() }
+    }
   }
 
   ui.canvas((edit frame) => paint(edit frame, app))
