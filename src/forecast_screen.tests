@@ -21,11 +21,37 @@ test "Backspace takes a digit off" {
 }
 
 test "a number that's out of range is refused, and the reason shows until the next key" {
-  expect demand_after("1000", 0).customers == 100
+  expect demand_after("1000", 0).customers == 40
   expect demand_after("0-", 0).customers == 0
   expect demand_after("{right}0", 0).basket == 8
   expect screen_after("{right}99+").contains("Typical basket can be from 1 to 99.")
   expect not screen_after("{right}99+-").contains("can be from")
+}
+
+test "a refused number gives way to the one from before it was typed or erased" {
+  refused = ["1200", "12005", "12.5", "{backspace}000", "{backspace.repeat(3)}1200", "1200.5"]
+  expect refused.all(keys => demand_after(keys, 0).customers == 40)
+  expect demand_after("{right}150", 0).basket == 8
+  expect demand_after("12+1200", 0).customers == 13
+}
+
+test "Backspace only ends a refused number" {
+  expect demand_after("1200{backspace}", 0).customers == 40
+  expect demand_after("1200{backspace}75", 0).customers == 75
+  expect demand_after("1200{backspace}{backspace}", 0).customers == 4
+}
+
+test "a basket's leading 0 is refused alone, and undoes any erasing" {
+  expect demand_after("{right}05", 0).basket == 5
+  expect demand_after("{right}{backspace}0", 0).basket == 8
+}
+
+test "the warning outlasts an Enter that ends a refused number, and goes at the key after" {
+  var watched = Desk {}
+  expect watched.press("1200\r").contains("Customers can be from 0 to 999.")
+  expect watched.app.forecast.get(0, :customers) == 40 and watched.app.forecast_cursor.hour == 1
+  expect not watched.press(each("\r", "5", down, "x")).contains("can be from")
+  expect not screen_after("1200" + each(down, "x", "{backspace}\r")).contains("can be from")
 }
 
 test "a day with no customers can be drawn" {
@@ -39,7 +65,7 @@ test "a typical basket of 8.5 isn't taken for 85" {
 
 type Digit = Int where 0 <= it <= 9
 
-test "nothing after a point or a comma changes a number, and each such key says why" (
+test "a point or a comma brings the old number back, and each key after it says why" (
   whole: forecast.BasketSize,
   fraction: List<Digit>,
 ) {
@@ -47,7 +73,7 @@ test "nothing after a point or a comma changes a number, and each such key says 
   var watched = after_typing(if field is :basket { "{right}{whole}" } else { "{whole}" })
   for key in ["{each('.', ',')}"] + fraction.first_items(4).map(digit => "{digit}") {
     expect watched.press(key).contains("{field.title} has to be a whole number.")
-    expect watched.app.forecast.get(0, field) == whole
+    expect watched.app.forecast == App {}.forecast
   }
 }
 
@@ -62,7 +88,8 @@ fn Desk.return_to_forecast(edit self) {
 }
 
 test "every key that isn't part of a number ends it" {
-  var watched = after_typing(each("9", "9."))
+  (keys, customers) = each(("9", 9), ("9.", 40), ("9999", 40))
+  var watched = after_typing(keys)
   others = watched.session.active_events()
     .filter(event => event is not :key(:char('0'..='9' | '.' | ',') | :backspace, _))
   watched.session.send_event(others[each(0..others.size)])
@@ -70,7 +97,8 @@ test "every key that isn't part of a number ends it" {
   watched.return_to_forecast()
   if watched.app.price_cursor?.price is some(price) {
     _ = watched.press("2")
-    expect watched.app.prices.get(price) == 2.00 and watched.app.forecast.get(0, :customers) == 9
+    expect watched.app.prices.get(price) == 2.00
+    expect watched.app.forecast.get(0, :customers) == customers
     _ = watched.press(desk.left)
   }
 

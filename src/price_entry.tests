@@ -21,25 +21,28 @@ test "a price may leave out its decimals or its whole part, or begin with zeros"
 }
 
 test "a third decimal or a second point is refused, with the rest of that number" {
-  (keys, wage) =
-    each(("17.255", 1725), ("17.250", 1725), ("17.2555", 1725), ("1.2,3", 120), ("1..5", 100))
-  expect wage_after(keys) == Money.units(wage)
+  keys = each("17.255", "17.250", "17.2555", "1.2,3", "1..5", "{backspace}55")
+  expect wage_after(keys) == 18.00
+  expect after_typing("m" + each("1.255", "1.2.5")).app.prices.margin == 1.00
   expect screen_after("w{keys}").contains("Hourly wage can have only one point, and two decimals.")
 }
 
 test "too large a price is refused, with the rest of that number" {
   rest = each("", ".", ".50")
-  expect wage_after("100{rest}") == 10.00
+  expect wage_after("100{rest}") == 18.00
   expect screen_after("w100{rest}").contains("Hourly wage can be from 0.00 to 99.99.")
+  expect wage_after("22.50\rw100{rest}") == 22.50
+  expect screen_after("w100{rest}\r").contains("Hourly wage can be from 0.00 to 99.99.")
+  expect after_typing("m25{rest}").app.prices.margin == 1.00
   expect after_typing("m12{rest}").app.prices.margin == 1.00
   expect screen_after("m12{rest}").contains("Margin on an item can be from 0.00 to 9.99.")
 }
 
-test "Backspace takes a character off a price, and lets a refused number go on" {
+test "Backspace takes a character off a price, but only ends a refused one" {
   expect wage_after("17.25{backspace}") == 17.20
   expect wage_after("{backspace.repeat(2)}5") == 18.50
   expect wage_after("{backspace.repeat(each(5..9))}5") == 5.00
-  expect wage_after("100{backspace}2.5") == 12.50
+  expect wage_after("100{backspace}") == 18.00 and wage_after("100{backspace}2.5") == 2.50
 }
 
 test "+ and - change a price by a cent, within its range" {
@@ -60,7 +63,7 @@ test "the arrows lead from the prices back to the hours" {
 
 test "new prices keep the runs, and price them all again at once" {
   var watched = after_three_runs()
-  expect watched.press("fw17.255").contains("[17.25]")
+  expect watched.press("fw17.25").contains("[17.25]")
   third = rows_of(watched.press("m0,85cm"))
   expect third[1] == "At a wage of 17.25 an hour, and a margin of 0.85 on an item"
   expect third[9].ends_with("Fay 3h01m 52.04") and third[12] == "Result 13,006.26"
