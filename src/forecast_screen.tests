@@ -77,6 +77,35 @@ test "a point or a comma brings the old number back, and each key after it says 
   }
 }
 
+type Stroke = digit(Digit) | point | erase | enter
+
+test "a refused number changes nothing, wherever it's typed" (strokes: List<Stroke>) {
+  place = each("", right, "w", "m")
+  var watched = after_typing(place)
+  var before = (watched.app.forecast, watched.app.prices), warning = ""
+  for stroke in strokes.first_items(20) {
+    _ = watched.press(match stroke {
+      :digit(digit) => "{digit}"
+      :point => "."
+      :erase => backspace
+      :enter => "\r"
+    })
+
+    state = watched.app
+    if not warning.is_empty() {
+      expect (state.forecast, state.prices) == before
+      expect state.notice == if stroke is :erase { "" } else { warning }
+    }
+
+    if not state.notice.is_empty() { expect (state.forecast, state.prices) == before }
+    if stroke is :enter { before = (state.forecast, state.prices) }
+
+    // A basket's 0 may have been refused as too small, and then the number can go on.
+    may_go_on = place == right and stroke is :digit(0)
+    warning = if stroke is :enter or may_go_on { "" } else { state.notice }
+  }
+}
+
 test "a number that's typed after a day has been run replaces the one from before" {
   expect demand_after("90rzf60", 0).customers == 60
 }
