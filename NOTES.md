@@ -30,17 +30,23 @@
 14. A cart gives back only what was really in it, and only once.
 15. No call that's over a minute old is ignored while a restocker is in the aisles: someone is at the
     self-checkouts, or on the way.
+16. A refused number changes nothing.
 
 ## Other rules
 - The shop's size and hours are fixed. It has four registers, three self-checkouts, six aisles and
   six workers, and is open from 8:00 to 20:00.
 - An hour has 0 to 999 customers, and exactly that many come. Its typical basket, from 1 to 99 items,
   is the mean, and a basket can be up to three times that.
-- An hour's two numbers are whole. A point or a comma is refused, and so are the digits after it.
-  Any other key but Backspace ends a number, so that the next digit replaces it.
+- An hour's two numbers are whole, so a point or a comma is refused. Any other key but Backspace
+  ends a number, so that the next digit replaces it.
 - The wage is from 0.00 to 99.99 and the margin from 0.00 to 9.99. They take a point or a comma, and
-  two decimals. A third decimal, a second point or too large a number is refused, and so is the rest
-  of that number. `+` and `-` change them by 0.01.
+  two decimals. A third decimal or a second point is refused. `+` and `-` change them by 0.01.
+- When a number is refused as too large, or for a point or a decimal that it can't take, the value
+  from before it was typed or erased comes back. The rest of that number is refused too, for the
+  same reason. Backspace then only ends it, so that the next digit begins afresh. The warning
+  outlasts an Enter that ends the number, and goes at the key after.
+- A basket's leading `0` is refused as too small, and brings back the value from before too. But
+  the number can go on, so `05` gives 5, and the warning goes at any key.
 - In the forecast, ↑, ↓ and Enter go round the hours alone, and `w` and `m` go to the prices. From
   there, the arrows and Enter lead to the other price, or back to the hours.
 - On day 1, `N` changes nothing, and says why.

@@ -12,7 +12,7 @@ Each screen lists its keys at the bottom, and `?` explains the floor, shifts and
 
 1. **Forecast.** Type each hour's customers and typical basket, or keep the weekday that's there.
    `n` goes on to the next day, which has other shoppers, and `N` goes back a day. `w` picks the
-   hourly wage, and `m` the margin on an item.
+   hourly wage, and `m` the margin on an item. If a number is refused, the old one comes back.
 2. **Plan** (`p`). Choose the lines, and give each of six workers a post for each half hour, or `o`
    for off. The plan shows the total of hours rostered.
 3. **Floor** (`r`). Watch the day and step in. `1` to `4` open and close registers, `m` merges the
@@ -134,6 +134,11 @@ keys do, is only tested too.
   a shelf first ran out, and how long it stood empty, is only tested.
 - The longest waits are six different shoppers, or all who waited if they're fewer. They're in
   order, and leave out nobody who waited longer than someone on the list.
+
+**Typing a number**
+- A digit or a point that's refused brings back the forecast or the prices from before that number
+  was typed or erased. Which keys are refused, where a number ends and how long its warning shows
+  are only tested.
 
 **Money**
 - The items sold, left in carts and missed add up to those on the lists of all who entered. The

@@ -36,13 +36,12 @@ pub fn Floor.change_speed(edit self, steps: Int) {
 }
 
 // What the next digit does to the number under the cursor.
-pub type NextDigit = replaces | extends | is_refused
+pub type NextDigit = replaces | extends
 
-pub data ForecastCursor {
-  hour: Hour = 0,
-  field: Field = :customers,
-  next_digit: NextDigit = :replaces,
-}
+// How far that number has got. `before` is the forecast from before it was typed or erased.
+pub type Typing = not_begun | begun(before: Forecast, next: NextDigit) | refused(warning: Text)
+
+pub data ForecastCursor { hour: Hour = 0, field: Field = :customers, typing: Typing = :not_begun }
 
 pub data RosterCursor { worker: WorkerId = 0, slot: Slot = 0 }
 
@@ -115,31 +114,62 @@ fn App.set_entry(edit self, value: Int) -> Bool {
   false
 }
 
+// What comes back if the number under the cursor is refused. No key of that number changes it.
+fn App.forecast_before(self) -> Forecast {
+  if @forecast_cursor.typing is :begun(before, _) { before } else { @forecast }
+}
+
 pub fn App.type_digit(edit self, digit: Int) {
-  value = match @forecast_cursor.next_digit {
-    :replaces => digit
-    :extends => @entry() * 10 + digit
-    :is_refused => return @refuse_fraction()
+  claim @forecast_before() == (old self).forecast_before()
+  claim @notice == old @notice or @forecast == (old self).forecast_before()
+
+  value = match @forecast_cursor.typing {
+    :not_begun | :begun(_, :replaces) => digit
+    :begun(_, :extends) => @entry() * 10 + digit
+    :refused(_) => return @repeat_refusal()
   }
 
-  if @set_entry(value) { @forecast_cursor.next_digit = :extends }
+  before = @forecast_before()
+  if @set_entry(value) {
+    @forecast_cursor.typing = :begun(before, :extends)
+  } else {
+    // A basket's leading 0 is too small by itself, but 05 is still 5.
+    is_too_large = value > @forecast_cursor.field.highest
+    @forecast_cursor.typing = if is_too_large { :refused(@notice) } else { :not_begun }
+    @forecast = before
+  }
 }
 
 // The digits after a point are refused with it, or 8.5 would become 85.
 pub fn App.refuse_fraction(edit self) {
+  claim @forecast_before() == @forecast == (old self).forecast_before()
+
+  if @forecast_cursor.typing is :refused(_) { return @repeat_refusal() }
   @notice = "{@forecast_cursor.field.title} has to be a whole number."
-  @forecast_cursor.next_digit = :is_refused
+  @forecast = @forecast_before()
+  @forecast_cursor.typing = :refused(@notice)
 }
 
 // Erasing the only digit leaves the lowest value, which the next digit replaces.
 pub fn App.erase_digit(edit self) {
+  claim @forecast_before() == (old self).forecast_before()
+
+  if @forecast_cursor.typing is :refused(_) { return @end_number() }
   rest = @entry() / 10
+  @forecast_cursor.typing = :begun(@forecast_before(), if rest > 0 { :extends } else { :replaces })
   _ = @set_entry(if rest > 0 { rest } else { @forecast_cursor.field.lowest })
-  @forecast_cursor.next_digit = if rest > 0 { :extends } else { :replaces }
+}
+
+// Says again why the number under the cursor was refused, if it was.
+pub fn App.repeat_refusal(edit self) {
+  if @forecast_cursor.typing is :refused(warning) { @notice = warning }
+  if @price_cursor is some(entry) and entry.refusal() is some(refusal) {
+    @notice = refusal_text(entry.price, refusal)
+  }
 }
 
 pub fn App.end_number(edit self) {
-  @forecast_cursor.next_digit = :replaces
+  @forecast_cursor.typing = :not_begun
   if @price_cursor?.price is some(price) { @move_to_price(price) }
 }
 

@@ -12,8 +12,10 @@ const prices_row = first_row + clock.open_hours + 2
 const price_column = 29
 
 pub fn handle_keys(edit app: App) {
-  // Any key that isn't part of a number ends it, including those that leave this screen.
+  // Any key that isn't part of a number ends it, including those that leave this screen. Enter
+  // often follows before she has looked up, so a refused number's warning outlasts it.
   ui.intercept_keys(event => {
+    if event is :key(:enter, _) { app.repeat_refusal() }
     if event is not :key(:char('0'..='9' | '.' | ',') | :backspace, _) { app.end_number() }
     false
   })
