@@ -1,5 +1,5 @@
 import ./desk { after_three_runs, after_typing, down, right, rows_of, screen_after, up, watching }
-import ./sample { day_of, one_register, ready_at }
+import ./sample { day_of, one_register, ready_at, wall_time }
 
 test "each figure of the money page is in its place" {
   rows = rows_of(screen_after("rzm"))
@@ -18,14 +18,14 @@ test "each figure of the money page is in its place" {
     Result 14,457.80
     """
   expect rows[13] == "1,184 items from abandoned carts went back on the shelves."
-  expect rows[15] == "Run Paid time Wages Margin lost Result"
-  expect rows[16] == "1 61h00m 1,098.00 1,729.00 14,457.80 ◂ best"
+  expect rows[15] == "Run Orders Paid time Wages Margin lost Result"
+  expect rows[16] == "1 0 61h00m 1,098.00 1,729.00 14,457.80 ◂ best"
 }
 
 test "the table marks the best result, and the page is about the run that's shown" {
   var watched = after_three_runs()
   screen = watched.press("m")
-  expect rows_of(screen)[16..19].map(row => row.words().list()[3..].join(" "))
+  expect rows_of(screen)[16..19].map(row => row.words().list()[4..].join(" "))
     == ["1,729.00 14,457.80", "2,420.00 13,760.20", "684.00 15,448.50 ◂ best"]
   expect rows_of(screen)[9].ends_with("Fay 3h01m 54.30") and screen.contains("Run 3 is best")
   earlier = rows_of(watched.press(up))
@@ -35,10 +35,20 @@ test "the table marks the best result, and the page is about the run that's show
   expect earlier[18].ends_with("◂ best")
 }
 
+test "the table shows each run's orders, and u says that they aren't part of its plan" {
+  var watched = after_typing("rzr")
+  watched.app.play(wall_time(12, 0))
+  expect rows_of(watched.press("3zm"))[16..18]
+    == ["1 0 61h00m 1,098.00 1,729.00 14,457.80", "2 1 61h00m 1,098.00 1,355.00 14,831.80 ◂ best"]
+  expect rows_of(watched.press("u"))[21]
+    == "Run 2 had 1 order on the floor, which isn't part of the plan."
+  expect not watched.press("c{up}u").contains("order")
+}
+
 test "the earliest of equal results is the best, even when it's out of sight" {
   var watched = after_typing("0\r".repeat(12) + "rzrzm")
   expect rows_of(watched.screen())[16..18]
-    == ["1 60h00m 1,080.00 0.00 -1,080.00 ◂ best", "2 60h00m 1,080.00 0.00 -1,080.00"]
+    == ["1 0 60h00m 1,080.00 0.00 -1,080.00 ◂ best", "2 0 60h00m 1,080.00 0.00 -1,080.00"]
   scrolled = watched.press("rz".repeat(5) + "m")
   expect scrolled.contains("Run 1 is best") and not scrolled.contains("◂")
   expect watched.press(down).contains("◂ best")
@@ -70,5 +80,5 @@ test "the largest forecast and prices fit, with all six at work" {
   expect rows[7] == "Total 1,180,514 11,793,334.86 Dev 13h06m 1,309.87"
   expect rows[10] == "Less the wages 7,859.22 Total 78h36m 7,859.22"
   expect rows[13] == "1,342 items from abandoned carts went back on the shelves."
-  expect rows[16] == "1 78h36m 7,859.22 11,525,213.25 259,992.42 ◂ best"
+  expect rows[16] == "1 0 78h36m 7,859.22 11,525,213.25 259,992.42 ◂ best"
 }

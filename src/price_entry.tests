@@ -67,7 +67,7 @@ test "new prices keep the runs, and price them all again at once" {
   third = rows_of(watched.press("m0,85cm"))
   expect third[1] == "At a wage of 17.25 an hour, and a margin of 0.85 on an item"
   expect third[9].ends_with("Fay 3h01m 52.04") and third[12] == "Result 13,006.26"
-  expect third[16] == "1 61h00m 1,052.25 1,469.65 12,170.05"
+  expect third[16] == "1 0 61h00m 1,052.25 1,469.65 12,170.05"
   expect third[18].ends_with("13,006.26 ◂ best")
   expect rows_of(watched.press(down))[11] == "Less the refill of 2 cases 1.15"
 
