@@ -1,4 +1,7 @@
-import ./desk { after_three_runs, after_typing, down, right, rows_of, screen_after, up, watching }
+import random
+import ./desk {
+  Desk, after_three_runs, after_typing, down, right, rows_of, screen_after, up, watching,
+}
 import ./sample { day_of, one_register, ready_at, wall_time }
 
 test "each figure of the money page is in its place" {
@@ -43,6 +46,38 @@ test "the table shows each run's orders, and u says that they aren't part of its
   expect rows_of(watched.press("u"))[21]
     == "Run 2 had 1 order on the floor, which isn't part of the plan."
   expect not watched.press("c{up}u").contains("order")
+}
+
+test "a run's plan repeats it, or else both pages and u say how many orders it had" {
+  set_time_limit(120s)
+  var rng = random.new(each(0..4)), watched = after_typing("10\r".repeat(12))
+  given = List.filled_by(3, _ => rng.below(4))
+  for orders in given {
+    // These orders are never refused.
+    _ = watched.press("r")
+    for _ in 0..orders {
+      watched.app.play(rng.below(2 * clock.hour))
+      _ = watched.press(["m", "e", "k", "s", "h"][rng.below(5)])
+    }
+
+    _ = watched.press("z")
+  }
+
+  for position, orders in given {
+    var looking = Desk { app: watched.app }
+    row = rows_of(looking.press(down.repeat(position + 1)))[16 + position]
+    expect row.contains(" self {orders} ")
+    expect rows_of(looking.press("m"))[16 + position].starts_with("{position + 1} {orders} ")
+    screen = looking.press("u")
+    expect if orders > 0 {
+      screen.contains("Run {position + 1} had {orders} order")
+    } else {
+      not screen.contains("order")
+    }
+
+    _ = looking.press("rz")
+    expect orders > 0 or looking.app.runs[3] == looking.app.runs[position]
+  }
 }
 
 test "the earliest of equal results is the best, even when it's out of sight" {
