@@ -102,7 +102,8 @@
 - A shopper has the same name in every run, but names repeat after 598 shoppers.
 - The table of runs starts again when a day ends with another forecast or day number. A day that's
   stopped early has no report, and leaves the table as it was, even after `y` to a new one.
-- In the report, `u` replaces the plan with the shown run's, without asking.
+- In the report, `u` replaces the plan with the shown run's, without asking. What it says of that
+  run's orders goes at the next key. An order that was refused isn't counted.
 - A worker is paid for every second in the shop, including walks, breaks, finishing with a shopper
   and time after 20:00. The day's total is rounded up to a minute, and is at least three hours for
   anyone who was in at all, however many shifts they had. That includes someone who's sent home at

@@ -60,7 +60,9 @@ has been priced again.
 
 The money page gives all of that for one run, with the margin on the items that were left in carts
 or missed on the shelves. The whole of an abandoned cart counts as left, and the page also says how
-many items went back. Its table marks the run with the best result, and the earliest in a tie.
+many items went back. Its table marks the run with the best result, and the earliest in a tie. It
+also shows how many orders were given in each run. They aren't part of the plan, so after `u` on a
+run that had any, the plan screen says how many.
 
 The plan that you inherit makes 14,457.80, and has Fay off all day. Putting Cleo on register 3 from
 16:30 to 19:00 saves 59 shoppers, but the shelves run down and it makes 13,760.20. Bringing Fay in

@@ -283,4 +283,9 @@ pub fn App.move_in_runs(edit self, rows: Int) {
 pub fn App.use_shown_plan(edit self) {
   @plan = @runs[@shown_run].plan
   @screen = :plan
+  orders = @runs[@shown_run].orders_given
+  if orders > 0 {
+    given = orders.with_noun("order on the floor, which isn't", "orders on the floor, which aren't")
+    @notice = "Run {@shown_run + 1} had {given} part of the plan."
+  }
 }

@@ -92,21 +92,23 @@ fn paint_returned(edit frame: Frame, shown: Report) {
   )
 }
 
-fn run_columns(figures: [Text]) -> Text { figures.map(figure => figure.pad_start(15)).join("") }
+fn run_columns(orders: Str, figures: [Text]) -> Text {
+  orders.pad_start(6) + figures.map(figure => figure.pad_start(14)).join("")
+}
 
 fn paint_runs(edit frame: Frame, app: App, priced: [Accounts]) {
   best = money.best_of(priced) else panic("there's a report only after a run")
   titles: List<Text> = ["Paid time", "Wages", "Margin lost", "Result"]
-  runs_table.paint(edit frame, app, run_columns(titles), position => {
-    accounts = priced[position]
+  runs_table.paint(edit frame, app, run_columns("Orders", titles), position => {
+    (run, accounts) = (app.runs[position], priced[position])
     figures: List<Text> = [
-      clock.hours_and_minutes(app.runs[position].paid_minutes.sum()),
+      clock.hours_and_minutes(run.paid_minutes.sum()),
       money.text(accounts.wages),
       money.text(accounts.margin_lost),
       money.text(accounts.result),
     ]
 
-    run_columns(figures) + if position == best { "  ◂ best" } else { "" }
+    run_columns("{run.orders_given}", figures) + if position == best { "  ◂ best" } else { "" }
   })
 
   // The marked row may have scrolled out of sight.
