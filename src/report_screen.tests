@@ -74,7 +74,7 @@ test "a report of another day than the forecast's says so, and r asks before it 
   _ = watched.press("fnc" + each("", "m"))
   watched.expect_report(1, has_warning: true)
   before = copy watched.app
-  expect watched.press("r").contains("Run day 2 and start a new table?")
+  expect watched.press("r").contains(" Run day 2 and start a new table? ─")
   expect rows_of(watched.press(each("n", "\x1b")))[18].starts_with("3 ") and watched.app == before
   _ = watched.press("fNc")
   watched.expect_report(1, has_warning: false)

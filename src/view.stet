@@ -39,8 +39,7 @@ fn show_in_full(edit app: App) {
       app.stop_day()
     }
     some(:ask_to_start_table) => {
-      question = "Run day {app.day_number} and start a new table? These runs will be lost."
-      if is_confirmed(edit app, question) { app.run_day() }
+      if is_confirmed(edit app, "Run day {app.day_number} and start a new table?") { app.run_day() }
     }
   }
 
