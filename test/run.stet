@@ -49,8 +49,20 @@ fn main() {
   // The highest prices, on all that those shoppers came for.
   terminal.add("fw99.99m9,99cm".bytes)
   wait_for(terminal, edit screen, "1,180,514  11,793,334.86")
-  wait_for(terminal, edit screen, "30,122 items from abandoned carts went back on the shelves.")
-  terminal.add("f\x1b[C{"1\r".repeat(12)}rz".bytes)
+  wait_for(terminal, edit screen, "29,969 items from abandoned carts went back on the shelves.")
+
+  // The same day with an order, which its plan doesn't have.
+  terminal.add("r3zm".bytes)
+  wait_for(terminal, edit screen, "Money for run 2 on day 1")
+  wait_for(terminal, edit screen, "   2       1")
+  wait_for(terminal, edit screen, "◂ best")
+  terminal.add("u".bytes)
+  wait_for(terminal, edit screen, "Run 2 had 1 order on the floor")
+
+  // A rerun asks first, now that the shoppers are others.
+  terminal.add("f\x1b[C{"1\r".repeat(12)}cr".bytes)
+  wait_for(terminal, edit screen, "Run day 1 and start a new table?")
+  terminal.add("yz".bytes)
   wait_for(terminal, edit screen, "No shelf ran out.")
   wait_for(terminal, edit screen, "11,988 entered = 0 inside")
   terminal.add("qy".bytes)
