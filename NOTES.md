@@ -1,11 +1,7 @@
 # Notes
 
 ## Open questions
-1. What becomes of goods from an abandoned cart that no longer fit, because their shelf was
-   restocked while the shopper waited? The ticket puts them all back, but rule 6 outranks it. For
-   now, what fits goes back, and the rest is thrown away and isn't counted as having gone back. A
-   case that a restocker is already fetching keeps its room on the shelf. Under the inherited plan,
-   that loses nine items.
+None.
 
 ## Rules that must always hold
 1. Everyone who entered is counted exactly once: still inside, served, or gone without buying.
@@ -47,6 +43,8 @@
   outlasts an Enter that ends the number, and goes at the key after.
 - A basket's leading `0` is refused as too small, and brings back the value from before too. But
   the number can go on, so `05` gives 5, and the warning goes at any key.
+- Pasted text is dropped with no warning. Like any other key, a paste ends a number.
+- Ctrl-H doesn't erase, even on a terminal whose Backspace sends it. It ends the number.
 - In the forecast, ↑, ↓ and Enter go round the hours alone, and `w` and `m` go to the prices. From
   there, the arrows and Enter lead to the other price, or back to the hours.
 - On day 1, `N` changes nothing, and says why.
@@ -54,6 +52,8 @@
 - An abandoned cart's produce, bakery, pantry and drinks go back to their own aisles, as far as they
   fit, and its dairy and frozen goods are thrown away. That happens as the shopper leaves, from
   wherever they were and after 20:00 too, and takes no worker and no time.
+- Goods that don't fit back are thrown away, and aren't counted as having gone back. A case that a
+  restocker is already fetching keeps its room on the shelf.
 - The whole of an abandoned cart counts as left in carts, and as margin lost. The money page also
   says how many items went back, where an item counts each time that it does.
 - An empty shelf that gets goods back stops counting as empty, but the report keeps the time at
@@ -61,8 +61,8 @@
 - A wait is the time in lines, with no line to join, or at a self-checkout that's calling for help.
   A shopper gives up after 3 to 12 minutes of that, plus 10 seconds for each item on their list.
 - Shoppers judge a basket to the next five items, and look at the other lines every 15 seconds. They
-  switch to save over a minute, or to save anything if their line has stalled. 55% will use a
-  self-checkout.
+  switch to save over a minute, or to save anything once their line has stalled for 15 seconds. In
+  a line with several checkouts, their stalls add up. 55% will use a self-checkout.
 - A cashier takes 2.5 seconds an item and 35 for the payment, and a self-checkout takes twice that.
   A restocker shelves 36 items in two minutes, in the emptiest aisle that nobody else is filling.
 - After 3½ hours of work, scanning and restocking take a third longer. A minute's break makes up for
@@ -99,6 +99,7 @@
   Whoever is still on stays until the last shopper has left.
 - A shelf's time empty is counted only while the doors are open. The report's hourly waits are means,
   by the hour in which shoppers left, and leave out those who found nothing.
+- The report's `19h` column also has everyone who left after closing.
 - A shopper has the same name in every run, but names repeat after 598 shoppers.
 - The table of runs starts again when a day ends with another forecast or day number. A day that's
   stopped early has no report, and leaves the table as it was, even after `y` to a new one.
@@ -114,3 +115,4 @@
   and the earliest in a tie.
 - Changing the wage or the margin keeps the table of runs, and prices all of them again.
 - A day ends on the report's first page. `c` goes back to the page that was last shown.
+- On a terminal that's too small, `q` quits without asking.

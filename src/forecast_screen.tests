@@ -136,6 +136,13 @@ test "every key that isn't part of a number ends it" {
   expect watched.app.forecast.get(cursor.hour, cursor.field) == 12
 }
 
+test "a paste or Ctrl-H ends a number, and does nothing else" {
+  var watched = after_typing("13")
+  expect watched.press(each("\x1b[200~45\x1b[201~", "\x08")) == screen_after("13")
+  _ = watched.press("2")
+  expect watched.app.forecast.get(0, :customers) == 2
+}
+
 test "N goes back a day, to the same shoppers" {
   var watched = Desk {}
   expect watched.press("nnN").contains("Forecast for day 2")
