@@ -105,6 +105,10 @@ keys do, is only tested too.
   taken to be with a shopper, and that a sent-home worker's roster displaces nobody.
 - No register is given to two workers, two never stand at one, and nobody pays at one that has no
   cashier. A checkout has one shopper at a time, and a self-checkout has at most one helper.
+- When a call is a minute old and some restocker isn't finishing at a register, a worker who isn't
+  finishing at one is either posted at the self-checkouts or picked to answer. In their turn, such a
+  worker is there or on the way. It's only tested that the turn goes by that pick, which restocker
+  it is, and that none is picked too soon.
 - Nobody who's back from an ordered break takes a register from the cashier whom the roster names
   for it. If the break was that cashier's own, they get the register back. Where the others then go,
   and that a new post ends a break, is only tested.

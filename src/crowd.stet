@@ -99,6 +99,17 @@ pub spec fn Crowd.is_calling(self, number: Kiosk) -> Bool {
   }
 }
 
+// Some self-checkout has had no help since it stalled, at this time or earlier.
+pub spec fn Crowd.has_call_from(self, time: Int) -> Bool {
+  any customer in @inside {
+    customer.visit.place is :paying(checkout)
+      and checkout.station is :kiosk(_)
+      and checkout.stall is some(stall)
+      and stall.helped == 0
+      and stall.since <= time
+  }
+}
+
 // Nothing has changed but the visit at this position in `inside`.
 pub spec fn Crowd.is_same_but_for(self, at: Size, before: Crowd) -> Bool {
   @entered == before.entered

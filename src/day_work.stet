@@ -26,6 +26,11 @@ fn Day.work(edit self, id: WorkerId, is_called: Bool) {
   claim (@workers[id].job is :off)
     == ((old @posts).of[id] is :off and not (old self).is_with_shopper((old @workers)[id].job))
 
+  // Whoever is called or posted to the self-checkouts sets off, unless they're still finishing.
+  claim if (is_called or (old @posts).of[id] is :kiosks) and not (old self).is_finishing(id) {
+    @workers[id].job.post() is :kiosks
+  }
+
   // Someone who's off does nothing.
   claim if @workers[id].job is :off { @shelves == old @shelves and @crowd == old @crowd }
 
@@ -118,6 +123,7 @@ fn Day.stock(edit self, id: WorkerId, aisle: Aisle, effort: Int) {
 // The self-checkout that has been calling for longest, and since when.
 fn Day.longest_call(self) -> (Kiosk, Int)? {
   claim if result is some((number, _)) { @crowd.is_calling(number) }
+  claim if @crowd.has_call_from(@now - 60) { result is some((_, since)) and since <= @now - 60 }
 
   var longest: (Kiosk, Int)? = none
   for customer in @crowd.inside {
@@ -133,13 +139,25 @@ fn Day.longest_call(self) -> (Kiosk, Int)? {
 // With nobody posted at the self-checkouts, a restocker who's there or on the way carries on until
 // all of them are quiet. Failing that, one sets off for a call that they hear.
 fn Day.called_from_aisles(self) -> WorkerId? {
-  claim if result is some(id) { @is_free_for(id, :shelves) }
+  claim if result is some(id) { @posts.of[id] is :shelves and not @is_finishing(id) }
+
+  // If a restocker could go, a call that's a minute old is left to someone who can go at once.
+  claim if @crowd.has_call_from(@now - 60)
+      and any id in 0..crew_size { @posts.of[id] is :shelves and not @is_finishing(id) } {
+    result is not none
+      or any id in 0..crew_size { @posts.of[id] is :kiosks and not @is_finishing(id) }
+  }
 
   (_, since) = try @longest_call()
   if posts.all_workers.any(id => @is_free_for(id, :kiosks)) { return none }
   restockers = posts.all_workers.filter(id => @is_free_for(id, :shelves))
   if restockers.last_where(id => @workers[id].job.post() is :kiosks) is some(id) { return id }
   if @now - since >= heard_in_aisles { restockers.last() } else { none }
+}
+
+// Somebody is paying at the register where this worker stands.
+spec fn Day.is_finishing(self, id: WorkerId) -> Bool {
+  @workers[id].job is :checking(number) and @crowd.payers_at(:register(number)) > 0
 }
 
 // This worker has this post, and isn't still finishing with a shopper at a register.
