@@ -112,8 +112,8 @@ keys do, is only tested too.
 - Nobody who's back from an ordered break takes a register from the cashier whom the roster names
   for it. If the break was that cashier's own, they get the register back. Where the others then go,
   and that a new post ends a break, is only tested.
-- When breaks end and the roster makes its moves, a register stays open unless its own cashier is due
-  to move. Who then has it is only tested.
+- When breaks end and the roster makes its moves, a register stays open unless its own cashier is
+  due to move. That the right worker then has it is only tested.
 - Nobody stands in a closed line, or in an express lane with too many items, and whoever is called
   to an express lane is within its limit. Which lanes are express is only tested.
 - A shopper gets what they want from a shelf or what's left, whichever is less. No shelf holds more

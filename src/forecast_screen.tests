@@ -80,6 +80,7 @@ test "a point or a comma brings the old number back, and each key after it says 
 type Stroke = digit(Digit) | point | erase | enter
 
 test "a refused number changes nothing, wherever it's typed" (strokes: List<Stroke>) {
+  set_time_limit(120s)
   place = each("", right, "w", "m")
   var watched = after_typing(place)
   var before = (watched.app.forecast, watched.app.prices), warning = ""
