@@ -1,5 +1,6 @@
 // Runs the interface with no terminal, for the screens' tests.
 import extra/term_ui as ui
+import extra/tui { Frame }
 import ./app { App, Floor }
 import ./day { Day }
 import ./view
@@ -12,10 +13,12 @@ pub const backspace = "\x7f"
 
 pub data Desk { app: App = App {}, session: ui.Session = ui.Session.new((80, 24)) }
 
-pub fn Desk.screen(edit self) -> Text {
+pub fn Desk.frame(edit self) -> Frame {
   edit state = @app
-  @session.render((edit provider) => with ui.View = edit provider { view.show(edit state) }).text()
+  @session.render((edit provider) => with ui.View = edit provider { view.show(edit state) })
 }
+
+pub fn Desk.screen(edit self) -> Text { @frame().text() }
 
 // Types these keys, and returns what the screen then shows.
 pub fn Desk.press(edit self, keys: Str) -> Text {

@@ -21,6 +21,15 @@ test "the day runs at a minute a second, and can be paused or sped up" {
   expect watched.press("-------").contains("▸ 10×")
 }
 
+test "= speeds the day up as + does" { expect screen_after("r==").contains("▸ 300×") }
+
+test "the floor shows registers opening and closing, and who has switched or will soon give up" {
+  lines = screen_at(usual_day(), wall_time(12, 30)).lines().map(line => "{line}")
+  expect lines[7].starts_with(" 1       opening") and lines[7].ends_with("─! 1»14 18  9 15  2")
+  expect lines[8].starts_with(" 2 Ben   closing") and lines[8].ends_with("[ 10]")
+  expect lines[11].ends_with("┬! 4 11  6  4  8 11  3  6")
+}
+
 test "a line shows its baskets from the front, and a stall shows how long it has lasted" {
   all = [with_price_check(ready_at(1000, 10), 200), ready_at(1001, 3), ready_at(1002, 25)]
   screen = screen_at(day_of(all, one_register), 1055)

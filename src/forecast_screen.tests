@@ -1,4 +1,4 @@
-import ./desk { Desk, after_typing, backspace, down, right, screen_after, up }
+import ./desk { Desk, after_typing, backspace, down, right, rows_of, screen_after, up }
 import ./forecast { Demand }
 
 fn demand_after(keys: Str, hour: Hour) -> Demand { after_typing(keys).app.forecast.hours[hour] }
@@ -44,6 +44,37 @@ test "Backspace only ends a refused number" {
 test "a basket's leading 0 is refused alone, and undoes any erasing" {
   expect demand_after("{right}05", 0).basket == 5
   expect demand_after("{right}{backspace}0", 0).basket == 8
+}
+
+test "a basket that begins with 0 can go on, and only too large a one keeps its warning" {
+  warning = "Typical basket can be from 1 to 99."
+  (keys, basket, hour, notice) =
+    each(("007", 7, 0, ""), ("0\r", 8, 1, ""), ("0150\r", 8, 1, warning))
+  var watched = after_typing(right)
+  expect rows_of(watched.press(keys))[21] == notice
+  expect watched.app.forecast.get(0, :basket) == basket and watched.app.forecast_cursor.hour == hour
+}
+
+test "a refusal undoes only its own number" {
+  hour_first = after_typing("12w100").app
+  expect hour_first.forecast.get(0, :customers) == 12 and hour_first.prices.wage == 18.00
+  wage_first = after_typing("w22{desk.left}1200").app
+  expect wage_first.prices.wage == 22.00 and wage_first.forecast.get(0, :customers) == 40
+  both_prices = after_typing("w100\r2").app
+  expect both_prices.prices == money.Prices { wage: 18.00, margin: 2.00 }
+  expect both_prices.notice.is_empty()
+}
+
+test "the cursor keeps its column and its hour while it's on a price" {
+  (keys, hour) = each(("{right}m\r", 0), ("{right}w{up}", 11), ("{down.repeat(3)}m{right}", 3))
+  expect demand_after("{keys}5", hour).basket == 5
+}
+
+test "= does what + does" {
+  customers = after_typing("1200=").app
+  expect customers.forecast.get(0, :customers) == 41 and customers.notice.is_empty()
+  wage = after_typing("w100=").app
+  expect wage.prices.wage == 18.01 and wage.notice.is_empty()
 }
 
 test "the warning outlasts an Enter that ends a refused number, and goes at the key after" {

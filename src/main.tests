@@ -19,6 +19,13 @@ test "q quits, and the terminal is put back" {
   expect Stdout.out.contains("Forecast")
 }
 
+test "q on a terminal that's too small is a success" {
+  run_as_written()
+  Terminal.columns = 79
+  Stdin.after(1s, "q")
+  expect main() == 0 and Stdout.out.contains("Enlarge")
+}
+
 test "Ctrl-C isn't a success" {
   run_as_written()
   Stdin.after(1s, "\x03")

@@ -20,6 +20,24 @@ test "a price may leave out its decimals or its whole part, or begin with zeros"
     == [7.00, 7.00, 7.50, 0.05, 0, 0, 99.99]
 }
 
+test "the part of a price that's yet to be typed is faint" {
+  // What's faint is put in parentheses.
+  (keys, shown) = each(
+    ("7", "[ 7(.00)]"),
+    ("7.", "[ 7.(00)]"),
+    ("7.5", "[ 7.5(0)]"),
+    ("7.50", "[ 7.50]"),
+    (backspace, "[18.0(0)]"),
+    ("100", "[18.00]"),
+  )
+  var watched = after_typing("w{keys}")
+  runs = watched.frame().runs()[19]
+  expect runs
+    .map(run => if run.style.dim { "({run.text})" } else { run.text })
+    .join("")
+    .contains(shown)
+}
+
 test "a third decimal or a second point is refused, with the rest of that number" {
   keys = each("17.255", "17.250", "17.2555", "1.2,3", "1..5", "{backspace}55")
   expect wage_after(keys) == 18.00

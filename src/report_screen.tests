@@ -97,6 +97,15 @@ test "y runs the forecast's day, which the report then names" {
   watched.expect_report(2, has_warning: true)
 }
 
+test "a day that's stopped after y leaves the table, its shown run and its page as they were" {
+  screen = screen_after("rzpmrz{up}mfncrypyc")
+  rows = rows_of(screen)
+  expect rows[0].ends_with("Money for run 1 on day 1")
+  expect rows[16].starts_with("1 ") and rows[16].ends_with(" 14,457.80")
+  expect rows[17].starts_with("2 ") and rows[17].ends_with(" 14,475.40 ◂ best")
+  expect screen.contains("the next run starts a new table.")
+}
+
 test "r doesn't ask in the forecast or the plan" {
   expect after_typing("rzfn" + each("r", "pr")).app.screen == :floor
 }

@@ -32,6 +32,15 @@ test "the day waits while the terminal is too small" {
   expect watched.screen().contains("8:00  ▸")
 }
 
+test "a terminal that's too small says so, and q quits without asking" {
+  var watched = Desk {}
+  watched.session.resize((79, 24))
+  expect watched.screen().trim()
+    == "The shop needs a terminal of 80 by 24. Enlarge it, or press q to quit."
+  _ = watched.press("q")
+  expect watched.session.has_quit()
+}
+
 test "a screen of any size can be drawn" (columns: u8, rows: u8, screen: u8) {
   var watched = after_typing(["", "p", "r", "rz", "rzm", "?", "rq"][screen % 7])
   watched.session.resize((Int(columns), Int(rows)))
