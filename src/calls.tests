@@ -1,5 +1,4 @@
 // Who answers a self-checkout's call.
-import ./clock
 import ./day { Day }
 import ./forecast { Forecast }
 import ./layout { Kiosk, Layout }
@@ -8,7 +7,7 @@ import ./plan { Plan }
 import ./posts { Post, WorkerId }
 import ./random_days { Staffing, watch_changes }
 import ./report { Report }
-import ./sample { day_of, needing_help, play_until, ready_at, wall_time }
+import ./sample { day_of, needing_help, play_to_end, play_until, ready_at, wall_time }
 import ./shoppers
 
 const dev = 3
@@ -46,7 +45,7 @@ test "Dev carries on to a call while Eli, who's to restock, finishes with a shop
   var today = eighth_day(:shelves)
   expect next_help(edit today, kiosk_b) == (dev, wall_time(17, 30) + 28)
   expect next_help(edit today, kiosk_c) == (dev, wall_time(17, 30) + 50)
-  today.advance(24 * clock.hour)
+  play_to_end(edit today)
   expect today.crowd.tally().gone_without_buying == 126
   expect Accounts.of(Report.of(today), Prices {}).result == 15_324.60
 }

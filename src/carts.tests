@@ -7,30 +7,24 @@ import ./money { Accounts, Money, Prices }
 import ./plan { Plan }
 import ./posts { WorkerId }
 import ./report { Report }
-import ./sample { day_of, needing_help, no_kiosks, one_register, play_until, ready_at, wall_time }
+import ./sample {
+  day_of, item_counts, needing_help, no_kiosks, one_register, pantry, play_until, ready_at,
+  report_of, with_patience,
+}
 import ./shelves { Aisle, Shelf, aisle_count }
 import ./shoppers { Shopper }
 
 // A shopper who has found all that they can at this time, and will wait for this many seconds.
 fn with_list(time: Int, wants: [Size; aisle_count], patience: Int) -> Shopper {
   browsing = 20 * wants.count(wanted => wanted > 0) + 15 * wants.sum()
-  var shopper = Shopper { ..ready_at(time, 1), arrival: time - browsing, wants }
-  shopper.habits.patience = patience
-  shopper
+  with_patience(Shopper { ..ready_at(time, 1), arrival: time - browsing, wants }, patience)
 }
 
 fn from_pantry(time: Int, items: Size, patience: Int) -> Shopper {
   with_list(time, [0, 0, items, 0, 0, 0], patience)
 }
 
-fn pantry(played: Day) -> Shelf { played.shelves[Int(Aisle.pantry)] }
-
 fn gaps(played: Day) -> List<Int> { played.shelves.map(shelf => shelf.capacity - shelf.stock) }
-
-fn report_of(take today: Day) -> Report {
-  today.advance(24 * hour)
-  Report.of(today)
-}
 
 test "all but dairy and frozen go back as a shopper leaves, from anywhere and at any hour" {
   time = each(2000, closing_time + 60)
@@ -109,11 +103,6 @@ fn outcomes(run: Report) -> (Int, Int, Int) {
   (run.tally.served, run.all_day.gave_up, run.found_nothing)
 }
 
-// The items that were sold, left in carts, missed and put back.
-fn items(run: Report) -> (Int, Int, Int, Int) {
-  (run.items_sold, run.items_left_in_carts, run.items_missed(), run.items_returned())
-}
-
 // The cases to refill, their cost and the result.
 fn takings(run: Report) -> (Int, Money, Money) {
   accounts = Accounts.of(run, Prices {})
@@ -126,25 +115,25 @@ fn first_ran_out(run: Report, aisle: Aisle) -> Text? {
 
 test "with Cleo off, 891 items go back" {
   run = run_without([2])
-  expect outcomes(run) == (985, 120, 25) and items(run) == (14_341, 1262, 1683, 891)
+  expect outcomes(run) == (985, 120, 25) and item_counts(run) == (14_341, 1262, 1683, 891)
   expect run.items_wanted() == 17_286 and takings(run) == (40, 24.00, 13_438.60)
 }
 
 test "with Cleo and Dev off, what goes back keeps produce going until 13:59" {
   run = run_without([2, 3])
-  expect outcomes(run) == (894, 49, 187) and items(run) == (9468, 372, 7446, 269)
+  expect outcomes(run) == (894, 49, 187) and item_counts(run) == (9468, 372, 7446, 269)
   expect first_ran_out(run, :produce) == "13:59" and takings(run).2 == 8768.40
 }
 
 test "with only Ana and Ben, all that goes back is taken again" {
   run = run_without([2, 3, 4])
-  expect run.tally.served == 306 and items(run) == (2933, 160, 14_193, 93)
+  expect run.tally.served == 306 and item_counts(run) == (2933, 160, 14_193, 93)
   expect run.shelves.all(shelf => shelf.stock == 0) and takings(run).2 == 2447.00
 }
 
 test "with nowhere to pay, goods go back again and again, and only dairy and frozen are lost" {
   run = run_without(posts.all_workers, no_kiosks)
-  expect outcomes(run) == (0, 1113, 17) and items(run) == (0, 13_088, 4198, 12_088)
+  expect outcomes(run) == (0, 1113, 17) and item_counts(run) == (0, 13_088, 4198, 12_088)
   expect run.shelves.map(shelf => shelf.stock) == [720, 180, 600, 500, 0, 0]
   expect first_ran_out(run, :bakery) == "17:45" and run.shelves[Int(Aisle.bakery)].missed == 25
   expect takings(run) == (27, 16.20, -16.20)
@@ -154,7 +143,7 @@ test "a cart that's abandoned after 20:00 lessens the refill" {
   var expected = Forecast { hours: [Demand { customers: 0, basket: 1 }; clock.open_hours] }
   expected.hours[11] = Demand { customers: 1, basket: 99 }
   run = run_without(posts.all_workers, no_kiosks, expected)
-  expect clock.time_of_day(run.longest[0].time) == "21:02" and items(run) == (0, 185, 0, 129)
+  expect clock.time_of_day(run.longest[0].time) == "21:02" and item_counts(run) == (0, 185, 0, 129)
   expect takings(run).0 == 1 and takings(run).1 == 0.60
 }
 

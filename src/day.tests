@@ -3,8 +3,8 @@ import ./money { Accounts, Prices }
 import ./random_days { any_order, plan_from, stream_from }
 import ./report { Report }
 import ./sample {
-  day_of, needing_help, one_register, play_until, ready_at, two_registers, usual_day, wall_time,
-  with_price_check,
+  day_of, needing_help, one_register, pantry, play_to_end, play_until, ready_at, two_registers,
+  usual_day, wall_time, with_patience, with_price_check,
 }
 
 // Where the shopper with a basket of this size is, in a word or two.
@@ -64,8 +64,7 @@ test "a line stays while one cashier relieves another, who waits for the registe
 }
 
 test "with no register open, a shopper waits for one until their patience runs out" {
-  var hasty = ready_at(1600, 4)
-  hasty.habits.patience = 100
+  hasty = with_patience(ready_at(1600, 4), 100)
   var today = day_of([hasty, ready_at(1600, 2)], ["b1", "b", "b", "b", "b"])
   play_until(edit today, 1799)
   expect today.find(4) == "gave_up" and today.find(2) == "stranded"
@@ -93,14 +92,14 @@ test "a shopper who finds nothing leaves without lining up" {
 test "a cart holds what was found in each aisle, and not what was wanted" {
   shopper = Shopper { ..ready_at(5000, 210), wants: [3, 200, 0, 2, 0, 5] }
   var today = day_of([shopper], one_register)
-  today.advance(24 * clock.hour)
+  play_to_end(edit today)
   expect today.crowd.departed[0].visit.cart == [3, 180, 0, 2, 0, 5] and today.find(190) == "served"
 }
 
 test "whoever is inside at closing time is still served" {
   fresh_cashier = "b".repeat(23) + "1"
   var today = day_of([ready_at(clock.closing_time + 60, 10)], [fresh_cashier, "b", "b", "b", "b"])
-  today.advance(24 * clock.hour)
+  play_to_end(edit today)
   expect today.is_over() and today.now == clock.closing_time + 121 and today.find(10) == "served"
 }
 
@@ -141,8 +140,7 @@ test "people move over when another register opens" {
 }
 
 test "a shopper abandons their cart when a line outlasts their patience" {
-  var hasty = ready_at(1001, 2)
-  hasty.habits.patience = 120
+  hasty = with_patience(ready_at(1001, 2), 120)
   var today = day_of([with_price_check(ready_at(1000, 10), 200), hasty], one_register)
   play_until(edit today, 2000)
   expect today.find(2) == "gave_up" and today.exits()[0] == (2, 120, 1122)
@@ -196,23 +194,20 @@ test "no restocker leaves the aisles while there's an attendant, however busy" {
 }
 
 test "a cashier doesn't leave a register to help, and a shopper whom nobody helps gives up" {
-  var shopper = needing_help(ready_at(1000, 2), 30)
-  shopper.habits.patience = 200
+  shopper = with_patience(needing_help(ready_at(1000, 2), 30), 200)
   var today = day_of([ready_at(999, 40), shopper], one_register, Layout {})
   play_until(edit today, 2000)
   expect today.find(2) == "gave_up" and today.exits() == [(40, 0, 1134), (2, 200, 1206)]
 }
 
-fn Day.pantry(self) -> Shelf { @shelves[Int(Aisle.pantry)] }
-
 test "a restocker shelves a case every two minutes, and never overfills a shelf" {
   var today = day_of([ready_at(2000, 90)], ["1", "s", "s", "b", "b"])
   play_until(edit today, 2120)
-  expect today.pantry().stock == 510
+  expect pantry(today).stock == 510
   play_until(edit today, 2121)
-  expect today.pantry().stock == 546
+  expect pantry(today).stock == 546
   play_until(edit today, 3000)
-  expect today.pantry().stock == 582
+  expect pantry(today).stock == 582
 }
 
 test "the emptiest shelf is restocked first" {
@@ -226,7 +221,7 @@ test "a large shelf can be the emptiest, though a small one has fewer items" {
   shopper = Shopper { ..ready_at(1000, 30), arrival: 0, wants: [0, 40, 200, 0, 0, 0] }
   var today = day_of([shopper], ["1", "bbbs", "b", "b", "b"])
   play_until(edit today, 5450)
-  expect today.shelves[Int(Aisle.bakery)].stock < today.pantry().stock
+  expect today.shelves[Int(Aisle.bakery)].stock < pantry(today).stock
   expect today.stocker_of(:pantry) == 1
 }
 
@@ -240,9 +235,9 @@ test "an empty shelf is restocked before one that's nearly empty" {
 
 test "a shelf's time empty runs from its last item until closing, if nobody restocks it" {
   var today = day_of([ready_at(10_000, 610), ready_at(clock.closing_time + 60, 5)], one_register)
-  today.advance(24 * clock.hour)
-  expect today.pantry().first_empty == 10_000 and today.pantry().missed == 15
-  expect today.pantry().seconds_empty == clock.closing_time - 10_000
+  play_to_end(edit today)
+  expect pantry(today).first_empty == 10_000 and pantry(today).missed == 15
+  expect pantry(today).seconds_empty == clock.closing_time - 10_000
 }
 
 test "a tired cashier takes a third longer, unless they've had a break" {
@@ -258,7 +253,7 @@ test "a tired cashier takes a third longer, unless they've had a break" {
 fn restocking_time(time: Int, restocker: Str) -> Int {
   var today = day_of([ready_at(time, 40)], ["b", restocker, "b", "b", "b"])
   play_until(edit today, time + 1)
-  while today.pantry().stock == 560 and not today.is_over() { today.step() }
+  while pantry(today).stock == 560 and not today.is_over() { today.step() }
   today.now - 1 - time
 }
 
@@ -313,7 +308,7 @@ test "a worker who's pulled from restocking leaves their case unshelved" {
   play_until(edit today, 2100)
   today.obey(:toggle_register(1))
   play_until(edit today, 3000)
-  expect today.pantry().stock == 510 and today.workers[1].job == :checking(1)
+  expect pantry(today).stock == 510 and today.workers[1].job == :checking(1)
 }
 
 test "after a break, a cashier takes their register back from whoever covered it" {
@@ -341,7 +336,7 @@ test "Dev, back from a break, leaves register 1 to Ana, whom the roster has put 
     today.step()
   }
 
-  today.advance(24 * clock.hour)
+  play_to_end(edit today)
   expect today.crowd.tally().served == 996 and today.crowd.tally().gone_without_buying == 134
 }
 
@@ -373,7 +368,7 @@ test "Cleo keeps register 1 when Ana's break runs straight into her rostered one
   }
 
   expect today.posts.holder(:register(0)) == 0
-  today.advance(24 * clock.hour)
+  play_to_end(edit today)
   expect today.crowd.tally().gone_without_buying == 127
   expect Accounts.of(Report.of(today), Prices {}).result == 14_631.80
 }
@@ -382,7 +377,7 @@ test "Ana takes register 1 back if her break ends even a second before her roste
   var today = covered_from(wall_time(11, 45) - each(1, 60))
   play_until(edit today, wall_time(12, 0) - 1)
   expect today.posts.of[..3] == [:register(0), :register(1), :shelves]
-  today.advance(24 * clock.hour)
+  play_to_end(edit today)
   expect today.crowd.tally().gone_without_buying == 150
 }
 
@@ -508,8 +503,8 @@ test "a basket that's just at the limit keeps its place when its lane becomes ex
 
 test "a shelf that's emptied after closing is left empty" {
   var today = day_of([ready_at(clock.closing_time + 10, 600)], ["1", "s", "b", "b", "b"])
-  today.advance(24 * clock.hour)
-  expect today.is_over() and today.pantry().stock == 0
+  play_to_end(edit today)
+  expect today.is_over() and pantry(today).stock == 0
 }
 
 // The ids of the shoppers whose checkouts are stalled.

@@ -2,7 +2,8 @@ import ./desk { after_typing, down, screen_after, up, watching }
 import ./layout { Layout }
 import ./random_days { Staffing, watch_changes }
 import ./sample {
-  day_of, needing_help, one_register, play_until, ready_at, usual_day, wall_time, with_price_check,
+  day_of, needing_help, one_register, play_until, ready_at, usual_day, wall_time, with_patience,
+  with_price_check,
 }
 
 fn screen_at(take today: Day, time: Int) -> Text {
@@ -49,8 +50,7 @@ test "a merged line is drawn once, joined to its open registers" {
 }
 
 test "a self-checkout shows its call, and shoppers with no line or no patience show too" {
-  var hasty = ready_at(1000, 7)
-  hasty.habits.patience = 10
+  hasty = with_patience(ready_at(1000, 7), 10)
   all = [needing_help(ready_at(1000, 2), 30), ready_at(1000, 4), hasty]
   screen = screen_at(day_of(all, ["b"; 5], Layout {}), 1036)
   expect screen.contains(" A HELP! bagging area 0:31")
@@ -174,8 +174,7 @@ test "any job and next post, and the longest loss, fit in 80 columns" {
     }
   }
 
-  var hasty = ready_at(5000, 297)
-  hasty.habits.patience = 10
+  hasty = with_patience(ready_at(5000, 297), 10)
   expect screen_at(day_of([hasty], ["b"; 5]), 5020).contains(" 9:23 Maya A. left 297 items")
 }
 

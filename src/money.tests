@@ -2,13 +2,8 @@ import ./day { Day }
 import ./forecast { Forecast }
 import ./plan { Plan }
 import ./posts { Post, WorkerId }
-import ./sample { play_until, usual_day, wall_time }
+import ./sample { item_counts, play_until, report_of, usual_day, wall_time }
 import ./shoppers
-
-fn report_of(take today: Day) -> Report {
-  today.advance(wall_time(24, 0))
-  Report.of(today)
-}
 
 // The inherited plan, but with a worker at this post between these times.
 fn usual_with(id: WorkerId, post: Post, from: Int, until: Int) -> Report {
@@ -24,11 +19,9 @@ fn weekday_with(chosen: Plan) -> Day { Day.new(shoppers.stream(Forecast.weekday(
 
 fn Report.served_and_lost(self) -> (Int, Int) { (@tally.served, @tally.gone_without_buying) }
 
-fn Report.items(self) -> (Int, Int, Int) { (@items_sold, @items_left_in_carts, @items_missed()) }
-
 test "the inherited plan makes 14,457.80" {
   run = report_of(usual_day())
-  expect run.served_and_lost() == (980, 150) and run.items() == (15_557, 1729, 0)
+  expect run.served_and_lost() == (980, 150) and item_counts(run) == (15_557, 1729, 0, 1184)
   expect run.items_wanted() == 17_286 and run.cases_to_refill() == 2
   expect run.paid_minutes == [732, 732, 732, 732, 732, 0]
   expect Accounts.of(run, Prices {}) == Accounts {
@@ -46,14 +39,14 @@ test "the inherited plan makes 14,457.80" {
 
 test "Cleo on register 3 from 16:30 saves shoppers, but doesn't pay" {
   run = usual_with(2, :register(2), wall_time(16, 30), wall_time(19, 0))
-  expect run.served_and_lost() == (1039, 91) and run.items() == (14_866, 426, 1994)
+  expect run.served_and_lost() == (1039, 91) and item_counts(run) == (14_866, 426, 1994, 299)
   accounts = Accounts.of(run, Prices {})
   expect accounts.refill == 7.80 and accounts.result == 13_760.20
 }
 
 test "Fay on register 3 from 16:00 pays" {
   run = usual_with(5, :register(2), wall_time(16, 0), wall_time(19, 0))
-  expect run.served_and_lost() == (1058, 72) and run.items() == (16_602, 684, 0)
+  expect run.served_and_lost() == (1058, 72) and item_counts(run) == (16_602, 684, 0, 476)
   accounts = Accounts.of(run, Prices {})
   expect run.paid_minutes[5] == 181 and accounts.pay[5] == 54.30
   expect accounts.refill == 1.20 and accounts.result == 15_448.50
@@ -73,7 +66,7 @@ test "Cleo, sent home at 9:00, is paid for three hours and doesn't come back" {
   play_until(edit today, wall_time(9, 0))
   today.obey(:send(2, :off))
   run = report_of(today)
-  expect run.served_and_lost() == (985, 145) and run.items() == (14_341, 1262, 1683)
+  expect run.served_and_lost() == (985, 145) and item_counts(run) == (14_341, 1262, 1683, 891)
   accounts = Accounts.of(run, Prices {})
   expect run.paid_minutes[2] == 180 and accounts.pay[2] == 54.00
   expect run.cases_to_refill() == 40 and accounts.refill == 24.00 and accounts.result == 13_384.60
@@ -83,7 +76,7 @@ test "with everyone off, the self-checkouts sell what they can" {
   var today = weekday_with(Plan.of_rows(["o"; crew_size]))
   expect today.obey(:toggle_register(0)) fails :nobody_free
   run = report_of(today)
-  expect run.served_and_lost() == (293, 837) and run.items() == (2245, 5903, 9138)
+  expect run.served_and_lost() == (293, 837) and item_counts(run) == (2245, 5903, 9138, 5185)
   accounts = Accounts.of(run, Prices {})
   expect accounts.wages == 0 and run.cases_to_refill() == 79
   expect accounts.refill == 47.40 and accounts.result == 2197.60

@@ -2,7 +2,7 @@ import random
 import ./desk {
   Desk, after_three_runs, after_typing, down, right, rows_of, screen_after, up, watching,
 }
-import ./sample { day_of, one_register, ready_at, wall_time }
+import ./sample { day_of, one_register, ready_at, wall_time, with_patience }
 
 test "each figure of the money page is in its place" {
   rows = rows_of(screen_after("rzm"))
@@ -91,8 +91,7 @@ test "the earliest of equal results is the best, even when it's out of sight" {
 
 test "the page says what went back, even if that's one item or none" {
   (patience, returned) = each((10, "1 item"), (600, "0 items"))
-  var shopper = ready_at(1001, 1)
-  shopper.habits.patience = patience
+  shopper = with_patience(ready_at(1001, 1), patience)
   var watched = watching(day_of([ready_at(1000, 10), shopper], one_register))
   expect rows_of(watched.press("zm"))[13]
     == "{returned} from abandoned carts went back on the shelves."

@@ -4,6 +4,7 @@ import sha256
 import ./clock
 import ./day { Day }
 import ./random_days { Staffing, stream_from, watch_shoppers }
+import ./sample { with_patience }
 import ./shoppers { Luck }
 
 // Stands for each shopper's wait, basket and way out, and for the shelves as the day left them.
@@ -50,7 +51,7 @@ fn patient_ending(number: Int, staffing: Staffing, has_calls: Bool) -> Text {
   seed = u8(number * 23)
   var all = stream_from(seed), ending = ""
   for edit shopper in all {
-    shopper.habits.patience = 24 * clock.hour
+    shopper = with_patience(shopper, 24 * clock.hour)
     if not has_calls {
       shopper.luck = Luck(at_register: shopper.luck.at(:register(0)))
     }

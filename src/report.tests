@@ -1,17 +1,13 @@
-import ./sample { day_of, one_register, play_until, ready_at, with_price_check }
+import ./sample {
+  day_of, one_register, play_until, ready_at, report_of, with_patience, with_price_check,
+}
 import ./shelves { Aisle }
 import ./shoppers { Shopper }
-
-fn report_of(take today: Day) -> Report {
-  today.advance(24 * clock.hour)
-  Report.of(today)
-}
 
 fn report_for(all: [Shopper]) -> Report { report_of(day_of(all, one_register)) }
 
 test "the longest waits include those who gave up, and leave out those who didn't wait" {
-  var hasty = ready_at(1002, 3)
-  hasty.habits.patience = 120
+  hasty = with_patience(ready_at(1002, 3), 120)
   closing = report_for([with_price_check(ready_at(1000, 10), 200), ready_at(1001, 2), hasty])
   expect closing.longest.map(gone => (gone.visit.waited, gone.outcome))
     == [(260, :served), (120, :gave_up)]
@@ -71,8 +67,7 @@ test "someone who's sent home is paid until then, and for three hours even if th
 }
 
 test "each item that a shopper came for is sold, left in a cart or missed" {
-  var hasty = ready_at(10_001, 30)
-  hasty.habits.patience = 10
+  hasty = with_patience(ready_at(10_001, 30), 10)
   closing = report_for([ready_at(10_000, 580), hasty, ready_at(10_002, 5)])
   expect (closing.items_sold, closing.items_left_in_carts, closing.items_missed()) == (580, 20, 15)
   expect closing.items_wanted() == 580 + 30 + 5

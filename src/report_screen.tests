@@ -3,7 +3,7 @@ import ./day { Day }
 import ./desk {
   Desk, after_three_runs, after_typing, down, right, rows_of, screen_after, up, watching,
 }
-import ./sample { day_of, one_register, ready_at, with_price_check }
+import ./sample { day_of, one_register, ready_at, with_patience, with_price_check }
 import ./shoppers { Shopper }
 
 test "the report comes when the last shopper has left" {
@@ -160,8 +160,7 @@ test "the first look that README.md describes" {
 // Two wait behind a price check, and one of them gives up. Later the bakery and the pantry run out,
 // and two find nothing. Only the bakery is restocked in time.
 fn troubled_day() -> Day {
-  var hasty = ready_at(1002, 3)
-  hasty.habits.patience = 120
+  hasty = with_patience(ready_at(1002, 3), 120)
   all = [with_price_check(ready_at(1000, 10), 200), ready_at(1001, 2), hasty]
   baker = Shopper { ..ready_at(6000, 183), wants: [0, 183, 0, 0, 0, 0] }
   late = [ready_at(40_000, 590), ready_at(40_001, 5), ready_at(40_002, 6)]

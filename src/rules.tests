@@ -8,7 +8,7 @@ import ./plan
 import ./posts
 import ./random_days { Staffing, any_order, plan_from, stream_from, watch_changes }
 import ./report { Report }
-import ./sample { usual_day }
+import ./sample { play_to_end, usual_day }
 import ./shelves { Aisle }
 import ./shoppers { Luck, Shopper }
 import ./worker { Job }
@@ -329,7 +329,7 @@ test "any plan meets all the shoppers, is followed, and gives the same day at an
     expect stepped.crowd.entered == all.partition_point(shopper => shopper.arrival < stepped.now)
   }
 
-  skipped.advance(2 * closing_time)
+  play_to_end(edit skipped)
   expect skipped.crowd.departed == stepped.crowd.departed
   check_ending(skipped, all)
 }

@@ -1,10 +1,12 @@
-// Made-up shoppers and plans for tests.
+// Made-up shoppers and days for tests, and ways to play those days and look at them.
 import ./clock
 import ./day { Day }
 import ./forecast { Forecast }
 import ./layout { Layout }
 import ./plan { Plan }
 import ./posts
+import ./report { Report }
+import ./shelves { Aisle, Shelf }
 import ./shoppers { Delay, Habits, Luck, Shopper }
 
 pub const no_kiosks = Layout { kiosks: 0 }
@@ -17,6 +19,10 @@ pub fn ready_at(time: Int, items: Size) -> Shopper {
     wants: [0, 0, items, 0, 0, 0],
     habits: Habits { patience: clock.hour, uses_kiosks: false },
   }
+}
+
+pub fn with_patience(shopper: Shopper, seconds: Int) -> Shopper {
+  Shopper { ..shopper, habits: Habits { ..shopper.habits, patience: seconds } }
 }
 
 pub fn with_price_check(shopper: Shopper, seconds: Int) -> Shopper {
@@ -50,6 +56,23 @@ pub fn wall_time(hour: Int, minute: Int) -> Int {
 }
 
 pub fn play_until(edit played: Day, time: Int) { played.advance(time - played.now) }
+
+pub fn play_to_end(edit played: Day) {
+  play_until(edit played, wall_time(24, 0))
+  expect played.is_over()
+}
+
+pub fn report_of(take today: Day) -> Report {
+  play_to_end(edit today)
+  Report.of(today)
+}
+
+pub fn pantry(played: Day) -> Shelf { played.shelves[Int(Aisle.pantry)] }
+
+// The items that were sold, left in carts, missed and put back.
+pub fn item_counts(run: Report) -> (Int, Int, Int, Int) {
+  (run.items_sold, run.items_left_in_carts, run.items_missed(), run.items_returned())
+}
 
 pub const one_register: [Str; 5] = ["1", "b", "b", "b", "b"]
 pub const two_registers: [Str; 5] = ["1", "2", "b", "b", "b"]

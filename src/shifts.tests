@@ -2,7 +2,7 @@
 import ./clock { hour, minute }
 import ./day { Order }
 import ./layout { Layout }
-import ./sample { day_of, needing_help, play_until, ready_at }
+import ./sample { day_of, needing_help, play_to_end, play_until, ready_at }
 import ./shelves { Aisle }
 
 test "coming on takes a walk of 30 seconds, except at 8:00" {
@@ -32,7 +32,7 @@ test "an attendant who's due to leave finishes helping one shopper, and answers 
   var today = day_of(all, ["ho"], Layout {})
   play_until(edit today, 1810)
   expect today.workers[0].job == :helping(0)
-  today.advance(24 * hour)
+  play_to_end(edit today)
   expect today.crowd.departed.map(gone => gone.outcome) == [:served, :gave_up]
 }
 
@@ -53,7 +53,7 @@ test "someone who's off isn't pulled to a register, and answers no call" {
   today.obey(:rearrange(Layout { express_lanes: 2, express_limit: 1 }))
   for id in 0..2 { today.obey(:send(id, :rest)) }  // This leaves only the self-checkouts.
   expect today.obey(:toggle_register(0)) fails :nobody_free
-  today.advance(24 * hour)
+  play_to_end(edit today)
   expect today.crowd.departed[0].outcome == :gave_up
   expect today.crowd.departed[0].visit.place is :paying(checkout) and checkout.stall?.helped == 0
 }
@@ -75,7 +75,7 @@ test "a break that ends as its worker is due to leave, or later, doesn't displac
 
 test "whoever is on at 20:00 stays until the last shopper has left" {
   var today = day_of([ready_at(clock.closing_time + 600, 50)], ["o".repeat(23) + "1", "s"])
-  today.advance(24 * hour)
+  play_to_end(edit today)
   expect today.crowd.tally().served == 1
   expect today.workers[..3].map(member => member.job) == [:checking(0), :tidying, :off]
 }
