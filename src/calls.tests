@@ -1,25 +1,17 @@
 // Who answers a self-checkout's call.
 import ./day { Day }
-import ./forecast { Forecast }
 import ./layout { Kiosk, Layout }
 import ./money { Accounts, Prices }
-import ./plan { Plan }
 import ./posts { Post, WorkerId }
 import ./random_days { Staffing, watch_changes }
 import ./report { Report }
-import ./sample { day_of, needing_help, play_to_end, play_until, ready_at, wall_time }
-import ./shoppers
+import ./sample {
+  Spell, day_of, dev, eli, fay, needing_help, play_to_end, play_until, ready_at, usual_day,
+  wall_time,
+}
 
-const dev = 3
-const eli = 4
-const fay = 5
 const kiosk_b = 1
 const kiosk_c = 2
-
-// Gives the worker this post for the half hour that begins at this time.
-fn Plan.put(edit self, id: WorkerId, time: Int, post: Post) {
-  @roster[plan.slot_at(time)].assign(id, post)
-}
 
 // Plays on until someone is helping this self-checkout, and returns who that is and the time.
 fn next_help(edit today: Day, number: Kiosk) -> (Int, Int) {
@@ -33,10 +25,12 @@ fn next_help(edit today: Day, number: Kiosk) -> (Int, Int) {
 }
 
 fn eighth_day(eli_afterwards: Post) -> Day {
-  var chosen = Plan.usual()
-  chosen.put(eli, wall_time(17, 0), :register(2))
-  chosen.put(eli, wall_time(17, 30), eli_afterwards)
-  var today = Day.new(shoppers.stream(Forecast.weekday(), 8), chosen)
+  spells = [
+    Spell { worker: eli, post: :register(2), from: wall_time(17, 0), until: wall_time(17, 30) },
+    Spell { worker: eli, post: eli_afterwards, from: wall_time(17, 30), until: wall_time(18, 0) },
+  ]
+
+  var today = usual_day(spells: spells, day_number: 8)
   play_until(edit today, wall_time(17, 29))
   today
 }
@@ -56,13 +50,12 @@ test "Dev carries on to a call while Eli, who's to attend, finishes with a shopp
 }
 
 test "a call doesn't wait for Fay, who's to restock, to finish with a shopper" {
-  var chosen = Plan.usual()
-  chosen.put(fay, wall_time(12, 30), :register(2))
-  for slot in plan.slot_at(wall_time(13, 0))..plan.slot_count {
-    chosen.roster[slot].assign(fay, :shelves)
-  }
+  spells = [
+    Spell { worker: fay, post: :register(2), from: wall_time(12, 30), until: wall_time(13, 0) },
+    Spell { worker: fay, post: :shelves, from: wall_time(13, 0) },
+  ]
 
-  var today = Day.new(shoppers.stream(Forecast.weekday(), 2), chosen)
+  var today = usual_day(spells: spells, day_number: 2)
   play_until(edit today, wall_time(13, 0))
   expect next_help(edit today, kiosk_b) == (dev, wall_time(13, 1) + 29)
 }

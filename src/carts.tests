@@ -4,12 +4,11 @@ import ./day { Day }
 import ./forecast { Demand, Forecast }
 import ./layout { Layout }
 import ./money { Accounts, Money, Prices }
-import ./plan { Plan }
 import ./posts { WorkerId }
 import ./report { Report }
 import ./sample {
-  day_of, item_counts, needing_help, no_kiosks, one_register, pantry, play_until, ready_at,
-  report_of, with_patience,
+  cleo, day_of, dev, eli, item_counts, needing_help, no_kiosks, off_all_day, one_register, pantry,
+  play_until, ready_at, report_of, usual_day, with_patience,
 }
 import ./shelves { Aisle, Shelf, aisle_count }
 import ./shoppers { Shopper }
@@ -84,20 +83,6 @@ test "two who give up in the same second share the room that's left" {
   expect closing.shelves[Int(Aisle.pantry)].stock == 600 and closing.items_returned() == 45 - 36
 }
 
-// Day 1 of the inherited plan, but with these workers off all day.
-fn run_without(
-  absent: [WorkerId],
-  chosen: Layout = Layout {},
-  expected: Forecast = Forecast.weekday(),
-) -> Report {
-  var changed = Plan { ..Plan.usual(), layout: chosen }
-  for edit rostered in changed.roster {
-    for id in absent { rostered.assign(id, :off) }
-  }
-
-  report_of(Day.new(shoppers.stream(expected, 1), changed))
-}
-
 // Those who were served, abandoned a cart and found nothing.
 fn outcomes(run: Report) -> (Int, Int, Int) {
   (run.tally.served, run.all_day.gave_up, run.found_nothing)
@@ -114,25 +99,25 @@ fn first_ran_out(run: Report, aisle: Aisle) -> Text? {
 }
 
 test "with Cleo off, 891 items go back" {
-  run = run_without([2])
+  run = report_of(usual_day(spells: off_all_day([cleo])))
   expect outcomes(run) == (985, 120, 25) and item_counts(run) == (14_341, 1262, 1683, 891)
   expect run.items_wanted() == 17_286 and takings(run) == (40, 24.00, 13_438.60)
 }
 
 test "with Cleo and Dev off, what goes back keeps produce going until 13:59" {
-  run = run_without([2, 3])
+  run = report_of(usual_day(spells: off_all_day([cleo, dev])))
   expect outcomes(run) == (894, 49, 187) and item_counts(run) == (9468, 372, 7446, 269)
   expect first_ran_out(run, :produce) == "13:59" and takings(run).2 == 8768.40
 }
 
 test "with only Ana and Ben, all that goes back is taken again" {
-  run = run_without([2, 3, 4])
+  run = report_of(usual_day(spells: off_all_day([cleo, dev, eli])))
   expect run.tally.served == 306 and item_counts(run) == (2933, 160, 14_193, 93)
   expect run.shelves.all(shelf => shelf.stock == 0) and takings(run).2 == 2447.00
 }
 
 test "with nowhere to pay, goods go back again and again, and only dairy and frozen are lost" {
-  run = run_without(posts.all_workers, no_kiosks)
+  run = report_of(usual_day(no_kiosks, off_all_day(posts.all_workers)))
   expect outcomes(run) == (0, 1113, 17) and item_counts(run) == (0, 13_088, 4198, 12_088)
   expect run.shelves.map(shelf => shelf.stock) == [720, 180, 600, 500, 0, 0]
   expect first_ran_out(run, :bakery) == "17:45" and run.shelves[Int(Aisle.bakery)].missed == 25
@@ -142,7 +127,7 @@ test "with nowhere to pay, goods go back again and again, and only dairy and fro
 test "a cart that's abandoned after 20:00 lessens the refill" {
   var expected = Forecast { hours: [Demand { customers: 0, basket: 1 }; clock.open_hours] }
   expected.hours[11] = Demand { customers: 1, basket: 99 }
-  run = run_without(posts.all_workers, no_kiosks, expected)
+  run = report_of(usual_day(no_kiosks, off_all_day(posts.all_workers), expected))
   expect clock.time_of_day(run.longest[0].time) == "21:02" and item_counts(run) == (0, 185, 0, 129)
   expect takings(run).0 == 1 and takings(run).1 == 0.60
 }
@@ -150,7 +135,7 @@ test "a cart that's abandoned after 20:00 lessens the refill" {
 test "on a quiet day everyone is served, and nothing goes back" {
   var expected = Forecast.weekday()
   for edit demand in expected.hours { demand.customers = 30 }
-  run = run_without([], expected: expected)
+  run = report_of(usual_day(expected: expected))
   expect outcomes(run) == (360, 0, 0) and run.items_sold == 5519 and run.items_returned() == 0
   expect takings(run).2 == 4430.00
 }

@@ -1,21 +1,9 @@
 import ./day { Day }
-import ./forecast { Forecast }
 import ./plan { Plan }
 import ./posts { Post, WorkerId }
-import ./sample { item_counts, play_until, report_of, usual_day, wall_time }
-import ./shoppers
-
-// The inherited plan, but with a worker at this post between these times.
-fn usual_with(id: WorkerId, post: Post, from: Int, until: Int) -> Report {
-  var chosen = Plan.usual()
-  for slot in from / plan.slot_length..until / plan.slot_length {
-    chosen.roster[slot].assign(id, post)
-  }
-
-  report_of(weekday_with(chosen))
+import ./sample {
+  Spell, cleo, eli, fay, item_counts, off_all_day, play_until, report_of, usual_day, wall_time,
 }
-
-fn weekday_with(chosen: Plan) -> Day { Day.new(shoppers.stream(Forecast.weekday(), 1), chosen) }
 
 fn Report.served_and_lost(self) -> (Int, Int) { (@tally.served, @tally.gone_without_buying) }
 
@@ -38,42 +26,50 @@ test "the inherited plan makes 14,457.80" {
 }
 
 test "Cleo on register 3 from 16:30 saves shoppers, but doesn't pay" {
-  run = usual_with(2, :register(2), wall_time(16, 30), wall_time(19, 0))
+  spell = Spell {
+    worker: cleo,
+    post: :register(2),
+    from: wall_time(16, 30),
+    until: wall_time(19, 0),
+  }
+
+  run = report_of(usual_day(spells: [spell]))
   expect run.served_and_lost() == (1039, 91) and item_counts(run) == (14_866, 426, 1994, 299)
   accounts = Accounts.of(run, Prices {})
   expect accounts.refill == 7.80 and accounts.result == 13_760.20
 }
 
 test "Fay on register 3 from 16:00 pays" {
-  run = usual_with(5, :register(2), wall_time(16, 0), wall_time(19, 0))
+  spell = Spell { worker: fay, post: :register(2), from: wall_time(16, 0), until: wall_time(19, 0) }
+  run = report_of(usual_day(spells: [spell]))
   expect run.served_and_lost() == (1058, 72) and item_counts(run) == (16_602, 684, 0, 476)
   accounts = Accounts.of(run, Prices {})
-  expect run.paid_minutes[5] == 181 and accounts.pay[5] == 54.30
+  expect run.paid_minutes[fay] == 181 and accounts.pay[fay] == 54.30
   expect accounts.refill == 1.20 and accounts.result == 15_448.50
   other = Accounts.of(run, Prices { wage: 17.25, margin: 0.85 })
-  expect other.pay[5] == 52.04 and other.result == 13_006.26
+  expect other.pay[fay] == 52.04 and other.result == 13_006.26
 }
 
 test "Eli isn't missed before 12:00" {
-  run = usual_with(4, :off, 0, wall_time(12, 0))
+  run = report_of(usual_day(spells: [Spell { worker: eli, post: :off, until: wall_time(12, 0) }]))
   accounts = Accounts.of(run, Prices {})
-  expect run.served_and_lost() == (980, 150) and run.paid_minutes[4] == 8 * 60 + 12
-  expect accounts.pay[4] == 147.60 and accounts.result == 14_529.80
+  expect run.served_and_lost() == (980, 150) and run.paid_minutes[eli] == 8 * 60 + 12
+  expect accounts.pay[eli] == 147.60 and accounts.result == 14_529.80
 }
 
 test "Cleo, sent home at 9:00, is paid for three hours and doesn't come back" {
   var today = usual_day()
   play_until(edit today, wall_time(9, 0))
-  today.obey(:send(2, :off))
+  today.obey(:send(cleo, :off))
   run = report_of(today)
   expect run.served_and_lost() == (985, 145) and item_counts(run) == (14_341, 1262, 1683, 891)
   accounts = Accounts.of(run, Prices {})
-  expect run.paid_minutes[2] == 180 and accounts.pay[2] == 54.00
+  expect run.paid_minutes[cleo] == 180 and accounts.pay[cleo] == 54.00
   expect run.cases_to_refill() == 40 and accounts.refill == 24.00 and accounts.result == 13_384.60
 }
 
 test "with everyone off, the self-checkouts sell what they can" {
-  var today = weekday_with(Plan.of_rows(["o"; crew_size]))
+  var today = usual_day(spells: off_all_day(posts.all_workers))
   expect today.obey(:toggle_register(0)) fails :nobody_free
   run = report_of(today)
   expect run.served_and_lost() == (293, 837) and item_counts(run) == (2245, 5903, 9138, 5185)

@@ -4,7 +4,7 @@ import ./day { Day }
 import ./forecast { Forecast }
 import ./layout { Layout }
 import ./plan { Plan }
-import ./posts
+import ./posts { Post, WorkerId }
 import ./report { Report }
 import ./shelves { Aisle, Shelf }
 import ./shoppers { Delay, Habits, Luck, Shopper }
@@ -45,9 +45,33 @@ pub fn day_of(all: [Shopper], rows: [Str], chosen: Layout = no_kiosks) -> Day {
   Day.new(all.sorted_by(shopper => shopper.arrival), Plan.of_rows(all_rows, chosen))
 }
 
-// The weekday forecast's first day, with the inherited roster.
-pub fn usual_day(chosen: Layout = Layout {}) -> Day {
-  Day.new(shoppers.stream(Forecast.weekday(), 1), Plan { ..Plan.usual(), layout: chosen })
+pub const cleo = 2
+pub const dev = 3
+pub const eli = 4
+pub const fay = 5
+
+// A change to a roster, which puts a worker at a post between these times.
+pub data Spell { worker: WorkerId, post: Post, from: Int = 0, until: Int = clock.closing_time }
+
+// The weekday forecast's first day with the inherited plan, but for whatever is given.
+pub fn usual_day(
+  chosen: Layout = Layout {},
+  spells: [Spell] = [],
+  expected: Forecast = Forecast.weekday(),
+  day_number: Int = 1,
+) -> Day {
+  var changed = Plan { ..Plan.usual(), layout: chosen }
+  for spell in spells {
+    for slot in spell.from / plan.slot_length..spell.until / plan.slot_length {
+      changed.roster[slot].assign(spell.worker, spell.post)
+    }
+  }
+
+  Day.new(shoppers.stream(expected, day_number), changed)
+}
+
+pub fn off_all_day(absent: [WorkerId]) -> List<Spell> {
+  absent.map(id => Spell { worker: id, post: :off })
 }
 
 // The time at which the clock on the wall shows this.
