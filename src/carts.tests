@@ -1,16 +1,16 @@
 // What becomes of the goods in an abandoned cart.
-import ./clock { closing_time, hour }
+import ./clock { closing_time }
 import ./day { Day }
 import ./forecast { Demand, Forecast }
 import ./layout { Layout }
 import ./money { Accounts, Money, Prices }
-import ./posts { WorkerId }
+import ./posts
 import ./report { Report }
 import ./sample {
   cleo, day_of, dev, eli, item_counts, needing_help, no_kiosks, off_all_day, one_register, pantry,
   play_until, ready_at, report_of, usual_day, with_patience,
 }
-import ./shelves { Aisle, Shelf, aisle_count }
+import ./shelves { Aisle, aisle_count }
 import ./shoppers { Shopper }
 
 // A shopper who has found all that they can at this time, and will wait for this many seconds.

@@ -1,6 +1,6 @@
 import random
 import ./money { Accounts, Prices }
-import ./random_days { any_order, plan_from, stream_from }
+import ./random_days { meddle, obey_unless_refused, plan_from, stream_from }
 import ./report { Report }
 import ./sample {
   day_of, needing_help, one_register, pantry, play_to_end, play_until, ready_at, two_registers,
@@ -516,10 +516,8 @@ fn Day.stalled(self) -> List<Int> {
 
 // Gives both days the same order now and then, and plays a second of each.
 fn step_together(edit real: Day, edit twin: Day, edit rng: random.Rng) {
-  if rng.below(300) == 0 {
-    order = any_order(edit rng)
-    real.obey(order) catch Refusal(_) {}
-    twin.obey(order) catch Refusal(_) {}
+  if meddle(edit real, edit rng, one_in: 300) is some(order) {
+    obey_unless_refused(edit twin, order)
   }
 
   real.step()
@@ -632,10 +630,7 @@ test "a shopper sees the baskets ahead in each open line, and how long it has st
   var today = Day.new(stream_from(seed), plan_from(seed)), rng = random.stream(seed, 200)
   while not today.is_over() {
     today.advance(rng.between(1, 60))
-    if rng.below(5) == 0 {
-      today.obey(any_order(edit rng)) catch Refusal(_) {}
-    }
-
+    _ = meddle(edit today, edit rng, one_in: 5)
     for customer in today.crowd.inside {
       expect today.sights(customer.visit.place) == today.plain_sights(customer.visit)
     }

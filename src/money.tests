@@ -1,6 +1,6 @@
 import ./day { Day }
 import ./plan { Plan }
-import ./posts { Post, WorkerId }
+import ./posts
 import ./sample {
   Spell, cleo, eli, fay, item_counts, off_all_day, play_until, report_of, usual_day, wall_time,
 }

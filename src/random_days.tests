@@ -58,7 +58,7 @@ pub fn plan_from(seed: u8, staffing: Staffing = :full_days) -> Plan {
   made
 }
 
-pub fn any_order(edit rng: random.Rng, staffing: Staffing = :full_days) -> Order {
+fn any_order(edit rng: random.Rng, staffing: Staffing) -> Order {
   // This is rare, or the shop would be empty by ten.
   if staffing is :shifts and rng.below(200) == 0 { return :send(rng.below(6), :off) }
   match rng.below(4) {
@@ -67,6 +67,24 @@ pub fn any_order(edit rng: random.Rng, staffing: Staffing = :full_days) -> Order
     2 => :take_break(any_worker(edit rng, staffing))
     else => :rearrange(any_layout(edit rng))
   }
+}
+
+pub fn obey_unless_refused(edit today: Day, order: Order) {
+  today.obey(order) catch day.Refusal(_) {}
+}
+
+// Gives a random order at about one call in `one_in`. It returns that order, even if it was
+// refused.
+pub fn meddle(
+  edit today: Day,
+  edit rng: random.Rng,
+  one_in: Int,
+  staffing: Staffing = :full_days,
+) -> Order? {
+  if rng.below(one_in) != 0 { return none }
+  order = any_order(edit rng, staffing)
+  obey_unless_refused(edit today, order)
+  order
 }
 
 // Plays a day with many orders, and calls `check` with the day before and after each order and each
@@ -80,12 +98,7 @@ pub fn watch_shoppers(take all: List<Shopper>, seed: u8, staffing: Staffing, che
   var rng = random.stream(seed, 200), today = Day.new(all, plan_from(seed, staffing))
   while not today.is_over() {
     before = copy today
-    if rng.below(60) == 0 {
-      today.obey(any_order(edit rng, staffing)) catch day.Refusal(_) {}
-    } else {
-      today.advance(1)
-    }
-
+    if meddle(edit today, edit rng, one_in: 60, staffing: staffing) is none { today.advance(1) }
     check(before, today)
   }
 }

@@ -6,7 +6,9 @@ import ./day { Day }
 import ./layout { Line, Station }
 import ./plan
 import ./posts
-import ./random_days { Staffing, any_order, plan_from, stream_from, watch_changes }
+import ./random_days {
+  Staffing, meddle, obey_unless_refused, plan_from, stream_from, watch_changes,
+}
 import ./report { Report }
 import ./sample { play_to_end, usual_day }
 import ./shelves { Aisle }
@@ -138,10 +140,7 @@ test "the rules hold in every second of a day with a meddling manager" {
   staffing = each(Staffing.all)
   var rng = random.stream(seed, 200), today = Day.new(all, plan_from(seed, staffing))
   while not today.is_over() and today.now < 2 * closing_time {
-    if rng.below(150) == 0 {
-      today.obey(any_order(edit rng, staffing)) catch day.Refusal(_) {}
-    }
-
+    _ = meddle(edit today, edit rng, one_in: 150, staffing: staffing)
     before = copy today
     today.advance(1)
     check_second(before, today)
@@ -258,8 +257,8 @@ test "whatever move a break runs into, its worker makes just that move" {
     rested.obey(:take_break(id)) catch day.Refusal(_) { continue }
     sent.obey(:send(id, :rest))
     if left is :register(number) {
-      rested.obey(:toggle_register(number)) catch day.Refusal(_) {}
-      sent.obey(:toggle_register(number)) catch day.Refusal(_) {}
+      obey_unless_refused(edit rested, :toggle_register(number))
+      obey_unless_refused(edit sent, :toggle_register(number))
     }
 
     rested.advance(day.break_length)
