@@ -45,7 +45,7 @@ test "a shopper joins the line that looks shortest" {
 
 test "a cashier finishes with a shopper before a break, and the line goes elsewhere" {
   all = [ready_at(1780, 20), ready_at(1781, 40), ready_at(1782, 3)]
-  var today = day_of(all, ["1b", "2", "b", "b", "b"])
+  var today = day_of(all, ["1b", "2"])
   play_until(edit today, 1799)
   expect today.find(3) == "lane 1"
   play_until(edit today, 1830)
@@ -55,7 +55,7 @@ test "a cashier finishes with a shopper before a break, and the line goes elsewh
 }
 
 test "a line stays while one cashier relieves another, who waits for the register" {
-  var today = day_of([ready_at(1790, 40), ready_at(1791, 3)], ["1b", "b1", "b", "b", "b"])
+  var today = day_of([ready_at(1790, 40), ready_at(1791, 3)], ["1b", "b1"])
   play_until(edit today, 1900)
   expect today.find(3) == "lane 1"
   expect today.workers[0].job == :checking(0) and today.workers[1].job == :walking(:register(0), 0)
@@ -65,7 +65,7 @@ test "a line stays while one cashier relieves another, who waits for the registe
 
 test "with no register open, a shopper waits for one until their patience runs out" {
   hasty = with_patience(ready_at(1600, 4), 100)
-  var today = day_of([hasty, ready_at(1600, 2)], ["b1", "b", "b", "b", "b"])
+  var today = day_of([hasty, ready_at(1600, 2)], ["b1"])
   play_until(edit today, 1799)
   expect today.find(4) == "gave_up" and today.find(2) == "stranded"
   play_until(edit today, 2000)
@@ -74,7 +74,7 @@ test "with no register open, a shopper waits for one until their patience runs o
 
 test "shoppers who are left with no line keep their order until one opens" {
   all = [ready_at(1000, 40), ready_at(1001, 2), ready_at(1002, 20), ready_at(1013, 9)]
-  var today = day_of(all, ["1", "s", "b", "b", "b"])
+  var today = day_of(all, ["1", "s"])
   play_until(edit today, 1010)
   today.obey(:take_break(0))
   play_until(edit today, 1020)
@@ -98,7 +98,7 @@ test "a cart holds what was found in each aisle, and not what was wanted" {
 
 test "whoever is inside at closing time is still served" {
   fresh_cashier = "b".repeat(23) + "1"
-  var today = day_of([ready_at(clock.closing_time + 60, 10)], [fresh_cashier, "b", "b", "b", "b"])
+  var today = day_of([ready_at(clock.closing_time + 60, 10)], [fresh_cashier])
   play_to_end(edit today)
   expect today.is_over() and today.now == clock.closing_time + 121 and today.find(10) == "served"
 }
@@ -123,7 +123,7 @@ test "a shopper walks into a delay that they can't foresee, and switches once it
 }
 
 test "a shopper looks at the other lines after each 15 seconds of waiting" {
-  var today = day_of([ready_at(1000, 40), ready_at(1001, 3)], ["1", "s", "b", "b", "b"])
+  var today = day_of([ready_at(1000, 40), ready_at(1001, 3)], ["1", "s"])
   play_until(edit today, 1020)
   today.obey(:toggle_register(1))
   play_until(edit today, 1001 + 2 * 15)
@@ -134,7 +134,7 @@ test "a shopper looks at the other lines after each 15 seconds of waiting" {
 
 test "people move over when another register opens" {
   all = [ready_at(1790, 40), ready_at(1791, 30), ready_at(1792, 20), ready_at(1793, 10)]
-  var today = day_of(all, ["1", "b2", "b", "b", "b"])
+  var today = day_of(all, ["1", "b2"])
   play_until(edit today, 1820)
   expect [30, 20, 10].map(items => today.find(items)) == ["lane 2", "lane 1", "lane 2"]
 }
@@ -149,7 +149,7 @@ test "a shopper abandons their cart when a line outlasts their patience" {
 test "a self-checkout needs no worker, and takes twice as long as a cashier" {
   var shopper = ready_at(1000, 10)
   shopper.habits.uses_kiosks = true
-  var today = day_of([shopper, ready_at(1000, 2)], ["b"; 5], Layout {})
+  var today = day_of([shopper, ready_at(1000, 2)], [], Layout {})
   play_until(edit today, 2000)
   expect today.exits() == [(10, 0, 1120)] and today.find(2) == "stranded"
 }
@@ -158,19 +158,19 @@ test "an attendant helps one self-checkout at a time, and the longest call first
   all = [(1000, 2), (1001, 6), (1002, 4)].map(
     ((time, items)) => needing_help(ready_at(time, items), 30)
   )
-  var today = day_of(all, ["h", "b", "b", "b", "b"], Layout {})
+  var today = day_of(all, ["h"], Layout {})
   play_until(edit today, 2000)
   expect today.exits() == [(2, 0, 1109), (4, 23, 1144), (6, 49, 1179)]
 }
 
 test "two attendants never help the same self-checkout" {
-  var today = day_of([needing_help(ready_at(1000, 2), 30)], ["h", "h", "b", "b", "b"], Layout {})
+  var today = day_of([needing_help(ready_at(1000, 2), 30)], ["h", "h"], Layout {})
   play_until(edit today, 1010)
   expect today.workers[0].job == :helping(0) and today.workers[1].job == :attending
 }
 
 test "with no attendant, one restocker comes after a minute, and then goes back" {
-  var today = day_of([needing_help(ready_at(1000, 2), 30)], ["s", "s", "b", "b", "b"], Layout {})
+  var today = day_of([needing_help(ready_at(1000, 2), 30)], ["s", "s"], Layout {})
   play_until(edit today, 1065)
   expect today.workers[1].job.post() == :shelves
   play_until(edit today, 1100)
@@ -181,27 +181,27 @@ test "with no attendant, one restocker comes after a minute, and then goes back"
 
 test "a restocker who has come to help stays until every self-checkout is quiet" {
   all = [needing_help(ready_at(1000, 2), 30), needing_help(ready_at(1100, 4), 30)]
-  var today = day_of(all, ["s", "b", "b", "b", "b"], Layout {})
+  var today = day_of(all, ["s"], Layout {})
   play_until(edit today, 1130)
   expect today.workers[0].job == :helping(1)
 }
 
 test "no restocker leaves the aisles while there's an attendant, however busy" {
   all = [needing_help(ready_at(1000, 2), 200), needing_help(ready_at(1001, 4), 30)]
-  var today = day_of(all, ["h", "s", "b", "b", "b"], Layout {})
+  var today = day_of(all, ["h", "s"], Layout {})
   play_until(edit today, 1200)
   expect today.longest_call() == (1, 1011) and today.workers[1].job.post() == :shelves
 }
 
-test "a cashier doesn't leave a register to help, and a shopper whom nobody helps gives up" {
+test "nobody leaves a register or a break to help, and a shopper whom nobody helps gives up" {
   shopper = with_patience(needing_help(ready_at(1000, 2), 30), 200)
-  var today = day_of([ready_at(999, 40), shopper], one_register, Layout {})
+  var today = day_of([ready_at(999, 40), shopper], ["1", "b"], Layout {})
   play_until(edit today, 2000)
   expect today.find(2) == "gave_up" and today.exits() == [(40, 0, 1134), (2, 200, 1206)]
 }
 
 test "a restocker shelves a case every two minutes, and never overfills a shelf" {
-  var today = day_of([ready_at(2000, 90)], ["1", "s", "s", "b", "b"])
+  var today = day_of([ready_at(2000, 90)], ["1", "s", "s"])
   play_until(edit today, 2120)
   expect pantry(today).stock == 510
   play_until(edit today, 2121)
@@ -212,14 +212,14 @@ test "a restocker shelves a case every two minutes, and never overfills a shelf"
 
 test "the emptiest shelf is restocked first" {
   shopper = Shopper { ..ready_at(1000, 30), arrival: 0, wants: [0, 40, 50, 0, 0, 0] }
-  var today = day_of([shopper], ["1", "bs", "b", "b", "b"])
+  var today = day_of([shopper], ["1", "bs"])
   play_until(edit today, 1900)
   expect today.stocker_of(:bakery) == 1
 }
 
 test "a large shelf can be the emptiest, though a small one has fewer items" {
   shopper = Shopper { ..ready_at(1000, 30), arrival: 0, wants: [0, 40, 200, 0, 0, 0] }
-  var today = day_of([shopper], ["1", "bbbs", "b", "b", "b"])
+  var today = day_of([shopper], ["1", "bbbs"])
   play_until(edit today, 5450)
   expect today.shelves[Int(Aisle.bakery)].stock < pantry(today).stock
   expect today.stocker_of(:pantry) == 1
@@ -227,7 +227,7 @@ test "a large shelf can be the emptiest, though a small one has fewer items" {
 
 test "an empty shelf is restocked before one that's nearly empty" {
   shopper = Shopper { ..ready_at(1000, 30), arrival: 0, wants: [713, 180, 0, 0, 0, 0] }
-  var today = day_of([shopper], ["1", "bbbbbbbbs", "b", "b", "b"])
+  var today = day_of([shopper], ["1", "bbbbbbbbs"])
   play_until(edit today, 4 * clock.hour + 60)
   expect today.shelves[..2].map(shelf => shelf.stock) == [7, 0]
   expect today.stocker_of(:bakery) == 1
@@ -243,7 +243,7 @@ test "a shelf's time empty runs from its last item until closing, if nobody rest
 test "a tired cashier takes a third longer, unless they've had a break" {
   late = 4 * clock.hour
   var unrested = day_of([ready_at(late, 10)], one_register)
-  var rested = day_of([ready_at(late, 10)], ["1111b1", "b", "b", "b", "b"])
+  var rested = day_of([ready_at(late, 10)], ["1111b1"])
   play_until(edit unrested, late + 100)
   play_until(edit rested, late + 100)
   expect unrested.exits() == [(10, 0, late + 80)] and rested.exits() == [(10, 0, late + 60)]
@@ -251,7 +251,7 @@ test "a tired cashier takes a third longer, unless they've had a break" {
 
 // The seconds from a shopper making room for a case, at this time, to that case arriving.
 fn restocking_time(time: Int, restocker: Str) -> Int {
-  var today = day_of([ready_at(time, 40)], ["b", restocker, "b", "b", "b"])
+  var today = day_of([ready_at(time, 40)], [restocker])
   play_until(edit today, time + 1)
   while pantry(today).stock == 560 and not today.is_over() { today.step() }
   today.now - 1 - time
@@ -297,14 +297,14 @@ test "opening a register pulls the freshest restocker, and then the attendant" {
 }
 
 test "nobody is pulled from a register or a break, or given a second break at once" {
-  var today = day_of([], one_register)
+  var today = day_of([], ["1", "b"])
   expect today.obey(:toggle_register(1)) fails :nobody_free
   expect today.obey(:take_break(1)) fails :already_resting
   expect today.orders_given == 0
 }
 
 test "a worker who's pulled from restocking leaves their case unshelved" {
-  var today = day_of([ready_at(2000, 90)], ["1", "s", "b", "b", "b"])
+  var today = day_of([ready_at(2000, 90)], ["1", "s"])
   play_until(edit today, 2100)
   today.obey(:toggle_register(1))
   play_until(edit today, 3000)
@@ -312,7 +312,7 @@ test "a worker who's pulled from restocking leaves their case unshelved" {
 }
 
 test "after a break, a cashier takes their register back from whoever covered it" {
-  var today = day_of([], ["1", "s", "b", "b", "b"])
+  var today = day_of([], ["1", "s"])
   today.obey(:take_break(0))
   today.obey(:toggle_register(0))
   play_until(edit today, break_length - 1)
@@ -383,7 +383,7 @@ test "Ana takes register 1 back if her break ends even a second before her roste
 
 // Ben is sent to register 1 and at once given a break, which ends at this time. A late shopper
 // keeps the day going after closing.
-fn ben_due_back_at(time: Int, rows: [Str; 5]) -> Day {
+fn ben_due_back_at(time: Int, rows: [Str]) -> Day {
   var today = day_of([ready_at(clock.closing_time + 600, 50)], rows)
   play_until(edit today, time - break_length)
   today.obey(:send(1, :register(0)))
@@ -392,14 +392,14 @@ fn ben_due_back_at(time: Int, rows: [Str; 5]) -> Day {
 }
 
 test "a rostered cashier who's still walking to the register holds it" {
-  var today = ben_due_back_at(1810, ["b1", "s", "b", "b", "b"])
+  var today = ben_due_back_at(1810, ["b1", "s"])
   play_until(edit today, 1810)
   expect today.workers[0].job is :walking(:register(0), _)
   expect today.posts.of[..2] == [:register(0), :shelves]
 }
 
 test "a worker gets their register back if the rostered cashier doesn't have it" {
-  var today = ben_due_back_at(1000, ["1", "s", "s", "b", "b"])
+  var today = ben_due_back_at(1000, ["1", "s", "s"])
   today.obey(:send(0, :kiosks))
   if each(false, true) { today.obey(:send(2, :register(0))) }
   play_until(edit today, 1000)
@@ -407,25 +407,25 @@ test "a worker gets their register back if the rostered cashier doesn't have it"
 }
 
 test "a break that ends on the half hour goes by the half hour that begins" {
-  var leaving = ben_due_back_at(1800, ["1b", "s", "b", "b", "b"])
+  var leaving = ben_due_back_at(1800, ["1b", "s"])
   leaving.obey(:send(0, :register(0)))
   play_until(edit leaving, 1800)
   expect leaving.posts.of[..2] == [:rest, :register(0)]
 
-  var coming = ben_due_back_at(1800, ["b1", "s", "b", "b", "b"])
+  var coming = ben_due_back_at(1800, ["b1", "s"])
   play_until(edit coming, 1800)
   expect coming.posts.of[..2] == [:register(0), :shelves]
 }
 
 test "a break that ends after closing goes by the last half hour" {
-  var today = ben_due_back_at(clock.closing_time + 300, ["b".repeat(23) + "1", "s", "b", "b", "b"])
+  var today = ben_due_back_at(clock.closing_time + 300, ["b".repeat(23) + "1", "s"])
   today.obey(:send(0, :register(0)))
   play_until(edit today, clock.closing_time + 300)
   expect today.posts.of[..2] == [:register(0), :shelves]
 }
 
 test "the rostered cashier gets the register when her break ends together with her cover's" {
-  var today = day_of([], each(["1", "s", "b", "b", "b"], ["s", "1", "b", "b", "b"]))
+  var today = day_of([], each(["1", "s"], ["s", "1"]))
   rostered = today.posts
   for _ in 0..2 {
     today.obey(:take_break(today.posts.holder(:register(0)) else panic("it's open")))
@@ -437,7 +437,7 @@ test "the rostered cashier gets the register when her break ends together with h
 }
 
 test "a worker goes back to the self-checkouts beside the rostered attendant" {
-  var today = day_of([], ["h", "s", "b", "b", "b"])
+  var today = day_of([], ["h", "s"])
   today.obey(:send(1, :kiosks))
   today.obey(:take_break(1))
   play_until(edit today, break_length)
@@ -445,7 +445,7 @@ test "a worker goes back to the self-checkouts beside the rostered attendant" {
 }
 
 test "a break that's ordered lasts 15 minutes, unless the worker is given another post" {
-  var today = day_of([], ["1", "2", "3h", "b", "b"])
+  var today = day_of([], ["1", "2", "3h"])
   play_until(edit today, 1000)
   for id in 0..3 { today.obey(:take_break(id)) }
   today.obey(:send(1, :shelves))
@@ -456,8 +456,7 @@ test "a break that's ordered lasts 15 minutes, unless the worker is given anothe
 }
 
 test "the roster makes no move at closing time" {
-  var today =
-    day_of([ready_at(clock.closing_time + 60, 10)], ["s".repeat(23) + "1", "b", "b", "b", "b"])
+  var today = day_of([ready_at(clock.closing_time + 60, 10)], ["s".repeat(23) + "1"])
   play_until(edit today, clock.closing_time - 60)
   today.obey(:send(0, :register(1)))
   play_until(edit today, clock.closing_time + 61)
@@ -465,7 +464,7 @@ test "the roster makes no move at closing time" {
 }
 
 test "an order stands until the roster next moves that worker" {
-  var today = day_of([], ["112", "b", "b", "b", "b"])
+  var today = day_of([], ["112"])
   today.obey(:send(0, :kiosks))
   play_until(edit today, 3599)
   expect today.posts.of[0] == :kiosks
@@ -486,7 +485,7 @@ test "merging keeps people in the order that they lined up, and splitting shares
 
 test "a lane that becomes express finishes its basket, and turns away the others over its limit" {
   all = [ready_at(1000, 30), ready_at(1001, 11), ready_at(1002, 10)]
-  var today = day_of(all, ["4", "b", "b", "b", "b"])
+  var today = day_of(all, ["4"])
   play_until(edit today, 1003)
   today.obey(:rearrange(Layout { ..today.layout, express_lanes: 1 }))
   expect [30, 11, 10].map(items => today.find(items)) == ["register 4", "stranded", "lane 4"]
@@ -494,7 +493,7 @@ test "a lane that becomes express finishes its basket, and turns away the others
 
 test "a basket that's just at the limit keeps its place when its lane becomes express" {
   all = [ready_at(1000, 30), ready_at(1001, 10)]
-  var today = day_of(all, ["4", "s", "b", "b", "b"])
+  var today = day_of(all, ["4", "s"])
   play_until(edit today, 1003)
   today.obey(:toggle_register(0))
   today.obey(:rearrange(Layout { ..today.layout, express_lanes: 1 }))
@@ -502,7 +501,7 @@ test "a basket that's just at the limit keeps its place when its lane becomes ex
 }
 
 test "a shelf that's emptied after closing is left empty" {
-  var today = day_of([ready_at(clock.closing_time + 10, 600)], ["1", "s", "b", "b", "b"])
+  var today = day_of([ready_at(clock.closing_time + 10, 600)], ["1", "s"])
   play_to_end(edit today)
   expect today.is_over() and pantry(today).stock == 0
 }

@@ -42,8 +42,7 @@ test "a line shows its baskets from the front, and a stall shows how long it has
 test "a merged line is drawn once, joined to its open registers" {
   all = [ready_at(1000, 20), ready_at(1001, 21), ready_at(1002, 22)]
   merged = Layout { is_merged: true, kiosks: 0 }
-  lines =
-    screen_at(day_of(all, ["1", "3", "b", "b", "b"], merged), 1003).lines().map(line => "{line}")
+  lines = screen_at(day_of(all, ["1", "3"], merged), 1003).lines().map(line => "{line}")
   expect lines[7].ends_with("[ 20]─┬ 22")
     and lines[8].ends_with("│")
     and lines[9].ends_with("[ 21]─┘")
@@ -52,7 +51,7 @@ test "a merged line is drawn once, joined to its open registers" {
 test "a self-checkout shows its call, and shoppers with no line or no patience show too" {
   hasty = with_patience(ready_at(1000, 7), 10)
   all = [needing_help(ready_at(1000, 2), 30), ready_at(1000, 4), hasty]
-  screen = screen_at(day_of(all, ["b"; 5], Layout {}), 1036)
+  screen = screen_at(day_of(all, [], Layout {}), 1036)
   expect screen.contains(" A HELP! bagging area 0:31")
   expect screen.contains("No open line for these shoppers:      4")
   expect screen.contains(" 8:16 Maya A. left 7 items")
@@ -60,7 +59,7 @@ test "a self-checkout shows its call, and shoppers with no line or no patience s
 
 test "shoppers with no line are shown in the order that they lined up" {
   all = [ready_at(1000, 2), ready_at(1001, 20), ready_at(1002, 9)]
-  expect screen_at(day_of(all, ["b"; 5]), 1003).contains("these shoppers:      2 20  9")
+  expect screen_at(day_of(all, []), 1003).contains("these shoppers:      2 20  9")
 }
 
 test "an empty shelf, a tired worker and those who found nothing show, and the served don't" {
@@ -153,13 +152,13 @@ test "a cashier's row names their next post until they've finished with a shoppe
 
 test "an attendant who's sent to restock shows it while calls keep them, unlike one who's called" {
   all = [needing_help(ready_at(1000, 2), 30), needing_help(ready_at(1001, 4), 30)]
-  var sent = day_of(all, ["h", "b", "b", "b", "b"], Layout {})
+  var sent = day_of(all, ["h"], Layout {})
   play_until(edit sent, 1010)
   sent.obey(:send(0, :shelves))
   expect screen_at(sent, 1050).contains("Ana   helping self-checkout B → aisles")
   expect screen_at(sent, 1070).contains("Ana   → the aisles  ")
 
-  called = day_of(all, ["s", "b", "b", "b", "b"], Layout {})
+  called = day_of(all, ["s"], Layout {})
   expect screen_at(called, 1100).contains("Ana   helping self-checkout A  ")
 }
 
@@ -175,7 +174,7 @@ test "any job and next post, and the longest loss, fit in 80 columns" {
   }
 
   hasty = with_patience(ready_at(5000, 297), 10)
-  expect screen_at(day_of([hasty], ["b"; 5]), 5020).contains(" 9:23 Maya A. left 297 items")
+  expect screen_at(day_of([hasty], []), 5020).contains(" 9:23 Maya A. left 297 items")
 }
 
 table post_name(post: Post) -> Text {

@@ -165,11 +165,7 @@ fn troubled_day() -> Day {
   baker = Shopper { ..ready_at(6000, 183), wants: [0, 183, 0, 0, 0, 0] }
   late = [ready_at(40_000, 590), ready_at(40_001, 5), ready_at(40_002, 6)]
   chosen = Layout { express_lanes: 1, express_limit: 15, kiosks: 0 }
-  day_of(
-    all.sorted_by(one => one.arrival) + [baker] + late,
-    ["1", "bbbbbbsb", "b", "b", "b"],
-    chosen,
-  )
+  day_of(all.sorted_by(one => one.arrival) + [baker] + late, ["1", "bbbbbbsb"], chosen)
 }
 
 test "each figure of the report is in its place" {

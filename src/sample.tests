@@ -98,5 +98,5 @@ pub fn item_counts(run: Report) -> (Int, Int, Int, Int) {
   (run.items_sold, run.items_left_in_carts, run.items_missed(), run.items_returned())
 }
 
-pub const one_register: [Str; 5] = ["1", "b", "b", "b", "b"]
-pub const two_registers: [Str; 5] = ["1", "2", "b", "b", "b"]
+pub const one_register: [Str; 1] = ["1"]
+pub const two_registers: [Str; 2] = ["1", "2"]
