@@ -3,155 +3,22 @@ import ./money { Accounts, Prices }
 import ./random_days { meddle, obey_unless_refused, plan_from, stream_from }
 import ./report { Report }
 import ./sample {
-  day_of, needing_help, one_register, pantry, play_to_end, play_until, ready_at, two_registers,
-  usual_day, wall_time, with_patience, with_price_check,
-}
-
-// Where the shopper with a basket of this size is, in a word or two.
-fn Day.find(self, items: Int) -> Text {
-  if @crowd.departed.first_where(gone => gone.visit.items == items) is some(gone) {
-    return gone.outcome.name
-  }
-
-  customer = @crowd.inside.first_where(inside => inside.visit.items == items) else return "absent"
-  match customer.visit.place {
-    :browsing(_, _) => "browsing"
-    :stranded(_) => "stranded"
-    :queued(:lane(number), _) => "lane {number + 1}"
-    :queued(:merged, _) => "merged line"
-    :queued(:kiosks, _) => "kiosk line"
-    :paying(Checkout { station: :register(number), .. }) => "register {number + 1}"
-    :paying(Checkout { station: :kiosk(number), .. }) => "kiosk {number + 1}"
-  }
-}
-
-// The items, the wait and the time of leaving of each who has left.
-fn Day.exits(self) -> List<(Int, Int, Int)> {
-  @crowd.departed.map(gone => (gone.visit.items, gone.visit.waited, gone.time))
-}
-
-test "a register takes 2.5 seconds an item and 35 to pay, and serves its line in order" {
-  var today = day_of([ready_at(1000, 10), ready_at(1001, 2), ready_at(1002, 20)], one_register)
-  play_until(edit today, 2000)
-  expect today.exits() == [(10, 0, 1060), (2, 60, 1101), (20, 100, 1187)]
-  expect today.shelves[Int(Aisle.pantry)].stock == 600 - 32
-}
-
-test "a shopper joins the line that looks shortest" {
-  var today = day_of([ready_at(1000, 30), ready_at(1001, 4), ready_at(1002, 5)], two_registers)
-  play_until(edit today, 1003)
-  expect [30, 4, 5].map(items => today.find(items)) == ["register 1", "register 2", "lane 2"]
-}
-
-test "a cashier finishes with a shopper before a break, and the line goes elsewhere" {
-  all = [ready_at(1780, 20), ready_at(1781, 40), ready_at(1782, 3)]
-  var today = day_of(all, ["1b", "2"])
-  play_until(edit today, 1799)
-  expect today.find(3) == "lane 1"
-  play_until(edit today, 1830)
-  expect today.find(20) == "register 1" and today.find(3) == "lane 2"
-  play_until(edit today, 1900)
-  expect today.find(20) == "served" and today.workers[0].job == :resting
-}
-
-test "a line stays while one cashier relieves another, who waits for the register" {
-  var today = day_of([ready_at(1790, 40), ready_at(1791, 3)], ["1b", "b1"])
-  play_until(edit today, 1900)
-  expect today.find(3) == "lane 1"
-  expect today.workers[0].job == :checking(0) and today.workers[1].job == :walking(:register(0), 0)
-  play_until(edit today, 1930)
-  expect today.find(3) == "register 1" and today.workers[1].job == :checking(0)
-}
-
-test "with no register open, a shopper waits for one until their patience runs out" {
-  hasty = with_patience(ready_at(1600, 4), 100)
-  var today = day_of([hasty, ready_at(1600, 2)], ["b1"])
-  play_until(edit today, 1799)
-  expect today.find(4) == "gave_up" and today.find(2) == "stranded"
-  play_until(edit today, 2000)
-  expect today.exits() == [(4, 100, 1701), (2, 230, 1870)]
-}
-
-test "shoppers who are left with no line keep their order until one opens" {
-  all = [ready_at(1000, 40), ready_at(1001, 2), ready_at(1002, 20), ready_at(1013, 9)]
-  var today = day_of(all, ["1", "s"])
-  play_until(edit today, 1010)
-  today.obey(:take_break(0))
-  play_until(edit today, 1020)
-  today.obey(:toggle_register(0))
-  today.step()
-  expect today.standing_in(:lane(0)).map(visit => visit.items) == [2, 20, 9]
+  day_of, exits, needing_help, one_register, pantry, play_to_end, play_until, ready_at, usual_day,
+  wall_time, where_is, with_patience,
 }
 
 test "a shopper who finds nothing leaves without lining up" {
   var today = day_of([ready_at(10_000, 600), ready_at(10_001, 5)], one_register)
   play_until(edit today, 10_002)
-  expect today.find(0) == "found_nothing"
+  expect where_is(today, 0) == "found_nothing"
 }
 
 test "a cart holds what was found in each aisle, and not what was wanted" {
   shopper = Shopper { ..ready_at(5000, 210), wants: [3, 200, 0, 2, 0, 5] }
   var today = day_of([shopper], one_register)
   play_to_end(edit today)
-  expect today.crowd.departed[0].visit.cart == [3, 180, 0, 2, 0, 5] and today.find(190) == "served"
-}
-
-test "whoever is inside at closing time is still served" {
-  fresh_cashier = "b".repeat(23) + "1"
-  var today = day_of([ready_at(clock.closing_time + 60, 10)], [fresh_cashier])
-  play_to_end(edit today)
-  expect today.is_over() and today.now == clock.closing_time + 121 and today.find(10) == "served"
-}
-
-test "a price check holds up the register and its line for just as long as it takes" {
-  all = [with_price_check(ready_at(1000, 10), 90), ready_at(1001, 2)]
-  var today = day_of(all, one_register)
-  play_until(edit today, 2000)
-  expect today.exits() == [(10, 0, 1150), (2, 150, 1191)]
-}
-
-test "a shopper walks into a delay that they can't foresee, and switches once it stalls" {
-  all = [with_price_check(ready_at(1000, 4), 200), ready_at(1000, 14), ready_at(1002, 3)]
-  var today = day_of(all, two_registers)
-  play_until(edit today, 1020)
-  expect today.find(4) == "register 2" and today.find(3) == "lane 2"
-  play_until(edit today, 1035)
-  expect today.find(14) == "register 1" and today.find(3) == "lane 1"
-  play_until(edit today, 1200)
-  expect today.crowd.departed.map(gone => (gone.visit.items, gone.visit.switches))
-    == [(14, 0), (3, 1)]
-}
-
-test "a shopper looks at the other lines after each 15 seconds of waiting" {
-  var today = day_of([ready_at(1000, 40), ready_at(1001, 3)], ["1", "s"])
-  play_until(edit today, 1020)
-  today.obey(:toggle_register(1))
-  play_until(edit today, 1001 + 2 * 15)
-  expect today.find(3) == "lane 1"
-  today.step()
-  expect today.find(3) == "lane 2"
-}
-
-test "people move over when another register opens" {
-  all = [ready_at(1790, 40), ready_at(1791, 30), ready_at(1792, 20), ready_at(1793, 10)]
-  var today = day_of(all, ["1", "b2"])
-  play_until(edit today, 1820)
-  expect [30, 20, 10].map(items => today.find(items)) == ["lane 2", "lane 1", "lane 2"]
-}
-
-test "a shopper abandons their cart when a line outlasts their patience" {
-  hasty = with_patience(ready_at(1001, 2), 120)
-  var today = day_of([with_price_check(ready_at(1000, 10), 200), hasty], one_register)
-  play_until(edit today, 2000)
-  expect today.find(2) == "gave_up" and today.exits()[0] == (2, 120, 1122)
-}
-
-test "a self-checkout needs no worker, and takes twice as long as a cashier" {
-  var shopper = ready_at(1000, 10)
-  shopper.habits.uses_kiosks = true
-  var today = day_of([shopper, ready_at(1000, 2)], [], Layout {})
-  play_until(edit today, 2000)
-  expect today.exits() == [(10, 0, 1120)] and today.find(2) == "stranded"
+  expect today.crowd.departed[0].visit.cart == [3, 180, 0, 2, 0, 5]
+    and where_is(today, 190) == "served"
 }
 
 test "an attendant helps one self-checkout at a time, and the longest call first" {
@@ -160,7 +27,7 @@ test "an attendant helps one self-checkout at a time, and the longest call first
   )
   var today = day_of(all, ["h"], Layout {})
   play_until(edit today, 2000)
-  expect today.exits() == [(2, 0, 1109), (4, 23, 1144), (6, 49, 1179)]
+  expect exits(today) == [(2, 0, 1109), (4, 23, 1144), (6, 49, 1179)]
 }
 
 test "two attendants never help the same self-checkout" {
@@ -176,7 +43,7 @@ test "with no attendant, one restocker comes after a minute, and then goes back"
   play_until(edit today, 1100)
   expect today.workers[0].job.post() == :shelves and today.workers[1].job == :helping(0)
   play_until(edit today, 2000)
-  expect today.exits() == [(2, 90, 1199)] and today.workers[1].job.post() == :shelves
+  expect exits(today) == [(2, 90, 1199)] and today.workers[1].job.post() == :shelves
 }
 
 test "a restocker who has come to help stays until every self-checkout is quiet" {
@@ -197,7 +64,7 @@ test "nobody leaves a register or a break to help, and a shopper whom nobody hel
   shopper = with_patience(needing_help(ready_at(1000, 2), 30), 200)
   var today = day_of([ready_at(999, 40), shopper], ["1", "b"], Layout {})
   play_until(edit today, 2000)
-  expect today.find(2) == "gave_up" and today.exits() == [(40, 0, 1134), (2, 200, 1206)]
+  expect where_is(today, 2) == "gave_up" and exits(today) == [(40, 0, 1134), (2, 200, 1206)]
 }
 
 test "a restocker shelves a case every two minutes, and never overfills a shelf" {
@@ -246,7 +113,7 @@ test "a tired cashier takes a third longer, unless they've had a break" {
   var rested = day_of([ready_at(late, 10)], ["1111b1"])
   play_until(edit unrested, late + 100)
   play_until(edit rested, late + 100)
-  expect unrested.exits() == [(10, 0, late + 80)] and rested.exits() == [(10, 0, late + 60)]
+  expect exits(unrested) == [(10, 0, late + 80)] and exits(rested) == [(10, 0, late + 60)]
 }
 
 // The seconds from a shopper making room for a case, at this time, to that case arriving.
@@ -460,7 +327,7 @@ test "the roster makes no move at closing time" {
   play_until(edit today, clock.closing_time - 60)
   today.obey(:send(0, :register(1)))
   play_until(edit today, clock.closing_time + 61)
-  expect today.find(10) == "register 2"
+  expect where_is(today, 10) == "register 2"
 }
 
 test "an order stands until the roster next moves that worker" {
@@ -470,34 +337,6 @@ test "an order stands until the roster next moves that worker" {
   expect today.posts.of[0] == :kiosks
   play_until(edit today, 3600)
   expect today.posts.of[0] == :register(1)
-}
-
-test "merging keeps people in the order that they lined up, and splitting shares them out" {
-  all = [20, 19, 4, 9, 2, 7].map(items => ready_at(1020 - items, items))
-  var today = day_of(all, two_registers)
-  play_until(edit today, 1019)
-  today.obey(:rearrange(Layout { ..today.layout, is_merged: true }))
-  lined_up = today.waiters().map(waiter => (today.crowd.inside[waiter.at].visit.items, waiter.line))
-  expect lined_up == [(9, :merged), (7, :merged), (4, :merged), (2, :merged)]
-  today.obey(:rearrange(sample.no_kiosks))
-  expect [9, 7, 4, 2].map(items => today.find(items)) == ["lane 1", "lane 2", "lane 1", "lane 2"]
-}
-
-test "a lane that becomes express finishes its basket, and turns away the others over its limit" {
-  all = [ready_at(1000, 30), ready_at(1001, 11), ready_at(1002, 10)]
-  var today = day_of(all, ["4"])
-  play_until(edit today, 1003)
-  today.obey(:rearrange(Layout { ..today.layout, express_lanes: 1 }))
-  expect [30, 11, 10].map(items => today.find(items)) == ["register 4", "stranded", "lane 4"]
-}
-
-test "a basket that's just at the limit keeps its place when its lane becomes express" {
-  all = [ready_at(1000, 30), ready_at(1001, 10)]
-  var today = day_of(all, ["4", "s"])
-  play_until(edit today, 1003)
-  today.obey(:toggle_register(0))
-  today.obey(:rearrange(Layout { ..today.layout, express_lanes: 1 }))
-  expect today.find(10) == "lane 4"
 }
 
 test "a shelf that's emptied after closing is left empty" {

@@ -4,7 +4,7 @@ import sha256
 import ./clock
 import ./day { Day }
 import ./random_days { Staffing, stream_from, watch_shoppers }
-import ./sample { with_patience }
+import ./sample { exits, with_patience }
 import ./shoppers { Luck }
 
 // Stands for each shopper's wait, basket and way out, and for the shelves as the day left them.

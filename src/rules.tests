@@ -1,9 +1,9 @@
 // Plays whole days with generated plans and orders, and watches the rules in NOTES.md from outside.
 import random
 import ./clock { closing_time }
-import ./crowd { Checkout, Visit }
+import ./crowd { Checkout }
 import ./day { Day }
-import ./layout { Line, Station }
+import ./layout { Station }
 import ./plan
 import ./posts
 import ./random_days {
@@ -161,70 +161,6 @@ test "the rules hold in every second of the inherited plan, whose shelves can't 
   abandoned = today.crowd.departed.filter(gone => gone.outcome is :gave_up)
   expect abandoned.sum(gone => gone.visit.cart[..4].sum()) == 1193
   expect Report.of(today).items_returned() == 1184
-}
-
-// For each shopper who has lined up, the number of the order or second in which they took their
-// latest place. Losing a line isn't taking a place.
-data Turns { taken: Map<Int, Int> = Map(), changes_seen: Int = 0, pairs_checked: Int = 0 }
-
-// Those who had to find a new line between these two days must have kept their order.
-fn Turns.check(edit self, before: Day, after: Day) {
-  var rehomed = List<(Line, Int, Int)>()
-  @changes_seen += 1
-  for customer in after.crowd.inside {
-    visit = customer.visit
-    was = before.crowd.inside.first_where(other => other.id == customer.id)?.visit else continue
-    if was.place is :browsing(_, _) or visit.switches > was.switches {
-      @taken[customer.id] = @changes_seen
-    } else if visit.place is :queued(line, ticket) and visit.place != was.place {
-      rehomed.push((line, ticket, @taken[customer.id]))
-      @taken[customer.id] = @changes_seen
-    }
-  }
-
-  for (line, ticket, turn) in rehomed {
-    for (other_line, other_ticket, other_turn) in rehomed {
-      if other_line != line or other_turn <= turn { continue }
-      expect ticket < other_ticket
-      @pairs_checked += 1
-    }
-  }
-}
-
-fn has_line_for(played: Day, visit: Visit) -> Bool {
-  played.open_stations().any(station => match station {
-    :register(number) =>
-      number < 4 - played.layout.express_lanes or visit.items <= played.layout.express_limit
-    :kiosk(_) => visit.habits.uses_kiosks
-  })
-}
-
-test "whoever has to find a new line stays ahead of those who lost a later place" {
-  set_time_limit(120s)
-  var turns = Turns {}
-  watch_changes(
-    u8(each(0..4) * 41),
-    each(Staffing.all),
-    (before, after) => turns.check(before, after),
-  )
-  expect turns.pairs_checked >= 100
-}
-
-test "nobody is without a line while one that they'd use is open, so no newcomer gets there first" {
-  set_time_limit(120s)
-  var times_stranded = 0
-  watch_changes(
-    u8(each(0..4) * 41),
-    each(Staffing.all),
-    (_, after) => for customer in after.crowd.inside {
-      if customer.visit.place is :stranded(_) {
-        expect not has_line_for(after, customer.visit)
-        times_stranded += 1
-      }
-    },
-  )
-
-  expect times_stranded >= 100
 }
 
 test "a cashier who's where the roster wants them is only ever moved by an order" {

@@ -1,5 +1,6 @@
 // Made-up shoppers and days for tests, and ways to play those days and look at them.
 import ./clock
+import ./crowd { Checkout }
 import ./day { Day }
 import ./forecast { Forecast }
 import ./layout { Layout }
@@ -89,6 +90,30 @@ pub fn play_to_end(edit played: Day) {
 pub fn report_of(take today: Day) -> Report {
   play_to_end(edit today)
   Report.of(today)
+}
+
+// Where the shopper with a basket of this size is, in a word or two.
+pub fn where_is(played: Day, items: Int) -> Text {
+  if played.crowd.departed.first_where(gone => gone.visit.items == items) is some(gone) {
+    return gone.outcome.name
+  }
+
+  customer =
+    played.crowd.inside.first_where(inside => inside.visit.items == items) else return "absent"
+  match customer.visit.place {
+    :browsing(_, _) => "browsing"
+    :stranded(_) => "stranded"
+    :queued(:lane(number), _) => "lane {number + 1}"
+    :queued(:merged, _) => "merged line"
+    :queued(:kiosks, _) => "kiosk line"
+    :paying(Checkout { station: :register(number), .. }) => "register {number + 1}"
+    :paying(Checkout { station: :kiosk(number), .. }) => "kiosk {number + 1}"
+  }
+}
+
+// The items, the wait and the time of leaving of each who has left.
+pub fn exits(played: Day) -> List<(Int, Int, Int)> {
+  played.crowd.departed.map(gone => (gone.visit.items, gone.visit.waited, gone.time))
 }
 
 pub fn pantry(played: Day) -> Shelf { played.shelves[Int(Aisle.pantry)] }
