@@ -6,12 +6,58 @@ import ./posts { Post, WorkerId }
 import ./random_days { Staffing, watch_changes }
 import ./report { Report }
 import ./sample {
-  Spell, day_of, dev, eli, fay, needing_help, play_to_end, play_until, ready_at, usual_day,
-  wall_time,
+  Spell, day_of, dev, eli, exits, fay, needing_help, play_to_end, play_until, ready_at, usual_day,
+  wall_time, where_is, with_patience,
 }
 
 const kiosk_b = 1
 const kiosk_c = 2
+
+test "an attendant helps one self-checkout at a time, and the longest call first" {
+  all = [(1000, 2), (1001, 6), (1002, 4)].map(
+    ((time, items)) => needing_help(ready_at(time, items), 30)
+  )
+  var today = day_of(all, ["h"], Layout {})
+  play_until(edit today, 2000)
+  expect exits(today) == [(2, 0, 1109), (4, 23, 1144), (6, 49, 1179)]
+}
+
+test "two attendants never help the same self-checkout" {
+  var today = day_of([needing_help(ready_at(1000, 2), 30)], ["h", "h"], Layout {})
+  play_until(edit today, 1010)
+  expect today.workers[0].job == :helping(0) and today.workers[1].job == :attending
+}
+
+test "with no attendant, one restocker comes after a minute, and then goes back" {
+  var today = day_of([needing_help(ready_at(1000, 2), 30)], ["s", "s"], Layout {})
+  play_until(edit today, 1065)
+  expect today.workers[1].job.post() == :shelves
+  play_until(edit today, 1100)
+  expect today.workers[0].job.post() == :shelves and today.workers[1].job == :helping(0)
+  play_until(edit today, 2000)
+  expect exits(today) == [(2, 90, 1199)] and today.workers[1].job.post() == :shelves
+}
+
+test "a restocker who has come to help stays until every self-checkout is quiet" {
+  all = [needing_help(ready_at(1000, 2), 30), needing_help(ready_at(1100, 4), 30)]
+  var today = day_of(all, ["s"], Layout {})
+  play_until(edit today, 1130)
+  expect today.workers[0].job == :helping(1)
+}
+
+test "no restocker leaves the aisles while there's an attendant, however busy" {
+  all = [needing_help(ready_at(1000, 2), 200), needing_help(ready_at(1001, 4), 30)]
+  var today = day_of(all, ["h", "s"], Layout {})
+  play_until(edit today, 1200)
+  expect day.longest_call_of(today) == (1, 1011) and today.workers[1].job.post() == :shelves
+}
+
+test "nobody leaves a register or a break to help, and a shopper whom nobody helps gives up" {
+  shopper = with_patience(needing_help(ready_at(1000, 2), 30), 200)
+  var today = day_of([ready_at(999, 40), shopper], ["1", "b"], Layout {})
+  play_until(edit today, 2000)
+  expect where_is(today, 2) == "gave_up" and exits(today) == [(40, 0, 1134), (2, 200, 1206)]
+}
 
 // Plays on until someone is helping this self-checkout, and returns who that is and the time.
 fn next_help(edit today: Day, number: Kiosk) -> (Int, Int) {

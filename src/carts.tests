@@ -8,7 +8,7 @@ import ./posts
 import ./report { Report }
 import ./sample {
   cleo, day_of, dev, eli, item_counts, needing_help, no_kiosks, off_all_day, one_register, pantry,
-  play_until, ready_at, report_of, usual_day, with_patience,
+  play_to_end, play_until, ready_at, report_of, usual_day, where_is, with_patience,
 }
 import ./shelves { Aisle, aisle_count }
 import ./shoppers { Shopper }
@@ -24,6 +24,14 @@ fn from_pantry(time: Int, items: Size, patience: Int) -> Shopper {
 }
 
 fn gaps(played: Day) -> List<Int> { played.shelves.map(shelf => shelf.capacity - shelf.stock) }
+
+test "a cart holds what was found in each aisle, and not what was wanted" {
+  shopper = Shopper { ..ready_at(5000, 210), wants: [3, 200, 0, 2, 0, 5] }
+  var today = day_of([shopper], one_register)
+  play_to_end(edit today)
+  expect today.crowd.departed[0].visit.cart == [3, 180, 0, 2, 0, 5]
+    and where_is(today, 190) == "served"
+}
 
 test "all but dairy and frozen go back as a shopper leaves, from anywhere and at any hour" {
   time = each(2000, closing_time + 60)

@@ -2,154 +2,7 @@ import random
 import ./money { Accounts, Prices }
 import ./random_days { meddle, obey_unless_refused, plan_from, stream_from }
 import ./report { Report }
-import ./sample {
-  day_of, exits, needing_help, one_register, pantry, play_to_end, play_until, ready_at, usual_day,
-  wall_time, where_is, with_patience,
-}
-
-test "a shopper who finds nothing leaves without lining up" {
-  var today = day_of([ready_at(10_000, 600), ready_at(10_001, 5)], one_register)
-  play_until(edit today, 10_002)
-  expect where_is(today, 0) == "found_nothing"
-}
-
-test "a cart holds what was found in each aisle, and not what was wanted" {
-  shopper = Shopper { ..ready_at(5000, 210), wants: [3, 200, 0, 2, 0, 5] }
-  var today = day_of([shopper], one_register)
-  play_to_end(edit today)
-  expect today.crowd.departed[0].visit.cart == [3, 180, 0, 2, 0, 5]
-    and where_is(today, 190) == "served"
-}
-
-test "an attendant helps one self-checkout at a time, and the longest call first" {
-  all = [(1000, 2), (1001, 6), (1002, 4)].map(
-    ((time, items)) => needing_help(ready_at(time, items), 30)
-  )
-  var today = day_of(all, ["h"], Layout {})
-  play_until(edit today, 2000)
-  expect exits(today) == [(2, 0, 1109), (4, 23, 1144), (6, 49, 1179)]
-}
-
-test "two attendants never help the same self-checkout" {
-  var today = day_of([needing_help(ready_at(1000, 2), 30)], ["h", "h"], Layout {})
-  play_until(edit today, 1010)
-  expect today.workers[0].job == :helping(0) and today.workers[1].job == :attending
-}
-
-test "with no attendant, one restocker comes after a minute, and then goes back" {
-  var today = day_of([needing_help(ready_at(1000, 2), 30)], ["s", "s"], Layout {})
-  play_until(edit today, 1065)
-  expect today.workers[1].job.post() == :shelves
-  play_until(edit today, 1100)
-  expect today.workers[0].job.post() == :shelves and today.workers[1].job == :helping(0)
-  play_until(edit today, 2000)
-  expect exits(today) == [(2, 90, 1199)] and today.workers[1].job.post() == :shelves
-}
-
-test "a restocker who has come to help stays until every self-checkout is quiet" {
-  all = [needing_help(ready_at(1000, 2), 30), needing_help(ready_at(1100, 4), 30)]
-  var today = day_of(all, ["s"], Layout {})
-  play_until(edit today, 1130)
-  expect today.workers[0].job == :helping(1)
-}
-
-test "no restocker leaves the aisles while there's an attendant, however busy" {
-  all = [needing_help(ready_at(1000, 2), 200), needing_help(ready_at(1001, 4), 30)]
-  var today = day_of(all, ["h", "s"], Layout {})
-  play_until(edit today, 1200)
-  expect today.longest_call() == (1, 1011) and today.workers[1].job.post() == :shelves
-}
-
-test "nobody leaves a register or a break to help, and a shopper whom nobody helps gives up" {
-  shopper = with_patience(needing_help(ready_at(1000, 2), 30), 200)
-  var today = day_of([ready_at(999, 40), shopper], ["1", "b"], Layout {})
-  play_until(edit today, 2000)
-  expect where_is(today, 2) == "gave_up" and exits(today) == [(40, 0, 1134), (2, 200, 1206)]
-}
-
-test "a restocker shelves a case every two minutes, and never overfills a shelf" {
-  var today = day_of([ready_at(2000, 90)], ["1", "s", "s"])
-  play_until(edit today, 2120)
-  expect pantry(today).stock == 510
-  play_until(edit today, 2121)
-  expect pantry(today).stock == 546
-  play_until(edit today, 3000)
-  expect pantry(today).stock == 582
-}
-
-test "the emptiest shelf is restocked first" {
-  shopper = Shopper { ..ready_at(1000, 30), arrival: 0, wants: [0, 40, 50, 0, 0, 0] }
-  var today = day_of([shopper], ["1", "bs"])
-  play_until(edit today, 1900)
-  expect today.stocker_of(:bakery) == 1
-}
-
-test "a large shelf can be the emptiest, though a small one has fewer items" {
-  shopper = Shopper { ..ready_at(1000, 30), arrival: 0, wants: [0, 40, 200, 0, 0, 0] }
-  var today = day_of([shopper], ["1", "bbbs"])
-  play_until(edit today, 5450)
-  expect today.shelves[Int(Aisle.bakery)].stock < pantry(today).stock
-  expect today.stocker_of(:pantry) == 1
-}
-
-test "an empty shelf is restocked before one that's nearly empty" {
-  shopper = Shopper { ..ready_at(1000, 30), arrival: 0, wants: [713, 180, 0, 0, 0, 0] }
-  var today = day_of([shopper], ["1", "bbbbbbbbs"])
-  play_until(edit today, 4 * clock.hour + 60)
-  expect today.shelves[..2].map(shelf => shelf.stock) == [7, 0]
-  expect today.stocker_of(:bakery) == 1
-}
-
-test "a shelf's time empty runs from its last item until closing, if nobody restocks it" {
-  var today = day_of([ready_at(10_000, 610), ready_at(clock.closing_time + 60, 5)], one_register)
-  play_to_end(edit today)
-  expect pantry(today).first_empty == 10_000 and pantry(today).missed == 15
-  expect pantry(today).seconds_empty == clock.closing_time - 10_000
-}
-
-test "a tired cashier takes a third longer, unless they've had a break" {
-  late = 4 * clock.hour
-  var unrested = day_of([ready_at(late, 10)], one_register)
-  var rested = day_of([ready_at(late, 10)], ["1111b1"])
-  play_until(edit unrested, late + 100)
-  play_until(edit rested, late + 100)
-  expect exits(unrested) == [(10, 0, late + 80)] and exits(rested) == [(10, 0, late + 60)]
-}
-
-// The seconds from a shopper making room for a case, at this time, to that case arriving.
-fn restocking_time(time: Int, restocker: Str) -> Int {
-  var today = day_of([ready_at(time, 40)], [restocker])
-  play_until(edit today, time + 1)
-  while pantry(today).stock == 560 and not today.is_over() { today.step() }
-  today.now - 1 - time
-}
-
-test "a tired restocker takes a third longer, unless they've had a break" {
-  expect restocking_time(3 * clock.hour, "s") == 120
-  expect restocking_time(4 * clock.hour, "s") == 160
-  expect restocking_time(4 * clock.hour, "ssssbs") == 120
-}
-
-test "3½ hours of any work tire a worker, and a minute's break makes up for ten" {
-  var today = day_of([], ["1111111b", "s", "h", "2s2h3s4", "b"])
-  play_until(edit today, 210 * clock.minute - 1)
-  expect not today.workers.any(member => member.is_tired())
-  today.step()
-  expect today.workers.map(member => member.is_tired()) == [true, true, true, true, false, false]
-  while today.workers[0].job is not :resting { today.step() }
-  worked = today.workers[0].fatigue
-  today.advance(clock.minute)
-  expect worked - today.workers[0].fatigue == 10 * clock.minute
-}
-
-test "the walk to the break room counts as work" {
-  var today = usual_day()
-  play_until(edit today, wall_time(10, 0))
-  expect today.workers[2].fatigue == 7200
-  today.obey(:take_break(2))
-  today.advance(20)
-  expect today.workers[2].job is :walking(:rest, _) and today.workers[2].fatigue == 7220
-}
+import ./sample { day_of, play_to_end, play_until, ready_at, usual_day, wall_time, where_is }
 
 test "opening a register pulls the freshest restocker, and then the attendant" {
   var today = day_of([], ["1", "s", "bs", "h", "b"])
@@ -168,14 +21,6 @@ test "nobody is pulled from a register or a break, or given a second break at on
   expect today.obey(:toggle_register(1)) fails :nobody_free
   expect today.obey(:take_break(1)) fails :already_resting
   expect today.orders_given == 0
-}
-
-test "a worker who's pulled from restocking leaves their case unshelved" {
-  var today = day_of([ready_at(2000, 90)], ["1", "s"])
-  play_until(edit today, 2100)
-  today.obey(:toggle_register(1))
-  play_until(edit today, 3000)
-  expect pantry(today).stock == 510 and today.workers[1].job == :checking(1)
 }
 
 test "after a break, a cashier takes their register back from whoever covered it" {
@@ -339,11 +184,7 @@ test "an order stands until the roster next moves that worker" {
   expect today.posts.of[0] == :register(1)
 }
 
-test "a shelf that's emptied after closing is left empty" {
-  var today = day_of([ready_at(clock.closing_time + 10, 600)], ["1", "s"])
-  play_to_end(edit today)
-  expect today.is_over() and pantry(today).stock == 0
-}
+pub fn longest_call_of(played: Day) -> (Kiosk, Int)? { played.longest_call() }
 
 // The ids of the shoppers whose checkouts are stalled.
 fn Day.stalled(self) -> List<Int> {

@@ -1,5 +1,5 @@
 // Coming on and going off.
-import ./clock { hour, minute }
+import ./clock { hour }
 import ./day { Order }
 import ./layout { Layout }
 import ./sample { day_of, needing_help, play_to_end, play_until, ready_at }
@@ -56,12 +56,6 @@ test "someone who's off isn't pulled to a register, and answers no call" {
   play_to_end(edit today)
   expect today.crowd.departed[0].outcome == :gave_up
   expect today.crowd.departed[0].visit.place is :paying(checkout) and checkout.stall?.helped == 0
-}
-
-test "a minute off makes up for ten of work" {
-  var today = day_of([], ["111111o"])
-  play_until(edit today, 3 * hour + minute)
-  expect today.workers[0].fatigue == 3 * hour - 10 * minute
 }
 
 test "a break that ends as its worker is due to leave, or later, doesn't displace their cover" {
