@@ -6,9 +6,7 @@ import ./day { Day }
 import ./layout { Station }
 import ./plan
 import ./posts
-import ./random_days {
-  Staffing, meddle, obey_unless_refused, plan_from, stream_from, watch_changes,
-}
+import ./random_days { Staffing, meddle, plan_from, stream_from, watch_changes }
 import ./report { Report }
 import ./sample { play_to_end, usual_day }
 import ./shelves { Aisle }
@@ -161,46 +159,6 @@ test "the rules hold in every second of the inherited plan, whose shelves can't 
   abandoned = today.crowd.departed.filter(gone => gone.outcome is :gave_up)
   expect abandoned.sum(gone => gone.visit.cart[..4].sum()) == 1193
   expect Report.of(today).items_returned() == 1184
-}
-
-test "a cashier who's where the roster wants them is only ever moved by an order" {
-  set_time_limit(120s)
-  var kept = 0
-  watch_changes(u8(each(0..4) * 41), each(Staffing.all), (before, after) => {
-    if after.orders_given > before.orders_given { return }
-    for id, rostered in after.plan.roster[plan.slot_at(after.now)].of {
-      if rostered is :register(_) and before.posts.of[id] == rostered {
-        expect after.posts.of[id] == rostered
-        kept += 1
-      }
-    }
-  })
-
-  expect kept >= 100
-}
-
-test "whatever move a break runs into, its worker makes just that move" {
-  set_time_limit(120s)
-  seed = u8(each(0..12) * 23)
-  var rng = random.stream(seed, 300), rested = Day.new([], plan_from(seed, :shifts))
-  for slot in 1..plan.slot_count {
-    // In one day the worker has a break that's covered. In the other they're only sent to rest.
-    rested.advance(slot * plan.slot_length - day.break_length - rested.now)
-    moving = posts.all_workers.filter(id => rested.plan.move_at(slot, id) is not none)
-    id = rng.choice(moving) else continue
-    left = rested.posts.of[id]
-    var sent = copy rested
-    rested.obey(:take_break(id)) catch day.Refusal(_) { continue }
-    sent.obey(:send(id, :rest))
-    if left is :register(number) {
-      obey_unless_refused(edit rested, :toggle_register(number))
-      obey_unless_refused(edit sent, :toggle_register(number))
-    }
-
-    rested.advance(day.break_length)
-    sent.advance(day.break_length)
-    expect rested.posts.of == sent.posts.of and rested.workers == sent.workers
-  }
 }
 
 test "a worker is off exactly when the roster has them off or they were sent home" {

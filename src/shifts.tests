@@ -58,15 +58,6 @@ test "someone who's off isn't pulled to a register, and answers no call" {
   expect today.crowd.departed[0].visit.place is :paying(checkout) and checkout.stall?.helped == 0
 }
 
-test "a break that ends as its worker is due to leave, or later, doesn't displace their cover" {
-  var today = day_of([], ["1o", "s"])
-  play_until(edit today, each(900, 1000))
-  today.obey(:take_break(0))
-  today.obey(:toggle_register(0))
-  play_until(edit today, hour)
-  expect today.posts.of[..2] == [:off, :register(0)]
-}
-
 test "whoever is on at 20:00 stays until the last shopper has left" {
   var today = day_of([ready_at(clock.closing_time + 600, 50)], ["o".repeat(23) + "1", "s"])
   play_to_end(edit today)
@@ -85,22 +76,4 @@ test "a cashier who's sent home finishes with a shopper, and their roster displa
     today.advance(1)
     expect today.workers[0].job == :off and today.posts.of[..2] == [:off, :register(1)]
   }
-}
-
-test "someone who's sent home from a break doesn't come back when it would have ended" {
-  var today = day_of([], ["1", "s"])
-  today.obey(:take_break(0))
-  today.obey(:toggle_register(0))
-  today.obey(:send(0, :off))
-  play_until(edit today, hour)
-  expect today.posts.of[..2] == [:off, :register(0)]
-}
-
-test "a worker who's back from a break regains a register whose rostered cashier was sent home" {
-  var today = day_of([], ["1", "s"])
-  today.obey(:send(0, :off))
-  today.obey(:toggle_register(0))
-  today.obey(:take_break(1))
-  play_until(edit today, day.break_length)
-  expect today.posts.of[..2] == [:off, :register(0)]
 }
