@@ -1,3 +1,4 @@
+import ./random_days { watch_changes }
 import ./sample {
   day_of, one_register, play_until, ready_at, report_of, with_patience, with_price_check,
 }
@@ -64,6 +65,27 @@ test "someone who's sent home is paid until then, and for three hours even if th
   play_until(edit today, time)
   today.obey(:send(0, :off))
   expect report_of(today).paid_minutes[0] == paid
+}
+
+test "each worker is paid for every second that they're seen in the shop" {
+  set_time_limit(120s)
+  var seconds_seen = [0; crew_size], closing: Report? = none
+  watch_changes(u8(each(0..6) * 43), :shifts, (before, after) => {
+    for id in posts.all_workers {
+      // This goes by where they should be, and by whether they've a shopper to finish with.
+      job = before.workers[id].job
+      is_busy = job is :helping(_)
+        or (job is :checking(number) and before.payer_at(:register(number)) is not none)
+      if before.posts.of[id] is not :off or is_busy { seconds_seen[id] += after.now - before.now }
+    }
+
+    if after.is_over() { closing = Report.of(after) }
+  })
+
+  for id, seconds in seconds_seen {
+    minutes = if seconds == 0 { 0 } else { max((seconds + 59) / 60, 180) }
+    expect closing?.paid_minutes[id] == minutes
+  }
 }
 
 test "each item that a shopper came for is sold, left in a cart or missed" {

@@ -1,4 +1,5 @@
-// Plays whole days with generated plans and orders, and watches the rules in NOTES.md from outside.
+// Watches whole days from outside, and checks many of the rules in NOTES.md together. A check of
+// one rule is in that rule's own file, even if it plays random days.
 import random
 import ./clock { closing_time }
 import ./crowd { Checkout }
@@ -6,11 +7,11 @@ import ./day { Day }
 import ./layout { Station }
 import ./plan
 import ./posts
-import ./random_days { Staffing, meddle, plan_from, stream_from, watch_changes }
+import ./random_days { Staffing, meddle, plan_from, stream_from }
 import ./report { Report }
 import ./sample { play_to_end, usual_day }
 import ./shelves { Aisle }
-import ./shoppers { Luck, Shopper }
+import ./shoppers { Shopper }
 import ./worker { Job }
 
 fn checkouts(played: Day) -> List<(Int, Checkout)> {
@@ -161,55 +162,6 @@ test "the rules hold in every second of the inherited plan, whose shelves can't 
   expect Report.of(today).items_returned() == 1184
 }
 
-test "a worker is off exactly when the roster has them off or they were sent home" {
-  set_time_limit(120s)
-  var times_left = 0, times_kept = 0
-  watch_changes(
-    u8(each(0..6) * 41),
-    :shifts,
-    (before, after) => for id in posts.all_workers {
-      rostered = after.plan.roster[plan.slot_at(after.now)].of[id]
-      expect (after.posts.of[id] is :off) == (rostered is :off or after.is_sent_home[id])
-      if after.now == before.now { continue }
-
-      // In a second that they're due to be off, they're out of the shop, or still with a shopper.
-      (was, job) = (before.workers[id].job, after.workers[id].job)
-      if before.posts.of[id] is not :off {
-        expect job is not :off
-      } else if job is :off {
-        times_left += Int(was is not :off)
-      } else {
-        expect was is :helping(_)
-          or (was is :checking(number) and before.payer_at(:register(number)) is not none)
-        times_kept += 1
-      }
-    },
-  )
-
-  expect times_left >= 5 and times_kept >= 1
-}
-
-test "each worker is paid for every second that they're seen in the shop" {
-  set_time_limit(120s)
-  var seconds_seen = [0; posts.crew_size], closing: Report? = none
-  watch_changes(u8(each(0..6) * 43), :shifts, (before, after) => {
-    for id in posts.all_workers {
-      // This goes by where they should be, and by whether they've a shopper to finish with.
-      job = before.workers[id].job
-      is_busy = job is :helping(_)
-        or (job is :checking(number) and before.payer_at(:register(number)) is not none)
-      if before.posts.of[id] is not :off or is_busy { seconds_seen[id] += after.now - before.now }
-    }
-
-    if after.is_over() { closing = Report.of(after) }
-  })
-
-  for id, seconds in seconds_seen {
-    minutes = if seconds == 0 { 0 } else { max((seconds + 59) / 60, 180) }
-    expect closing?.paid_minutes[id] == minutes
-  }
-}
-
 test "any plan meets all the shoppers, is followed, and gives the same day at any speed" {
   set_time_limit(120s)
   seed = u8(each(0..16) * 17)
@@ -225,21 +177,4 @@ test "any plan meets all the shoppers, is followed, and gives the same day at an
   play_to_end(edit skipped)
   expect skipped.crowd.departed == stepped.crowd.departed
   check_ending(skipped, all)
-}
-
-test "until a delay begins, the day is the same as one in which it never comes" {
-  set_time_limit(120s)
-  seed = u8(each(0..12))
-  all = stream_from(seed)
-
-  // From the middle of the day on, the shoppers in the other stream have no delays at all.
-  spared = all.size / 2
-  var lucky = copy all
-  for edit shopper in lucky[spared..] { shopper.luck = Luck() }
-  var real = Day.new(all, plan_from(seed)), other = Day.new(lucky, plan_from(seed))
-  while not checkouts(real).any(((id, checkout)) => id >= spared and checkout.stall is not none) {
-    expect real.crowd.inside == other.crowd.inside and not real.is_over()
-    real.advance(1)
-    other.advance(1)
-  }
 }

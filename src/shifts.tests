@@ -2,6 +2,9 @@
 import ./clock { hour }
 import ./day { Order }
 import ./layout { Layout }
+import ./plan
+import ./posts
+import ./random_days { watch_changes }
 import ./sample { day_of, needing_help, play_to_end, play_until, ready_at }
 import ./shelves { Aisle }
 
@@ -76,4 +79,32 @@ test "a cashier who's sent home finishes with a shopper, and their roster displa
     today.advance(1)
     expect today.workers[0].job == :off and today.posts.of[..2] == [:off, :register(1)]
   }
+}
+
+test "a worker is off exactly when the roster has them off or they were sent home" {
+  set_time_limit(120s)
+  var times_left = 0, times_kept = 0
+  watch_changes(
+    u8(each(0..6) * 41),
+    :shifts,
+    (before, after) => for id in posts.all_workers {
+      rostered = after.plan.roster[plan.slot_at(after.now)].of[id]
+      expect (after.posts.of[id] is :off) == (rostered is :off or after.is_sent_home[id])
+      if after.now == before.now { continue }
+
+      // In a second that they're due to be off, they're out of the shop, or still with a shopper.
+      (was, job) = (before.workers[id].job, after.workers[id].job)
+      if before.posts.of[id] is not :off {
+        expect job is not :off
+      } else if job is :off {
+        times_left += Int(was is not :off)
+      } else {
+        expect was is :helping(_)
+          or (was is :checking(number) and before.payer_at(:register(number)) is not none)
+        times_kept += 1
+      }
+    },
+  )
+
+  expect times_left >= 5 and times_kept >= 1
 }
