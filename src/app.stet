@@ -1,12 +1,13 @@
 // The state of the interface, and what the manager can do to it. This module knows nothing about
 // keys or drawing.
-import ./clock { Hour }
+import ./cell
+import ./clock
 import ./day { Day, Order }
-import ./forecast { Field, Forecast }
-import ./money { Money, Price, Prices }
+import ./forecast { Forecast }
+import ./form { Form }
+import ./money { Prices }
 import ./plan { Plan, Slot }
 import ./posts { Post, WorkerId }
-import ./price_entry { PriceEntry }
 import ./report { Report }
 import ./shoppers
 
@@ -35,24 +36,13 @@ pub fn Floor.change_speed(edit self, steps: Int) {
   if speeds.get(current + steps) is some(next) { @speed = next }
 }
 
-// What the next digit does to the number under the cursor.
-pub type NextDigit = replaces | extends
-
-// How far that number has got. `before` is the forecast from before it was typed or erased.
-pub type Typing = not_begun | begun(before: Forecast, next: NextDigit) | refused(warning: Text)
-
-pub data ForecastCursor { hour: Hour = 0, field: Field = :customers, typing: Typing = :not_begun }
-
 pub data RosterCursor { worker: WorkerId = 0, slot: Slot = 0 }
 
 pub data App {
   screen: Screen = :forecast,
   overlay: Overlay? = none,
-  forecast: Forecast = Forecast.weekday(),
-  forecast_cursor: ForecastCursor = ForecastCursor {},
-  prices: Prices = Prices {},
-  // The forecast's cursor is on this price, and not in the hours.
-  price_cursor: PriceEntry? = none,
+  // The forecast and the prices.
+  form: Form = Form(),
   // Which stream of shoppers the forecast gives.
   day_number: Int = 1,
   plan: Plan = Plan.usual(),
@@ -67,113 +57,24 @@ pub data App {
   notice: Text = "",
 }
 
-pub fn App.move_in_forecast(edit self, hours: Int, field: Field) {
-  hour = (@forecast_cursor.hour + hours).floor_mod(clock.open_hours)
-  @forecast_cursor = ForecastCursor { hour, field }
-  @price_cursor = none
+pub fn App.forecast(self) -> Forecast { @form.numbers.forecast }
+
+pub fn App.prices(self) -> Prices { @form.numbers.prices }
+
+// The key is a digit or a point.
+pub fn App.type_in_form(edit self, key: Char) {
+  // If it brings a warning, the number has changed nothing.
+  claim @notice == old @notice or @form.numbers == (old @form).numbers_before()
+
+  @form.type_key(key) catch refusal { @warn_of(refusal) }
 }
 
-pub fn App.move_to_price(edit self, price: Price) { @price_cursor = PriceEntry(price) }
-
-// The wage is above the margin, and the hours go round on either side of them.
-pub fn App.move_from_price(edit self, price: Price, rows: Int) {
-  if Price.all.get(Int(price) + rows) is some(next) { return @move_to_price(next) }
-  @forecast_cursor.hour = if rows > 0 { 0 } else { clock.open_hours - 1 }
-  @price_cursor = none
+pub fn App.adjust_in_form(edit self, units: Int) {
+  @form.adjust(units) catch refusal { @warn_of(refusal) }
 }
 
-pub fn App.type_in_price(edit self, key: Char) {
-  edit entry = @price_cursor else panic("the cursor is on a price")
-  entry.type_key(edit @prices, key) catch refusal { @notice = refusal_text(entry.price, refusal) }
-}
-
-pub fn App.erase_in_price(edit self) {
-  edit entry = @price_cursor else panic("the cursor is on a price")
-  entry.erase(edit @prices)
-}
-
-pub fn App.adjust_price(edit self, price: Price, change: Money) {
-  if not @prices.set(price, @prices.get(price) + change) {
-    @notice = refusal_text(price, :out_of_range)
-  }
-}
-
-fn refusal_text(price: Price, refusal: price_entry.Refusal) -> Text {
-  match refusal {
-    :out_of_range => "{price.title} can be from 0.00 to {price.highest}."
-    :too_many_decimals => "{price.title} can have only one point, and two decimals."
-  }
-}
-
-fn App.entry(self) -> Int { @forecast.get(@forecast_cursor.hour, @forecast_cursor.field) }
-
-fn App.set_entry(edit self, value: Int) -> Bool {
-  field = @forecast_cursor.field
-  if @forecast.set(@forecast_cursor.hour, field, value) { return true }
-  @notice = "{field.title} can be from {field.lowest} to {field.highest}."
-  false
-}
-
-// What comes back if the number under the cursor is refused. No key of that number changes it.
-fn App.forecast_before(self) -> Forecast {
-  if @forecast_cursor.typing is :begun(before, _) { before } else { @forecast }
-}
-
-pub fn App.type_digit(edit self, digit: Int) {
-  claim @forecast_before() == (old self).forecast_before()
-  claim @notice == old @notice or @forecast == (old self).forecast_before()
-
-  value = match @forecast_cursor.typing {
-    :not_begun | :begun(_, :replaces) => digit
-    :begun(_, :extends) => @entry() * 10 + digit
-    :refused(_) => return @repeat_refusal()
-  }
-
-  before = @forecast_before()
-  if @set_entry(value) {
-    @forecast_cursor.typing = :begun(before, :extends)
-  } else {
-    // A basket's leading 0 is too small by itself, but 05 is still 5.
-    is_too_large = value > @forecast_cursor.field.highest
-    @forecast_cursor.typing = if is_too_large { :refused(@notice) } else { :not_begun }
-    @forecast = before
-  }
-}
-
-// The digits after a point are refused with it, or 8.5 would become 85.
-pub fn App.refuse_fraction(edit self) {
-  claim @forecast_before() == @forecast == (old self).forecast_before()
-
-  if @forecast_cursor.typing is :refused(_) { return @repeat_refusal() }
-  @notice = "{@forecast_cursor.field.title} has to be a whole number."
-  @forecast = @forecast_before()
-  @forecast_cursor.typing = :refused(@notice)
-}
-
-// Erasing the only digit leaves the lowest value, which the next digit replaces.
-pub fn App.erase_digit(edit self) {
-  claim @forecast_before() == (old self).forecast_before()
-
-  if @forecast_cursor.typing is :refused(_) { return @end_number() }
-  rest = @entry() / 10
-  @forecast_cursor.typing = :begun(@forecast_before(), if rest > 0 { :extends } else { :replaces })
-  _ = @set_entry(if rest > 0 { rest } else { @forecast_cursor.field.lowest })
-}
-
-// Says again why the number under the cursor was refused, if it was.
-pub fn App.repeat_refusal(edit self) {
-  if @forecast_cursor.typing is :refused(warning) { @notice = warning }
-  if @price_cursor is some(entry) and entry.refusal() is some(refusal) {
-    @notice = refusal_text(entry.price, refusal)
-  }
-}
-
-pub fn App.end_number(edit self) {
-  @forecast_cursor.typing = :not_begun
-  if @price_cursor?.price is some(price) { @move_to_price(price) }
-}
-
-pub fn App.adjust_entry(edit self, change: Int) { _ = @set_entry(@entry() + change) }
+// Says why the number under the cursor was refused.
+pub fn App.warn_of(edit self, refusal: cell.Refusal) { @notice = @form.cell().warning(refusal) }
 
 pub fn App.go_back_a_day(edit self) {
   if @day_number > 1 { @day_number -= 1 } else { @notice = "There's no day before day 1." }
@@ -201,10 +102,10 @@ pub fn App.write_post(edit self, post: Post) {
 pub fn App.run_day(edit self) {
   // The shoppers depend on the forecast and the day's number, and never on the plan.
   claim before Day.new(all, chosen) {
-    all == shoppers.stream(old @forecast, old @day_number) and chosen == old @plan
+    all == shoppers.stream((old self).forecast(), old @day_number) and chosen == old @plan
   }
 
-  @floor = Floor { day: Day.new(shoppers.stream(@forecast, @day_number), @plan) }
+  @floor = Floor { day: Day.new(shoppers.stream(@forecast(), @day_number), @plan) }
   @screen = :floor
 }
 
@@ -236,7 +137,9 @@ pub fn App.stop_day(edit self) {
   @screen = :plan
 }
 
-pub fn App.next_run_starts_table(self) -> Bool { @runs_shoppers != some((@forecast, @day_number)) }
+pub fn App.next_run_starts_table(self) -> Bool {
+  @runs_shoppers != some((@forecast(), @day_number))
+}
 
 pub fn App.rerun_day(edit self) {
   if @next_run_starts_table() { @overlay = :ask_to_start_table } else { @run_day() }
@@ -244,7 +147,7 @@ pub fn App.rerun_day(edit self) {
 
 fn App.close_day(edit self, take closing: Report) {
   if @next_run_starts_table() { @runs.clear() }
-  @runs_shoppers = (@forecast, @day_number)
+  @runs_shoppers = (@forecast(), @day_number)
   @shown_run = @runs.size
   @shows_money = false
   @runs.push(closing)

@@ -1,7 +1,7 @@
 import ./desk { Desk, after_typing, backspace, down, right, rows_of, screen_after, up }
-import ./forecast { Demand }
+import ./forecast { Demand, Field }
 
-fn demand_after(keys: Str, hour: Hour) -> Demand { after_typing(keys).app.forecast.hours[hour] }
+fn demand_after(keys: Str, hour: Hour) -> Demand { after_typing(keys).app.forecast().hours[hour] }
 
 test "the first digit replaces a number, and the rest add to it" {
   expect demand_after("125{right}30", 0) == Demand { customers: 125, basket: 30 }
@@ -52,16 +52,16 @@ test "a basket that begins with 0 can go on, and only too large a one keeps its 
     each(("007", 7, 0, ""), ("0\r", 8, 1, ""), ("0150\r", 8, 1, warning))
   var watched = after_typing(right)
   expect rows_of(watched.press(keys))[21] == notice
-  expect watched.app.forecast.get(0, :basket) == basket and watched.app.forecast_cursor.hour == hour
+  expect watched.app.forecast().get(0, :basket) == basket and watched.app.form.cursor.hour == hour
 }
 
 test "a refusal undoes only its own number" {
   hour_first = after_typing("12w100").app
-  expect hour_first.forecast.get(0, :customers) == 12 and hour_first.prices.wage == 18.00
+  expect hour_first.forecast().get(0, :customers) == 12 and hour_first.prices().wage == 18.00
   wage_first = after_typing("w22{desk.left}1200").app
-  expect wage_first.prices.wage == 22.00 and wage_first.forecast.get(0, :customers) == 40
+  expect wage_first.prices().wage == 22.00 and wage_first.forecast().get(0, :customers) == 40
   both_prices = after_typing("w100\r2").app
-  expect both_prices.prices == money.Prices { wage: 18.00, margin: 2.00 }
+  expect both_prices.prices() == money.Prices { wage: 18.00, margin: 2.00 }
   expect both_prices.notice.is_empty()
 }
 
@@ -72,15 +72,15 @@ test "the cursor keeps its column and its hour while it's on a price" {
 
 test "= does what + does" {
   customers = after_typing("1200=").app
-  expect customers.forecast.get(0, :customers) == 41 and customers.notice.is_empty()
+  expect customers.forecast().get(0, :customers) == 41 and customers.notice.is_empty()
   wage = after_typing("w100=").app
-  expect wage.prices.wage == 18.01 and wage.notice.is_empty()
+  expect wage.prices().wage == 18.01 and wage.notice.is_empty()
 }
 
 test "the warning outlasts an Enter that ends a refused number, and goes at the key after" {
   var watched = Desk {}
   expect watched.press("1200\r").contains("Customers can be from 0 to 999.")
-  expect watched.app.forecast.get(0, :customers) == 40 and watched.app.forecast_cursor.hour == 1
+  expect watched.app.forecast().get(0, :customers) == 40 and watched.app.form.cursor.hour == 1
   expect not watched.press(each("\r", "5", down, "x")).contains("can be from")
   expect not screen_after("1200" + each(down, "x", "{backspace}\r")).contains("can be from")
 }
@@ -104,7 +104,7 @@ test "a point or a comma brings the old number back, and each key after it says 
   var watched = after_typing(if field is :basket { "{right}{whole}" } else { "{whole}" })
   for key in ["{each('.', ',')}"] + fraction.first_items(4).map(digit => "{digit}") {
     expect watched.press(key).contains("{field.title} has to be a whole number.")
-    expect watched.app.forecast == App {}.forecast
+    expect watched.app.forecast() == App {}.forecast()
   }
 }
 
@@ -114,7 +114,7 @@ test "a refused number changes nothing, wherever it's typed" (strokes: List<Stro
   set_time_limit(120s)
   place = each("", right, "w", "m")
   var watched = after_typing(place)
-  var before = (watched.app.forecast, watched.app.prices), warning = ""
+  var before = (watched.app.forecast(), watched.app.prices()), warning = ""
   for stroke in strokes.first_items(20) {
     _ = watched.press(match stroke {
       :digit(digit) => "{digit}"
@@ -125,12 +125,12 @@ test "a refused number changes nothing, wherever it's typed" (strokes: List<Stro
 
     state = watched.app
     if not warning.is_empty() {
-      expect (state.forecast, state.prices) == before
+      expect (state.forecast(), state.prices()) == before
       expect state.notice == if stroke is :erase { "" } else { warning }
     }
 
-    if not state.notice.is_empty() { expect (state.forecast, state.prices) == before }
-    if stroke is :enter { before = (state.forecast, state.prices) }
+    if not state.notice.is_empty() { expect (state.forecast(), state.prices()) == before }
+    if stroke is :enter { before = (state.forecast(), state.prices()) }
 
     // A basket's 0 may have been refused as too small, and then the number can go on.
     may_go_on = place == right and stroke is :digit(0)
@@ -156,23 +156,23 @@ test "every key that isn't part of a number ends it" {
   watched.session.send_event(others[each(0..others.size)])
   _ = watched.screen()
   watched.return_to_forecast()
-  if watched.app.price_cursor?.price is some(price) {
+  if watched.app.form.cursor.price is some(price) {
     _ = watched.press("2")
-    expect watched.app.prices.get(price) == 2.00
-    expect watched.app.forecast.get(0, :customers) == customers
+    expect watched.app.prices().get(price) == 2.00
+    expect watched.app.forecast().get(0, :customers) == customers
     _ = watched.press(desk.left)
   }
 
   _ = watched.press("12")
-  cursor = watched.app.forecast_cursor
-  expect watched.app.forecast.get(cursor.hour, cursor.field) == 12
+  cursor = watched.app.form.cursor
+  expect watched.app.forecast().get(cursor.hour, cursor.field) == 12
 }
 
 test "a paste or Ctrl-H ends a number, and does nothing else" {
   var watched = after_typing("13")
   expect watched.press(each("\x1b[200~45\x1b[201~", "\x08")) == screen_after("13")
   _ = watched.press("2")
-  expect watched.app.forecast.get(0, :customers) == 2
+  expect watched.app.forecast().get(0, :customers) == 2
 }
 
 test "N goes back a day, to the same shoppers" {

@@ -20,12 +20,12 @@ const time_end = 68
 const pay_end = 79
 
 pub fn paint(edit frame: Frame, app: App) {
-  priced = app.runs.map(run => Accounts.of(run, app.prices))
+  priced = app.runs.map(run => Accounts.of(run, app.prices()))
   shown = app.runs[app.shown_run]
   draw.title_bar(edit frame, "Money for {app.shown_run_title()}")
-  frame.put(1, 1, "At a wage of {app.prices.wage} an hour, ", draw.plain)
-  frame.append("and a margin of {app.prices.margin} on an item", draw.plain)
-  paint_items(edit frame, shown, app.prices)
+  frame.put(1, 1, "At a wage of {app.prices().wage} an hour, ", draw.plain)
+  frame.append("and a margin of {app.prices().margin} on an item", draw.plain)
+  paint_items(edit frame, shown, app.prices())
   paint_pay(edit frame, shown, priced[app.shown_run])
   paint_result(edit frame, shown, priced[app.shown_run])
   paint_returned(edit frame, shown)

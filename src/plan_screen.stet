@@ -37,7 +37,7 @@ pub fn paint(edit frame: Frame, app: App) {
   layout_bar.append(edit frame, app.plan.layout)
   draw.heading(edit frame, 4, "Roster")
   draw.right(edit frame, frame.columns - 1, 4, " {hours_text(app.plan)} rostered ", draw.strong)
-  paint_demand(edit frame, app.forecast)
+  paint_demand(edit frame, app.forecast())
   for id in posts.all_workers { paint_worker(edit frame, app, id) }
 
   frame.put(1, registers_row, "Open", draw.faint)

@@ -113,7 +113,7 @@ test "r doesn't ask in the forecast or the plan" {
 test "whatever has been changed, the report names its day, and loses no run without asking" {
   set_time_limit(120s)
   var rng = random.new(each(0..6)), watched = after_typing("0\r".repeat(12) + "rz")
-  var ran = (watched.app.day_number, watched.app.forecast), runs = 1
+  var ran = (watched.app.day_number, watched.app.forecast()), runs = 1
   changes = [
     "fn",
     "fN",
@@ -128,7 +128,7 @@ test "whatever has been changed, the report names its day, and loses no run with
   ]
   for _ in 0..20 {
     _ = watched.press(changes[rng.below(changes.size)] + "c")
-    next = (watched.app.day_number, watched.app.forecast)
+    next = (watched.app.day_number, watched.app.forecast())
     watched.expect_report(ran.0, has_warning: next != ran)
     if rng.below(2) == 0 { continue }
     expect watched.press("r").contains("start a new table?") == (next != ran)

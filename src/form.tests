@@ -1,6 +1,7 @@
+import ./money { Money, Prices }
 import ./desk { after_three_runs, after_typing, backspace, down, left, rows_of, screen_after, up }
 
-fn wage_after(keys: Str) -> Money { after_typing("w{keys}").app.prices.wage }
+fn wage_after(keys: Str) -> Money { after_typing("w{keys}").app.prices().wage }
 
 test "the forecast shows the first prices, and one cursor" {
   expect rows_of(screen_after(""))[19..21] == ["w Hourly wage 18.00", "m Margin on an item 1.00"]
@@ -12,7 +13,7 @@ test "the forecast shows the first prices, and one cursor" {
 test "any price can be typed, with a point or a comma" (wage: money.Wage, margin: money.Margin) {
   point = each(".", ",")
   typed = after_typing("w{wage}\r{margin}".replace(".", point)).app
-  expect typed.prices == Prices { wage, margin } and typed.notice.is_empty()
+  expect typed.prices() == Prices { wage, margin } and typed.notice.is_empty()
 }
 
 test "a price may leave out its decimals or its whole part, or begin with zeros" {
@@ -41,7 +42,7 @@ test "the part of a price that's yet to be typed is faint" {
 test "a third decimal or a second point is refused, with the rest of that number" {
   keys = each("17.255", "17.250", "17.2555", "1.2,3", "1..5", "{backspace}55")
   expect wage_after(keys) == 18.00
-  expect after_typing("m" + each("1.255", "1.2.5")).app.prices.margin == 1.00
+  expect after_typing("m" + each("1.255", "1.2.5")).app.prices().margin == 1.00
   expect screen_after("w{keys}").contains("Hourly wage can have only one point, and two decimals.")
 }
 
@@ -51,8 +52,8 @@ test "too large a price is refused, with the rest of that number" {
   expect screen_after("w100{rest}").contains("Hourly wage can be from 0.00 to 99.99.")
   expect wage_after("22.50\rw100{rest}") == 22.50
   expect screen_after("w100{rest}\r").contains("Hourly wage can be from 0.00 to 99.99.")
-  expect after_typing("m25{rest}").app.prices.margin == 1.00
-  expect after_typing("m12{rest}").app.prices.margin == 1.00
+  expect after_typing("m25{rest}").app.prices().margin == 1.00
+  expect after_typing("m12{rest}").app.prices().margin == 1.00
   expect screen_after("m12{rest}").contains("Margin on an item can be from 0.00 to 9.99.")
 }
 
@@ -76,7 +77,7 @@ test "any other key ends a price, so that the next digit replaces it" {
 test "the arrows lead from the prices back to the hours" {
   (keys, hour) = each(("w{up}", 11), ("w{down}{down}", 0), ("{down}m{left}", 1))
   typed = after_typing("{keys}7").app
-  expect typed.forecast.hours[hour].customers == 7 and typed.prices == Prices {}
+  expect typed.forecast().hours[hour].customers == 7 and typed.prices() == Prices {}
 }
 
 test "new prices keep the runs, and price them all again at once" {
