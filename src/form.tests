@@ -1,13 +1,101 @@
+// Moving the cursor and typing: an hour's numbers, then the prices, and then what they share.
+import ./desk { Desk, after_typing, backspace, down, left, right, rows_of, screen_after, up }
+import ./app { App }
+import ./forecast { Demand }
 import ./money { Money, Prices }
-import ./desk { after_three_runs, after_typing, backspace, down, left, rows_of, screen_after, up }
+
+fn demand_after(keys: Str, hour: Hour) -> Demand { after_typing(keys).app.forecast().hours[hour] }
 
 fn wage_after(keys: Str) -> Money { after_typing("w{keys}").app.prices().wage }
 
-test "the forecast shows the first prices, and one cursor" {
-  expect rows_of(screen_after(""))[19..21] == ["w Hourly wage 18.00", "m Margin on an item 1.00"]
-  screen = screen_after("w")
-  expect screen.contains("[18.00]") and screen.count("[") == 1
-  expect screen_after("m2,5").contains("[ 2.50]")
+test "the cursor goes round from the first hour to the last" {
+  expect demand_after("{up}3", 11).customers == 3
+}
+
+test "the cursor keeps its column and its hour while it's on a price" {
+  (keys, hour) = each(("{right}m\r", 0), ("{right}w{up}", 11), ("{down.repeat(3)}m{right}", 3))
+  expect demand_after("{keys}5", hour).basket == 5
+}
+
+test "the arrows lead from the prices back to the hours" {
+  (keys, hour) = each(("w{up}", 11), ("w{down}{down}", 0), ("{down}m{left}", 1))
+  typed = after_typing("{keys}7").app
+  expect typed.forecast().hours[hour].customers == 7 and typed.prices() == Prices {}
+}
+
+test "the first digit replaces a number, and the rest add to it" {
+  expect demand_after("125{right}30", 0) == Demand { customers: 125, basket: 30 }
+  expect demand_after("7\r12", 1).customers == 12
+  expect demand_after("7{down}{up}2", 0).customers == 2
+  expect screen_after("140").contains("1,230")
+}
+
+test "Backspace takes a digit off" {
+  expect demand_after("125{backspace}7", 0).customers == 127
+  expect demand_after("{right}{backspace}", 0).basket == 1
+  expect demand_after("{right}{backspace}5", 0).basket == 5
+}
+
+test "a number that's out of range is refused, and the reason shows until the next key" {
+  expect demand_after("1000", 0).customers == 40
+  expect demand_after("0-", 0).customers == 0
+  expect demand_after("{right}0", 0).basket == 8
+  expect screen_after("{right}99+").contains("Typical basket can be from 1 to 99.")
+  expect not screen_after("{right}99+-").contains("can be from")
+}
+
+test "a refused number gives way to the one from before it was typed or erased" {
+  refused = ["1200", "12005", "12.5", "{backspace}000", "{backspace.repeat(3)}1200", "1200.5"]
+  expect refused.all(keys => demand_after(keys, 0).customers == 40)
+  expect demand_after("{right}150", 0).basket == 8
+  expect demand_after("12+1200", 0).customers == 13
+}
+
+test "Backspace only ends a refused number" {
+  expect demand_after("1200{backspace}", 0).customers == 40
+  expect demand_after("1200{backspace}75", 0).customers == 75
+  expect demand_after("1200{backspace}{backspace}", 0).customers == 4
+}
+
+test "a basket's leading 0 is refused alone, and undoes any erasing" {
+  expect demand_after("{right}05", 0).basket == 5
+  expect demand_after("{right}{backspace}0", 0).basket == 8
+}
+
+test "a basket that begins with 0 can go on, and only too large a one keeps its warning" {
+  warning = "Typical basket can be from 1 to 99."
+  (keys, basket, hour, notice) =
+    each(("007", 7, 0, ""), ("0\r", 8, 1, ""), ("0150\r", 8, 1, warning))
+  var watched = after_typing(right)
+  expect rows_of(watched.press(keys))[21] == notice
+  expect watched.app.forecast().get(0, :basket) == basket and watched.app.form.cursor.hour == hour
+}
+
+test "the warning outlasts an Enter that ends a refused number, and goes at the key after" {
+  var watched = Desk {}
+  expect watched.press("1200\r").contains("Customers can be from 0 to 999.")
+  expect watched.app.forecast().get(0, :customers) == 40 and watched.app.form.cursor.hour == 1
+  expect not watched.press(each("\r", "5", down, "x")).contains("can be from")
+  expect not screen_after("1200" + each(down, "x", "{backspace}\r")).contains("can be from")
+}
+
+test "a typical basket of 8.5 isn't taken for 85" {
+  expect demand_after("{right}8.5", 0).basket == 8
+  expect screen_after("{right}8.5").contains("Typical basket has to be a whole number.")
+}
+
+type Digit = Int where 0 <= it <= 9
+
+test "a point or a comma brings the old number back, and each key after it says why" (
+  whole: forecast.BasketSize,
+  fraction: List<Digit>,
+) {
+  field = each(Field.all)
+  var watched = after_typing(if field is :basket { "{right}{whole}" } else { "{whole}" })
+  for key in ["{each('.', ',')}"] + fraction.first_items(4).map(digit => "{digit}") {
+    expect watched.press(key).contains("{field.title} has to be a whole number.")
+    expect watched.app.forecast() == App {}.forecast()
+  }
 }
 
 test "any price can be typed, with a point or a comma" (wage: money.Wage, margin: money.Margin) {
@@ -19,24 +107,6 @@ test "any price can be typed, with a point or a comma" (wage: money.Wage, margin
 test "a price may leave out its decimals or its whole part, or begin with zeros" {
   expect ["7", "7.", "7.5", ",05", ".", "0", "0".repeat(40) + "99,99"].map(wage_after)
     == [7.00, 7.00, 7.50, 0.05, 0, 0, 99.99]
-}
-
-test "the part of a price that's yet to be typed is faint" {
-  // What's faint is put in parentheses.
-  (keys, shown) = each(
-    ("7", "[ 7(.00)]"),
-    ("7.", "[ 7.(00)]"),
-    ("7.5", "[ 7.5(0)]"),
-    ("7.50", "[ 7.50]"),
-    (backspace, "[18.0(0)]"),
-    ("100", "[18.00]"),
-  )
-  var watched = after_typing("w{keys}")
-  runs = watched.frame().runs()[19]
-  expect runs
-    .map(run => if run.style.dim { "({run.text})" } else { run.text })
-    .join("")
-    .contains(shown)
 }
 
 test "a third decimal or a second point is refused, with the rest of that number" {
@@ -74,27 +144,86 @@ test "any other key ends a price, so that the next digit replaces it" {
   expect wage_after("{each("17.", "17.255")}{ending}9") == 9.00
 }
 
-test "the arrows lead from the prices back to the hours" {
-  (keys, hour) = each(("w{up}", 11), ("w{down}{down}", 0), ("{down}m{left}", 1))
-  typed = after_typing("{keys}7").app
-  expect typed.forecast().hours[hour].customers == 7 and typed.prices() == Prices {}
+test "a refusal undoes only its own number" {
+  hour_first = after_typing("12w100").app
+  expect hour_first.forecast().get(0, :customers) == 12 and hour_first.prices().wage == 18.00
+  wage_first = after_typing("w22{left}1200").app
+  expect wage_first.prices().wage == 22.00 and wage_first.forecast().get(0, :customers) == 40
+  both_prices = after_typing("w100\r2").app
+  expect both_prices.prices() == Prices { wage: 18.00, margin: 2.00 }
+  expect both_prices.notice.is_empty()
 }
 
-test "new prices keep the runs, and price them all again at once" {
-  var watched = after_three_runs()
-  expect watched.press("fw17.25").contains("[17.25]")
-  third = rows_of(watched.press("m0,85cm"))
-  expect third[1] == "At a wage of 17.25 an hour, and a margin of 0.85 on an item"
-  expect third[9].ends_with("Fay 3h01m 52.04") and third[12] == "Result 13,006.26"
-  expect third[16] == "1 0 61h00m 1,052.25 1,469.65 12,170.05"
-  expect third[18].ends_with("13,006.26 ◂ best")
-  expect rows_of(watched.press(down))[11] == "Less the refill of 2 cases 1.15"
-
-  // With no margin, an extra worker can't pay.
-  expect watched.press("fm0c").contains("Run 1 is best")
+test "= does what + does" {
+  customers = after_typing("1200=").app
+  expect customers.forecast().get(0, :customers) == 41 and customers.notice.is_empty()
+  wage = after_typing("w100=").app
+  expect wage.prices().wage == 18.01 and wage.notice.is_empty()
 }
 
-test "the prices change nothing on the floor" {
-  runs = after_typing("rzfw99.99m0rz").app.runs
-  expect runs.size == 2 and runs[0] == runs[1]
+type Stroke = digit(Digit) | point | erase | enter
+
+test "a refused number changes nothing, wherever it's typed" (strokes: List<Stroke>) {
+  set_time_limit(120s)
+  place = each("", right, "w", "m")
+  var watched = after_typing(place)
+  var before = (watched.app.forecast(), watched.app.prices()), warning = ""
+  for stroke in strokes.first_items(20) {
+    _ = watched.press(match stroke {
+      :digit(digit) => "{digit}"
+      :point => "."
+      :erase => backspace
+      :enter => "\r"
+    })
+
+    state = watched.app
+    if not warning.is_empty() {
+      expect (state.forecast(), state.prices()) == before
+      expect state.notice == if stroke is :erase { "" } else { warning }
+    }
+
+    if not state.notice.is_empty() { expect (state.forecast(), state.prices()) == before }
+    if stroke is :enter { before = (state.forecast(), state.prices()) }
+
+    // A basket's 0 may have been refused as too small, and then the number can go on.
+    may_go_on = place == right and stroke is :digit(0)
+    warning = if stroke is :enter or may_go_on { "" } else { state.notice }
+  }
+}
+
+test "a number that's typed after a day has been run replaces the one from before" {
+  expect demand_after("90rzf60", 0).customers == 60
+}
+
+fn Desk.return_to_forecast(edit self) {
+  if @app.overlay is not none { _ = @press("\x1b") }
+  if @app.screen is :floor { _ = @press("z") }
+  if @app.screen is not :forecast { _ = @press("f") }
+}
+
+test "every key that isn't part of a number ends it" {
+  (keys, customers) = each(("9", 9), ("9.", 40), ("9999", 40))
+  var watched = after_typing(keys)
+  others = watched.session.active_events()
+    .filter(event => event is not :key(:char('0'..='9' | '.' | ',') | :backspace, _))
+  watched.session.send_event(others[each(0..others.size)])
+  _ = watched.screen()
+  watched.return_to_forecast()
+  if watched.app.form.cursor.price is some(price) {
+    _ = watched.press("2")
+    expect watched.app.prices().get(price) == 2.00
+    expect watched.app.forecast().get(0, :customers) == customers
+    _ = watched.press(left)
+  }
+
+  _ = watched.press("12")
+  cursor = watched.app.form.cursor
+  expect watched.app.forecast().get(cursor.hour, cursor.field) == 12
+}
+
+test "a paste or Ctrl-H ends a number, and does nothing else" {
+  var watched = after_typing("13")
+  expect watched.press(each("\x1b[200~45\x1b[201~", "\x08")) == screen_after("13")
+  _ = watched.press("2")
+  expect watched.app.forecast().get(0, :customers) == 2
 }

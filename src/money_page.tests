@@ -116,3 +116,22 @@ test "the largest forecast and prices fit, with all six at work" {
   expect rows[13] == "1,342 items from abandoned carts went back on the shelves."
   expect rows[16] == "1 0 78h36m 7,859.22 11,525,213.25 259,992.42 ◂ best"
 }
+
+test "new prices keep the runs, and price them all again at once" {
+  var watched = after_three_runs()
+  expect watched.press("fw17.25").contains("[17.25]")
+  third = rows_of(watched.press("m0,85cm"))
+  expect third[1] == "At a wage of 17.25 an hour, and a margin of 0.85 on an item"
+  expect third[9].ends_with("Fay 3h01m 52.04") and third[12] == "Result 13,006.26"
+  expect third[16] == "1 0 61h00m 1,052.25 1,469.65 12,170.05"
+  expect third[18].ends_with("13,006.26 ◂ best")
+  expect rows_of(watched.press(down))[11] == "Less the refill of 2 cases 1.15"
+
+  // With no margin, an extra worker can't pay.
+  expect watched.press("fm0c").contains("Run 1 is best")
+}
+
+test "the prices change nothing on the floor" {
+  runs = after_typing("rzfw99.99m0rz").app.runs
+  expect runs.size == 2 and runs[0] == runs[1]
+}
