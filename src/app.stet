@@ -9,6 +9,7 @@ import ./money { Prices }
 import ./plan { Plan, Slot }
 import ./posts { Post, WorkerId }
 import ./report { Report }
+import ./runs { Runs, Turnout }
 import ./shoppers
 
 pub type Screen = forecast | plan | floor | report
@@ -48,10 +49,8 @@ pub data App {
   plan: Plan = Plan.usual(),
   roster_cursor: RosterCursor = RosterCursor {},
   floor: Floor? = none,
-  // The finished runs, which all met the shoppers of one forecast and day number.
-  runs: List<Report> = [],
-  runs_shoppers: (Forecast, Int)? = none,
-  shown_run: Size = 0,
+  // This is none until a day has been run to its end.
+  runs: Runs? = none,
   shows_money: Bool = false,
   // Says why the last key was refused, or what else it changed.
   notice: Text = "",
@@ -137,20 +136,22 @@ pub fn App.stop_day(edit self) {
   @screen = :plan
 }
 
-pub fn App.next_run_starts_table(self) -> Bool {
-  @runs_shoppers != some((@forecast(), @day_number))
-}
+fn App.turnout(self) -> Turnout { Turnout { forecast: @forecast(), day_number: @day_number } }
+
+pub fn App.next_run_starts_table(self) -> Bool { @runs?.turnout != @turnout() }
 
 pub fn App.rerun_day(edit self) {
   if @next_run_starts_table() { @overlay = :ask_to_start_table } else { @run_day() }
 }
 
 fn App.close_day(edit self, take closing: Report) {
-  if @next_run_starts_table() { @runs.clear() }
-  @runs_shoppers = (@forecast(), @day_number)
-  @shown_run = @runs.size
+  if @next_run_starts_table() {
+    @runs = Runs(@turnout(), closing)
+  } else {
+    @reported_runs().add(closing)
+  }
+
   @shows_money = false
-  @runs.push(closing)
   @floor = none
   @screen = :report
 }
@@ -167,28 +168,24 @@ pub fn App.give(edit self, order: Order) {
 }
 
 pub fn App.show_report(edit self) {
-  if @runs.is_empty() {
+  if @runs is none {
     @notice = "There's no report until a day has been run."
   } else {
     @screen = :report
   }
 }
 
-pub fn App.shown_run_title(self) -> Text {
-  (_, day_number) = @runs_shoppers else panic("there's a report only after a run")
-  "run {@shown_run + 1} on day {day_number}"
-}
-
-pub fn App.move_in_runs(edit self, rows: Int) {
-  @shown_run = (@shown_run + rows).floor_mod(@runs.size)
+pub fn App.reported_runs(self) -> edit Runs {
+  @runs else panic("there's a report only after a run")
 }
 
 pub fn App.use_shown_plan(edit self) {
-  @plan = @runs[@shown_run].plan
+  finished = @reported_runs()
+  @plan = finished.shown_report().plan
   @screen = :plan
-  orders = @runs[@shown_run].orders_given
+  orders = finished.shown_report().orders_given
   if orders > 0 {
     given = orders.with_noun("order on the floor, which isn't", "orders on the floor, which aren't")
-    @notice = "Run {@shown_run + 1} had {given} part of the plan."
+    @notice = "Run {finished.shown + 1} had {given} part of the plan."
   }
 }

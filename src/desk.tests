@@ -3,6 +3,7 @@ import extra/term_ui as ui
 import extra/tui { Frame }
 import ./app { App, Floor }
 import ./day { Day }
+import ./report { Report }
 import ./view
 
 pub const up = "\x1b[A"
@@ -35,6 +36,9 @@ pub fn Desk.wait(edit self, ticks: Int) -> Text {
 
   @screen()
 }
+
+// The runs in the table.
+pub fn Desk.reports(self) -> List<Report> { @app.runs?.reports else [] }
 
 // A desk at which this day is being watched.
 pub fn watching(today: Day) -> Desk {

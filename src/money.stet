@@ -98,13 +98,13 @@ pub fn Accounts.of(run: Report, prices: Prices) -> Accounts {
 }
 
 // The position of the highest result, and the earliest in a tie.
-pub fn best_of(runs: [Accounts]) -> Size? {
-  claim (result is none) == runs.is_empty()
-  claim if result is some(best) {
-    best < runs.size and every position, run in runs {
-      run.result < runs[best].result or (run.result == runs[best].result and position >= best)
-    }
+pub fn best_of(runs: [Accounts]) -> Size {
+  proved require not runs.is_empty()
+
+  claim result < runs.size
+  claim every position, run in runs {
+    run.result < runs[result].result or (run.result == runs[result].result and position >= result)
   }
 
-  runs.find_max_by(run => run.result)
+  runs.find_max_by(run => run.result) else panic("there's a run")
 }

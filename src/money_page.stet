@@ -1,11 +1,11 @@
 // The report's second page: what one run earned and cost, above a table that prices all the runs.
 import extra/tui { Frame, Style }
-import ./app { App }
 import ./clock
 import ./draw
 import ./money { Accounts, Money, Prices }
 import ./posts
 import ./report { Report }
+import ./runs { Runs }
 import ./runs_table
 
 const lists_row = 2
@@ -19,17 +19,17 @@ const margin_end = 46
 const time_end = 68
 const pay_end = 79
 
-pub fn paint(edit frame: Frame, app: App) {
-  priced = app.runs.map(run => Accounts.of(run, app.prices()))
-  shown = app.runs[app.shown_run]
-  draw.title_bar(edit frame, "Money for {app.shown_run_title()}")
-  frame.put(1, 1, "At a wage of {app.prices().wage} an hour, ", draw.plain)
-  frame.append("and a margin of {app.prices().margin} on an item", draw.plain)
-  paint_items(edit frame, shown, app.prices())
-  paint_pay(edit frame, shown, priced[app.shown_run])
-  paint_result(edit frame, shown, priced[app.shown_run])
+pub fn paint(edit frame: Frame, finished: Runs, prices: Prices) {
+  priced = finished.reports.map(run => Accounts.of(run, prices))
+  shown = finished.shown_report()
+  draw.title_bar(edit frame, "Money for {finished.shown_title()}")
+  frame.put(1, 1, "At a wage of {prices.wage} an hour, ", draw.plain)
+  frame.append("and a margin of {prices.margin} on an item", draw.plain)
+  paint_items(edit frame, shown, prices)
+  paint_pay(edit frame, shown, priced[finished.shown])
+  paint_result(edit frame, shown, priced[finished.shown])
   paint_returned(edit frame, shown)
-  paint_runs(edit frame, app, priced)
+  paint_runs(edit frame, finished, priced)
 }
 
 fn paint_items(edit frame: Frame, shown: Report, prices: Prices) {
@@ -96,11 +96,13 @@ fn run_columns(orders: Str, figures: [Text]) -> Text {
   orders.pad_start(6) + figures.map(figure => figure.pad_start(14)).join("")
 }
 
-fn paint_runs(edit frame: Frame, app: App, priced: [Accounts]) {
-  best = money.best_of(priced) else panic("there's a report only after a run")
+fn paint_runs(edit frame: Frame, finished: Runs, priced: [Accounts]) {
+  proved require not priced.is_empty()
+
+  best = money.best_of(priced)
   titles: List<Text> = ["Paid time", "Wages", "Margin lost", "Result"]
-  runs_table.paint(edit frame, app, run_columns("Orders", titles), position => {
-    (run, accounts) = (app.runs[position], priced[position])
+  runs_table.paint(edit frame, finished, run_columns("Orders", titles), position => {
+    (run, accounts) = (finished.reports[position], priced[position])
     figures: List<Text> = [
       clock.hours_and_minutes(run.paid_minutes.sum()),
       money.text(accounts.wages),

@@ -76,7 +76,7 @@ test "a run's plan repeats it, or else both pages and u say how many orders it h
     }
 
     _ = looking.press("rz")
-    expect orders > 0 or looking.app.runs[3] == looking.app.runs[position]
+    expect orders > 0 or looking.reports()[3] == looking.reports()[position]
   }
 }
 
@@ -132,6 +132,6 @@ test "new prices keep the runs, and price them all again at once" {
 }
 
 test "the prices change nothing on the floor" {
-  runs = after_typing("rzfw99.99m0rz").app.runs
+  runs = after_typing("rzfw99.99m0rz").reports()
   expect runs.size == 2 and runs[0] == runs[1]
 }

@@ -7,6 +7,7 @@ import ./draw
 import ./layout { Layout }
 import ./money_page
 import ./report { Report }
+import ./runs { Runs }
 import ./runs_table
 import ./shelves { Aisle }
 import ./shoppers
@@ -16,8 +17,8 @@ const shelves_column = 42
 const hours_row = 11
 
 pub fn handle_keys(edit app: App) {
-  if ui.is_pressed(:up) { app.move_in_runs(-1) }
-  if ui.is_pressed(:down) { app.move_in_runs(1) }
+  if ui.is_pressed(:up) { app.reported_runs().move_shown(-1) }
+  if ui.is_pressed(:down) { app.reported_runs().move_shown(1) }
   if ui.is_pressed(:char('m')) { app.shows_money = not app.shows_money }
   if ui.is_pressed(:char('p')) { app.screen = :plan }
   if ui.is_pressed(:char('u')) { app.use_shown_plan() }
@@ -27,9 +28,9 @@ pub fn handle_keys(edit app: App) {
 
 pub fn paint(edit frame: Frame, app: App) {
   if app.shows_money {
-    money_page.paint(edit frame, app)
+    money_page.paint(edit frame, app.reported_runs(), app.prices())
   } else {
-    paint_first_page(edit frame, app)
+    paint_first_page(edit frame, app.reported_runs())
   }
 
   if app.next_run_starts_table() {
@@ -47,9 +48,9 @@ pub fn paint(edit frame: Frame, app: App) {
   draw.key_row(edit frame, 1, [("m", other_page), ("f", "forecast")])
 }
 
-fn paint_first_page(edit frame: Frame, app: App) {
-  shown = app.runs[app.shown_run]
-  draw.title_bar(edit frame, "Closing report for {app.shown_run_title()}")
+fn paint_first_page(edit frame: Frame, finished: Runs) {
+  shown = finished.shown_report()
+  draw.title_bar(edit frame, "Closing report for {finished.shown_title()}")
   draw.tally(edit frame, 1, shown.tally)
   frame.put(1, 2, "{shown.all_day.gave_up.with_commas()} abandoned a cart, ", draw.plain)
   frame.append("{shown.found_nothing.with_commas()} found nothing to buy, ", draw.plain)
@@ -57,7 +58,7 @@ fn paint_first_page(edit frame: Frame, app: App) {
   paint_longest(edit frame, shown)
   paint_shelves(edit frame, shown)
   paint_hours(edit frame, shown)
-  paint_runs(edit frame, app)
+  paint_runs(edit frame, finished)
 }
 
 fn paint_longest(edit frame: Frame, shown: Report) {
@@ -144,10 +145,10 @@ fn run_columns(described: Str, figures: [Text]) -> Text {
   described.pad_end(24) + figures.map(figure => figure.pad_start(8)).join("")
 }
 
-fn paint_runs(edit frame: Frame, app: App) {
+fn paint_runs(edit frame: Frame, finished: Runs) {
   titles: List<Text> = ["Orders", "Served", "Gone", "Mean", "Longest", "Missed"]
-  runs_table.paint(edit frame, app, run_columns("Planned lines", titles), position => {
-    run = app.runs[position]
+  runs_table.paint(edit frame, finished, run_columns("Planned lines", titles), position => {
+    run = finished.reports[position]
     figures: List<Text> = [
       "{run.orders_given}",
       "{run.tally.served}",

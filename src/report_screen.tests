@@ -10,7 +10,7 @@ test "the report comes when the last shopper has left" {
   var watched = after_typing("r+++")
   expect watched.wait(480).contains("Doors closed")
   expect watched.wait(30).contains("Closing report for run 1")
-  expect watched.app.runs == after_typing("rz").app.runs
+  expect watched.reports() == after_typing("rz").reports()
 }
 
 test "the report shows the longest waits and the shelves that were left empty" {
@@ -29,13 +29,13 @@ test "a day with no customers has a report" {
 }
 
 test "a rerun meets the same shoppers, and only a change of plan changes the result" {
-  runs = after_typing("rzrzpmrz").app.runs
+  runs = after_typing("rzrzpmrz").reports()
   expect runs.size == 3 and runs[0] == runs[1]
   expect runs[2].tally.entered == runs[0].tally.entered and runs[2].longest != runs[0].longest
 }
 
 test "an order on the floor is counted, and doesn't change the plan" {
-  runs = after_typing("rzr3mzrz").app.runs
+  runs = after_typing("rzr3mzrz").reports()
   expect runs[1].orders_given == 2 and runs[1].tally != runs[0].tally and runs[2] == runs[0]
 }
 
@@ -54,10 +54,10 @@ test "the table of runs keeps the shown one in sight" {
 }
 
 test "runs are compared only while the shoppers stay the same" {
-  expect after_typing("rzf+rz").app.runs.size == 1
-  expect after_typing("rzf+-rz").app.runs.size == 2
-  other_day = after_typing("rzfnrz").app.runs
-  expect other_day.size == 1 and other_day != after_typing("rz").app.runs
+  expect after_typing("rzf+rz").reports().size == 1
+  expect after_typing("rzf+-rz").reports().size == 2
+  other_day = after_typing("rzfnrz").reports()
+  expect other_day.size == 1 and other_day != after_typing("rz").reports()
 }
 
 // Both pages name this day, and both warn of a new table or neither does.
@@ -92,7 +92,7 @@ test "a change of hours brings the warning, and one of prices or plan doesn't" {
 test "y runs the forecast's day, which the report then names" {
   var watched = after_typing("rzfncryz")
   watched.expect_report(2, has_warning: false)
-  expect watched.app.runs.map(run => run.tally.gone_without_buying) == [127]
+  expect watched.reports().map(run => run.tally.gone_without_buying) == [127]
   _ = watched.press("fNc")
   watched.expect_report(2, has_warning: true)
 }
@@ -142,7 +142,7 @@ test "whatever has been changed, the report names its day, and loses no run with
       _ = watched.press(["n", "ypyc"][rng.below(2)])
     }
 
-    expect watched.app.screen == :report and watched.app.runs.size == runs
+    expect watched.app.screen == :report and watched.reports().size == runs
   }
 }
 
@@ -152,7 +152,7 @@ test "looking back at the report keeps changes to the plan" {
 }
 
 test "the first look that README.md describes" {
-  runs = after_typing("rzpmrz").app.runs
+  runs = after_typing("rzpmrz").reports()
   expect runs.map(run => (run.tally.entered, run.tally.gone_without_buying))
     == [(1130, 150), (1130, 142)]
 }

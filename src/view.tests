@@ -14,7 +14,7 @@ test "every screen has room for its keys" {
 test "a day can be stopped to change the plan, and leaves no report" {
   var watched = after_typing("rp")
   expect watched.screen().contains("Stop this day")
-  expect watched.press("y").contains("Roster") and watched.app.runs.is_empty()
+  expect watched.press("y").contains("Roster") and watched.reports().is_empty()
 }
 
 test "the day waits behind the help or a question" {
@@ -57,8 +57,8 @@ test "no keys break the program, or the count of shoppers" (choices: List<u8>) {
     _ = watched.wait(1)
     if watched.session.has_quit() { return }
     expect (watched.app.screen is :floor) == (watched.app.floor is not none)
-    expect watched.app.runs.all(
-      run => run.tally.served + run.tally.gone_without_buying == watched.app.runs[0].tally.entered
+    expect watched.reports().all(
+      run => run.tally.served + run.tally.gone_without_buying == watched.reports()[0].tally.entered
     )
   }
 }
