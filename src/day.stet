@@ -23,11 +23,7 @@ pub type Day {
   pub readonly shelves: [Shelf; aisle_count],
   pub readonly crowd: Crowd = Crowd.new(),
   pub readonly orders_given: Size = 0,
-  pub readonly is_sent_home: [Bool; crew_size] = [false; crew_size],
-  breaks: [Break?; crew_size] = [none; crew_size],
-  // Who has yet to set off for a new post. Their job can't tell, since a restocker who answers a
-  // call is away from their post too.
-  is_yet_to_set_off: [Bool; crew_size] = [false; crew_size],
+  orders: [WorkerOrders; crew_size] = [WorkerOrders {}; crew_size],
   next_ticket: Int = 0,
 }
   // Nothing that happens in a day changes its shoppers or its plan.
@@ -37,10 +33,10 @@ pub type Day {
   // Whoever is sent home stays off for the rest of the day, and no break's end brings anyone in.
   claim every method {
     every id in 0..crew_size {
-      if (old @is_sent_home)[id] { @is_sent_home[id] }
+      if (old @orders)[id].is_sent_home { @orders[id].is_sent_home }
     }
   }
-  claim every id in 0..crew_size { stays_out(@posts.of[id], @is_sent_home[id], @breaks[id]) }
+  claim every id in 0..crew_size { stays_out(@posts.of[id], @orders[id]) }
 
   // Going off takes no walk.
   claim every one in @workers { one.job is not :walking(:off, _) }

@@ -209,9 +209,7 @@ pub fn Day.standing_in(self, line: Line?) -> List<Visit> {
 // The posts and the layout change only here. Those who have no line, or whose line has closed or no
 // longer takes their basket, choose again in the order that they lined up.
 fn Day.reform_lines(edit self, new_posts: Posts, new_layout: Layout) {
-  proved require every id in 0..crew_size {
-    stays_out(new_posts.of[id], @is_sent_home[id], @breaks[id])
-  }
+  proved require every id in 0..crew_size { stays_out(new_posts.of[id], @orders[id]) }
 
   claim @posts == new_posts and @layout == new_layout
   claim @crowd.is_lined_up_from(old @crowd)
@@ -224,7 +222,7 @@ fn Day.reform_lines(edit self, new_posts: Posts, new_layout: Layout) {
   })
 
   for id, post in new_posts.of {
-    if post != @posts.of[id] { @is_yet_to_set_off[id] = @workers[id].job.post() != post }
+    if post != @posts.of[id] { @orders[id].note_new_post(post, @workers[id].job) }
   }
 
   @posts = new_posts

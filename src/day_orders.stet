@@ -15,10 +15,27 @@ pub const break_length = 15 * clock.minute
 // A break that the manager has ordered, and the post to go back to.
 data Break { ends: Int, post: Post }
 
-// Someone who was sent home is off, and someone who's off has no break to come back from.
-spec fn stays_out(post: Post, is_sent_home: Bool, taken: Break?) -> Bool {
-  if post is :off { taken is none } else { not is_sent_home }
+// What a worker has been told, beside their post. Only this file changes it.
+data WorkerOrders {
+  ordered_break: Break? = none,
+  is_sent_home: Bool = false,
+  // They've been given a new post, and haven't left for it. Their job can't tell, since a restocker
+  // who answers a call is away from their post too.
+  is_yet_to_set_off: Bool = false,
 }
+
+// Someone who was sent home is off, and someone who's off has no break to come back from.
+spec fn stays_out(post: Post, told: WorkerOrders) -> Bool {
+  if post is :off { told.ordered_break is none } else { not told.is_sent_home }
+}
+
+fn WorkerOrders.note_new_post(edit self, post: Post, job: Job) {
+  @is_yet_to_set_off = job.post() != post
+}
+
+fn WorkerOrders.note_setting_off(edit self) { @is_yet_to_set_off = false }
+
+pub fn Day.is_sent_home(self, id: WorkerId) -> Bool { @orders[id].is_sent_home }
 
 pub fn Day.obey(edit self, order: Order) uses nothing {
   // An order takes no time, and gets no work done.
@@ -27,7 +44,7 @@ pub fn Day.obey(edit self, order: Order) uses nothing {
   // Nor can any number of orders keep the day from ending.
   claim @left_to_do() == (old self).left_to_do()
 
-  claim if succeeds and order is :send(id, :off) { @is_sent_home[id] }
+  claim if succeeds and order is :send(id, :off) { @orders[id].is_sent_home }
 
   // No order brings in someone who's off, or who's due to leave.
   claim every id in 0..crew_size {
@@ -50,19 +67,19 @@ pub fn Day.obey(edit self, order: Order) uses nothing {
       post = @posts.of[id]
       if post is :rest { fail Refusal.already_resting }
       @assign(edit new_posts, id, :rest)
-      @breaks[id] = Break { ends: @now + break_length, post }
+      @orders[id].ordered_break = Break { ends: @now + break_length, post }
     }
     :rearrange(changed) => new_layout = changed
   }
 
   @orders_given += 1
   @reform_lines(new_posts, new_layout)
-  if order is :send(id, :off) { @is_sent_home[id] = true }
+  if order is :send(id, :off) { @orders[id].is_sent_home = true }
 }
 
 // The post that this worker has been given, until they set off for it.
 pub fn Day.next_post(self, id: WorkerId) -> Post? {
-  if @is_yet_to_set_off[id] { @posts.of[id] } else { none }
+  if @orders[id].is_yet_to_set_off { @posts.of[id] } else { none }
 }
 
 // The freshest restocker, or failing that, the freshest attendant.
@@ -78,7 +95,7 @@ fn Day.spare_worker(self) -> WorkerId? {
 // A new post ends any break that was ordered.
 fn Day.assign(edit self, edit new_posts: Posts, id: WorkerId, post: Post) {
   new_posts.assign(id, post)
-  @breaks[id] = none
+  @orders[id].ordered_break = none
 }
 
 // Whether this post is a register that's held by the worker whom the roster now names for it, even
@@ -94,14 +111,17 @@ fn Day.post_after_break(self, given: Posts, left: Post) -> Post {
 
 // The post that the roster moves this worker to at this very second, if it moves them.
 fn Day.roster_move(self, id: WorkerId) -> Post? {
-  if not @are_doors_open() or @now % plan.slot_length != 0 or @is_sent_home[id] { return none }
+  if not @are_doors_open() or @now % plan.slot_length != 0 or @orders[id].is_sent_home {
+    return none
+  }
+
   @plan.move_at(plan.slot_at(@now), id)
 }
 
 // This worker has the register that the roster names them for, or left it for a break that's over.
 spec fn Day.is_due_at_register(self, id: WorkerId) -> Bool {
   rostered = @plan.roster[plan.slot_at(@now)].of[id]
-  rostered is :register(_) and match @breaks[id] {
+  rostered is :register(_) and match @orders[id].ordered_break {
     none => @posts.of[id] == rostered
     some(taken) => @posts.of[id] is :rest and taken.ends <= @now and taken.post == rostered
   }
@@ -112,7 +132,7 @@ spec fn Day.is_left_open(self, number: Register) -> Bool {
   is_half_hour = @now < clock.closing_time and @now % plan.slot_length == 0
   any id in 0..crew_size {
     @posts.of[id] == :register(number)
-      and @breaks[id] is none
+      and @orders[id].ordered_break is none
       and not (is_half_hour and @plan.move_at(plan.slot_at(@now), id) is not none)
   }
 }
@@ -137,7 +157,8 @@ fn Day.follow_schedule(edit self) {
   for id in 0..crew_size {
     invariant every other in 0..crew_size {
       if (old self).is_due_at_register(other)
-          and ((old @breaks)[other] is none or (other < id and @roster_move(other) is none)) {
+          and ((old @orders)[other].ordered_break is none
+            or (other < id and @roster_move(other) is none)) {
         new_posts.of[other] == rostered.of[other]
       }
     }
@@ -146,14 +167,16 @@ fn Day.follow_schedule(edit self) {
       if (old self).is_left_open(number) {
         any other in 0..crew_size {
           new_posts.of[other] == :register(number)
-            and @breaks[other] is none
+            and @orders[other].ordered_break is none
             and @roster_move(other) is none
         }
       }
     }
 
     // Someone whom the roster is about to move mustn't displace their cover on the way.
-    if @breaks[id] is some(taken) and taken.ends <= @now and @roster_move(id) is none {
+    if @orders[id].ordered_break is some(taken)
+        and taken.ends <= @now
+        and @roster_move(id) is none {
       @assign(edit new_posts, id, @post_after_break(new_posts, taken.post))
     }
   }

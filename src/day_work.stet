@@ -51,7 +51,7 @@ fn Day.work(edit self, id: WorkerId, is_called: Bool) {
   goal = if is_called { Post.kiosks } else { @posts.of[id] }
   if @workers[id].job.post() != goal and not @is_with_shopper(@workers[id].job) {
     @workers[id].job = if goal is :off { :off } else { :walking(goal, worker.walk_seconds) }
-    if goal == @posts.of[id] { @is_yet_to_set_off[id] = false }
+    if goal == @posts.of[id] { @orders[id].note_setting_off() }
   }
 
   match @workers[id].job {

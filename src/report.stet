@@ -99,7 +99,7 @@ pub fn Report.of(played: Day) -> Report {
 // Someone who's sent home in their first moment has still turned up.
 fn paid_minutes(played: Day, id: WorkerId) -> Size {
   spec seconds = played.workers[id].seconds_in_shop
-  claim if seconds == 0 and not played.is_sent_home[id] {
+  claim if seconds == 0 and not played.is_sent_home(id) {
     result == 0
   } else if seconds <= 3 * 3600 {
     result == 3 * 60
@@ -108,7 +108,7 @@ fn paid_minutes(played: Day, id: WorkerId) -> Size {
   }
 
   minutes = played.workers[id].seconds_in_shop.ceil_div(clock.minute)
-  if minutes > 0 or played.is_sent_home[id] { max(minutes, least_paid_minutes) } else { 0 }
+  if minutes > 0 or played.is_sent_home(id) { max(minutes, least_paid_minutes) } else { 0 }
 }
 
 fn hour_of(gone: Departure) -> Int {

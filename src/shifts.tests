@@ -89,7 +89,7 @@ test "a worker is off exactly when the roster has them off or they were sent hom
     :shifts,
     (before, after) => for id in posts.all_workers {
       rostered = after.plan.roster[plan.slot_at(after.now)].of[id]
-      expect (after.posts.of[id] is :off) == (rostered is :off or after.is_sent_home[id])
+      expect (after.posts.of[id] is :off) == (rostered is :off or after.is_sent_home(id))
       if after.now == before.now { continue }
 
       // In a second that they're due to be off, they're out of the shop, or still with a shopper.
