@@ -206,13 +206,12 @@ pub fn Day.standing_in(self, line: Line?) -> List<Visit> {
   @waiters().filter(waiter => waiter.line == line).map(waiter => @crowd.inside[waiter.at].visit)
 }
 
-// The posts and the layout change only here. Those who have no line, or whose line has closed or no
-// longer takes their basket, choose again in the order that they lined up.
-fn Day.reform_lines(edit self, new_posts: Posts, new_layout: Layout) {
-  proved require every id in 0..crew_size { stays_out(new_posts.of[id], @orders[id]) }
-
-  claim @posts == new_posts and @layout == new_layout
+// Takes out of their lines all who couldn't stand there with these posts and this layout. It
+// returns them and those who already had no line, in the order that they lined up.
+fn Day.clear_lines_for(edit self, new_posts: Posts, new_layout: Layout) -> List<Waiter> {
   claim @crowd.is_lined_up_from(old @crowd)
+  claim every customer in @crowd.inside { may_stand(customer.visit, new_posts, new_layout) }
+  claim every waiter in result { @is_waiting_to_pay(waiter.at) }
 
   open = stations_open(new_posts, new_layout).map(station => new_layout.line_to(station))
   choosing = @waiters().filter(waiter => {
@@ -221,21 +220,24 @@ fn Day.reform_lines(edit self, new_posts: Posts, new_layout: Layout) {
     not open.has(line) or (new_layout.item_limit(line) is some(limit) and items > limit)
   })
 
-  for id, post in new_posts.of {
-    if post != @posts.of[id] { @orders[id].note_new_post(post, @workers[id].job) }
-  }
-
-  @posts = new_posts
-  @layout = new_layout
   for done, waiter in choosing {
     invariant @crowd.is_lined_up_from(old @crowd)
     invariant every other, customer in @crowd.inside {
-      may_stand(customer.visit, @posts, @layout) or choosing[done..].any(later => later.at == other)
+      may_stand(customer.visit, new_posts, new_layout)
+        or choosing[done..].any(later => later.at == other)
     }
 
     visit = @crowd.inside[waiter.at].visit
     @crowd.update(waiter.at, Visit { ..visit, place: :stranded(waiter.ticket) })
   }
+
+  choosing
+}
+
+fn Day.choose_again(edit self, choosing: [Waiter]) {
+  proved require every waiter in choosing { @is_waiting_to_pay(waiter.at) }
+
+  claim @crowd.is_lined_up_from(old @crowd)
 
   for waiter in choosing {
     invariant @crowd.is_lined_up_from(old @crowd)

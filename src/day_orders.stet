@@ -29,10 +29,6 @@ spec fn stays_out(post: Post, told: WorkerOrders) -> Bool {
   if post is :off { told.ordered_break is none } else { not told.is_sent_home }
 }
 
-fn WorkerOrders.note_new_post(edit self, post: Post, job: Job) {
-  @is_yet_to_set_off = job.post() != post
-}
-
 fn WorkerOrders.note_setting_off(edit self) { @is_yet_to_set_off = false }
 
 pub fn Day.is_sent_home(self, id: WorkerId) -> Bool { @orders[id].is_sent_home }
@@ -55,26 +51,62 @@ pub fn Day.obey(edit self, order: Order) uses nothing {
     fail Refusal.worker_is_off
   }
 
-  var new_posts = copy @posts, new_layout = @layout
   match order {
     :toggle_register(number) => if @posts.holder(:register(number)) is some(cashier) {
-      @assign(edit new_posts, cashier, :shelves)
+      @send(cashier, :shelves)
     } else {
-      @assign(edit new_posts, @spare_worker() else fail Refusal.nobody_free, :register(number))
+      @send(@spare_worker() else fail Refusal.nobody_free, :register(number))
     }
-    :send(id, post) => @assign(edit new_posts, id, post)
+    :send(id, :off) => {
+      @send(id, :off)
+      @orders[id].is_sent_home = true  // Unlike time off in the roster, this lasts all day.
+    }
+    :send(id, post) => @send(id, post)
     :take_break(id) => {
       post = @posts.of[id]
       if post is :rest { fail Refusal.already_resting }
-      @assign(edit new_posts, id, :rest)
+      @send(id, :rest)
       @orders[id].ordered_break = Break { ends: @now + break_length, post }
     }
-    :rearrange(changed) => new_layout = changed
+    :rearrange(changed) => @change_floor(@posts, changed)
   }
 
   @orders_given += 1
-  @reform_lines(new_posts, new_layout)
-  if order is :send(id, :off) { @orders[id].is_sent_home = true }
+}
+
+fn Day.send(edit self, id: WorkerId, post: Post) {
+  proved require @posts.of[id] is not :off
+
+  claim @posts.of[id] == post and @crowd.is_lined_up_from(old @crowd)
+  claim every other in 0..crew_size {
+    if (old @posts).of[other] is :off { @posts.of[other] is :off }
+  }
+
+  claim @orders[id].ordered_break is none
+
+  var new_posts = copy @posts
+  @assign(edit new_posts, id, post)
+  @change_floor(new_posts, @layout)
+}
+
+// The posts and the layout change only here. Those who have no line, or whose line has closed or no
+// longer takes their basket, then choose again.
+fn Day.change_floor(edit self, new_posts: Posts, new_layout: Layout) {
+  proved require every id in 0..crew_size { stays_out(new_posts.of[id], @orders[id]) }
+
+  claim @posts == new_posts and @layout == new_layout
+  claim @crowd.is_lined_up_from(old @crowd)
+
+  choosing = @clear_lines_for(new_posts, new_layout)
+  for id, post in new_posts.of {
+    if post != @posts.of[id] {
+      @orders[id].is_yet_to_set_off = @workers[id].job.post() != post
+    }
+  }
+
+  @posts = new_posts
+  @layout = new_layout
+  @choose_again(choosing)
 }
 
 // The post that this worker has been given, until they set off for it.
@@ -199,5 +231,5 @@ fn Day.follow_schedule(edit self) {
     if @roster_move(id) is some(post) { @assign(edit new_posts, id, post) }
   }
 
-  if new_posts.of != @posts.of { @reform_lines(new_posts, @layout) }
+  if new_posts.of != @posts.of { @change_floor(new_posts, @layout) }
 }

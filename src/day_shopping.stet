@@ -170,7 +170,7 @@ fn Day.move_shopper(edit self, at: Size) -> crowd.Outcome? {
 
   match @crowd.inside[at].visit.place {
     :browsing(aisle, until) => if @now >= until { @finish_aisle(at, aisle) } else { none }
-    :stranded(_) => @wait(at)  // It's up to `reform_lines`, where any line opens.
+    :stranded(_) => @wait(at)  // It's up to `change_floor`, where any line opens.
     :queued(line, _) => {
       if (@crowd.inside[at].visit.waited + 1) % glance_interval == 0 {
         @consider_switching(at, line)
