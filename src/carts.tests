@@ -29,7 +29,7 @@ test "a cart holds what was found in each aisle, and not what was wanted" {
   shopper = Shopper { ..ready_at(5000, 210), wants: [3, 200, 0, 2, 0, 5] }
   var today = day_of([shopper], one_register)
   play_to_end(edit today)
-  expect today.crowd.departed[0].visit.cart == [3, 180, 0, 2, 0, 5]
+  expect today.crowd.departed[0].visit.cart.by_aisle == [3, 180, 0, 2, 0, 5]
     and where_is(today, 190) == "served"
 }
 

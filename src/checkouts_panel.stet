@@ -78,7 +78,7 @@ fn paint_payer(edit frame: Frame, row: Int, today: Day, station: Station, is_ope
   }
 
   checkout = today.checkout_of(at)
-  left = checkout.unscanned(today.crowd.inside[at].visit.items)
+  left = checkout.unscanned(today.crowd.inside[at].visit.cart.items)
   frame.put(
     basket_column,
     row,
@@ -128,7 +128,7 @@ fn paint_stranded(edit frame: Frame, row: Int, today: Day) {
 fn paint_baskets(edit frame: Frame, row: Int, waiting: [Visit]) {
   var column = line_column + 1
   for position, visit in waiting {
-    basket = "{visit.items}".pad_start(2)
+    basket = "{visit.cart.items}".pad_start(2)
     if column + 1 + basket.size > frame.columns - 6 {
       return frame.put(column, row, " +{waiting.size - position}", draw.bad)
     }

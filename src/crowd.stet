@@ -1,7 +1,8 @@
 // Everyone who has entered the shop. Only this module can add or remove a shopper, and it's proved
 // never to lose one or count one twice.
+import ./cart { Cart }
 import ./layout { Kiosk, Line, Station }
-import ./shelves { Aisle, aisle_count }
+import ./shelves { Aisle }
 import ./shoppers { Habits, Trouble }
 
 // A checkout that has stopped. `helped` is the seconds that a worker has spent on it so far. How
@@ -47,9 +48,7 @@ pub spec fn Place.is_waiting_to_pay(self) -> Bool { self is :stranded(_) | :queu
 pub data Visit {
   place: Place,
   habits: Habits,
-  // What they've taken from each aisle, and in all.
-  cart: [Size; aisle_count] = [0; aisle_count],
-  items: Size = 0,
+  cart: Cart = Cart(),
   // The seconds spent stranded, in a line, or at a self-checkout that's calling for help.
   waited: Size = 0,
   switches: Size = 0,
@@ -185,11 +184,13 @@ test "a shopper is inside until they leave, and then is served or gone without b
   var crowd = Crowd.new()
   visit = Visit { place: :stranded(0), habits: Habits { patience: 60, uses_kiosks: false } }
   for _ in 0..4 { crowd.enter(visit) }
-  crowd.update(2, Visit { ..visit, items: 7 })
+  var laden = copy visit
+  laden.cart.add(:pantry, 7)
+  crowd.update(2, laden)
   crowd.leave(1, :gave_up, 10)
   crowd.leave(1, :served, 20)
   crowd.leave(0, :found_nothing, 30)
   expect crowd.tally() == Tally { entered: 4, inside: 1, served: 1, gone_without_buying: 2 }
-  expect crowd.departed.map(gone => (gone.id, gone.visit.items)) == [(1, 0), (2, 7), (0, 0)]
+  expect crowd.departed.map(gone => (gone.id, gone.visit.cart.items)) == [(1, 0), (2, 7), (0, 0)]
   expect crowd.inside[0].id == 3
 }

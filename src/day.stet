@@ -44,9 +44,6 @@ pub type Day {
   // Every item that a shopper came for is counted exactly once.
   claim @items_counted() == @items_come_for()
 
-  // A cart's items are those that it has from each aisle.
-  claim every customer in @crowd.inside { customer.visit.items == customer.visit.cart.sum() }
-
   // No shelf ever gets back more than was abandoned of its own goods.
   claim every aisle: Aisle { @shelves[Int(aisle)].returned <= @abandoned_from(aisle) }
 

@@ -28,7 +28,7 @@ spec fn Day.left_for(self, customer: Customer) -> (Int, Int, Int) {
     :browsing(aisle, until) => (aisle_count + 1 - Int(aisle), 0, max(until - @now, 0))
     :stranded(_) | :queued(_, _) => (1, 0, patience)
     :paying(checkout) =>
-      (0, checkout.effort_left(visit.items), patience + @help_left(customer.id, checkout))
+      (0, checkout.effort_left(visit.cart.items), patience + @help_left(customer.id, checkout))
   }
 }
 

@@ -21,7 +21,7 @@ spec fn takes(line: Line, items: Size, chosen: Layout) -> Bool {
 
 spec fn may_stand(visit: Visit, given: Posts, chosen: Layout) -> Bool {
   :queued(line, _) = visit.place else return true
-  is_open_line(line, given, chosen) and takes(line, visit.items, chosen)
+  is_open_line(line, given, chosen) and takes(line, visit.cart.items, chosen)
 }
 
 // The stations that are taking shoppers.
@@ -90,10 +90,10 @@ fn Day.sights(self, viewer: crowd.Place) -> List<Sight> {
     visit = customer.visit
     match visit.place {
       :queued(line, ticket) if viewer is :queued(own, turn) and own == line and ticket >= turn => {}
-      :queued(line, _) => seen[position_of(seen, line)].baskets.push(visit.items)
+      :queued(line, _) => seen[position_of(seen, line)].baskets.push(visit.cart.items)
       :paying(checkout) if open.has(checkout.station) => {
         edit sight = seen[position_of(seen, @layout.line_to(checkout.station))]
-        sight.baskets.push(checkout.unscanned(visit.items))
+        sight.baskets.push(checkout.unscanned(visit.cart.items))
         if checkout.stall is some(stall) { sight.stalled_for += @now - stall.since }
       }
       :paying(_) | :browsing(_, _) | :stranded(_) => {}
@@ -110,7 +110,7 @@ fn position_of(seen: [Sight], line: Line) -> Size {
 }
 
 fn chooser(visit: Visit) -> Chooser {
-  Chooser { items: visit.items, uses_kiosks: visit.habits.uses_kiosks }
+  Chooser { items: visit.cart.items, uses_kiosks: visit.habits.uses_kiosks }
 }
 
 spec fn Day.is_waiting_to_pay(self, at: Size) -> Bool {
@@ -163,7 +163,7 @@ fn Day.consider_switching(edit self, at: Size, line: Line) {
 fn Day.join(edit self, at: Size, line: Line) {
   proved require @is_waiting_to_pay(at)
   proved require is_open_line(line, @posts, @layout)
-    and takes(line, @crowd.inside[at].visit.items, @layout)
+    and takes(line, @crowd.inside[at].visit.cart.items, @layout)
 
   claim @crowd.is_lined_up_from(old @crowd) and @crowd.is_same_but_for(at, old @crowd)
 
@@ -216,7 +216,7 @@ fn Day.clear_lines_for(edit self, new_posts: Posts, new_layout: Layout) -> List<
   open = stations_open(new_posts, new_layout).map(station => new_layout.line_to(station))
   choosing = @waiters().filter(waiter => {
     line = waiter.line else return true
-    items = @crowd.inside[waiter.at].visit.items
+    items = @crowd.inside[waiter.at].visit.cart.items
     not open.has(line) or (new_layout.item_limit(line) is some(limit) and items > limit)
   })
 
@@ -270,7 +270,7 @@ fn Day.call_next(edit self, station: Station) {
       or (customer.visit.place is :paying(checkout)
         and checkout.station == station
         and if station is :register(number) and @layout.is_express(number) {
-          customer.visit.items <= @layout.express_limit
+          customer.visit.cart.items <= @layout.express_limit
         } else {
           true
         })

@@ -18,15 +18,15 @@ pub spec fn Day.items_come_for(self) -> Int {
 // An item has been missed, or is with someone who has left, or is still some shopper's to settle.
 spec fn Day.items_counted(self) -> Int {
   @shelves.sum(shelf => shelf.missed)
-    + @crowd.departed.sum(gone => gone.visit.items)
+    + @crowd.departed.sum(gone => gone.visit.cart.items)
     + @crowd.inside.sum(customer => items_to_settle(customer, @stream))
 }
 
 // What's in their basket, and what they have yet to look for.
 spec fn items_to_settle(customer: Customer, stream: [Shopper]) -> Int {
-  :browsing(aisle, _) = customer.visit.place else return customer.visit.items
-  shopper = stream.get(customer.id) else return customer.visit.items
-  customer.visit.items + wanted_from(shopper, Int(aisle))
+  :browsing(aisle, _) = customer.visit.place else return customer.visit.cart.items
+  shopper = stream.get(customer.id) else return customer.visit.cart.items
+  customer.visit.cart.items + wanted_from(shopper, Int(aisle))
 }
 
 // What they want from the aisle at this position, and from all the later ones.
@@ -37,7 +37,7 @@ spec fn wanted_from(shopper: Shopper, first: Int) -> Int {
 // What those who gave up had in their carts from this aisle.
 spec fn Day.abandoned_from(self, aisle: Aisle) -> Int {
   @crowd.departed.sum(gone => if gone.outcome is :gave_up {
-    gone.visit.cart[Int(aisle)]
+    gone.visit.cart.by_aisle[Int(aisle)]
   } else {
     0
   })
@@ -109,7 +109,7 @@ fn Day.see_out(edit self, at: Size, outcome: crowd.Outcome) {
       has_got_back(
         @shelves[Int(aisle)],
         (old @shelves)[Int(aisle)],
-        was.cart[Int(aisle)],
+        was.cart.by_aisle[Int(aisle)],
         @workers.count(one => one.job is :stocking(taken, _) and taken == aisle),
       )
     } else {
@@ -117,19 +117,19 @@ fn Day.see_out(edit self, at: Size, outcome: crowd.Outcome) {
     }
   }
 
-  cart = @crowd.inside[at].visit.cart
+  goods = @crowd.inside[at].visit.cart.by_aisle
   @crowd.leave(at, outcome, @now)
 
   // These steps make the proof quicker.
   prove every number: Kiosk { @crowd.helped_at(number) == (old @crowd).helped_at(number) }
   prove @crowd.inside.sum(customer => items_to_settle(customer, @stream))
-    == (old @crowd).inside.sum(customer => items_to_settle(customer, @stream)) - was.items
+    == (old @crowd).inside.sum(customer => items_to_settle(customer, @stream)) - was.cart.items
 
   if outcome is not :gave_up { return }
   for aisle in Aisle.all {
     if aisle.is_chilled { continue }
     is_case_coming = @stocker_of(aisle) is not none
-    @shelves[Int(aisle)].put_back(cart[Int(aisle)], is_case_coming)
+    @shelves[Int(aisle)].put_back(goods[Int(aisle)], is_case_coming)
   }
 }
 
@@ -156,9 +156,9 @@ fn Day.move_shopper(edit self, at: Size) -> crowd.Outcome? {
 
   claim if result is not none { @crowd.inside[at].visit.place is not :browsing(_, _) }
   claim if result is not none { needed_job(@crowd.inside[at].visit) is none }
-  claim if result == :found_nothing { @crowd.inside[at].visit.items == 0 }
+  claim if result == :found_nothing { @crowd.inside[at].visit.cart.items == 0 }
   claim if result == :served {
-    @crowd.inside[at].visit.place is :paying(checkout) and checkout.is_paid(was.items)
+    @crowd.inside[at].visit.place is :paying(checkout) and checkout.is_paid(was.cart.items)
   }
 
   claim @crowd.is_same_but_for(at, old @crowd)
@@ -194,10 +194,10 @@ fn Day.finish_aisle(edit self, at: Size, aisle: Aisle) -> crowd.Outcome? {
   // They get what they want from this shelf or what's left, whichever is less.
   spec was = (old @crowd).inside[at]
   spec found = min((old @stream)[was.id].wants[Int(aisle)], (old @shelves)[Int(aisle)].stock)
-  claim @crowd.inside[at].visit.items == was.visit.items + found
+  claim @crowd.inside[at].visit.cart.items == was.visit.cart.items + found
   claim every other: Aisle {
-    @crowd.inside[at].visit.cart[Int(other)]
-      == was.visit.cart[Int(other)] + if other == aisle { found } else { 0 }
+    @crowd.inside[at].visit.cart.by_aisle[Int(other)]
+      == was.visit.cart.by_aisle[Int(other)] + if other == aisle { found } else { 0 }
   }
 
   claim @shelves[Int(aisle)].stock == (old @shelves)[Int(aisle)].stock - found
@@ -205,12 +205,11 @@ fn Day.finish_aisle(edit self, at: Size, aisle: Aisle) -> crowd.Outcome? {
   shopper = @stream[@crowd.inside[at].id]
   var visit = copy @crowd.inside[at].visit
   picked = @shelves[Int(aisle)].pick(shopper.wants[Int(aisle)], @now)
-  visit.cart[Int(aisle)] += picked
-  visit.items += picked
+  visit.cart.add(aisle, picked)
   visit.place = next_stop(shopper, Int(aisle) + 1, @now) else :stranded(@next_ticket)
   @crowd.update(at, visit)
   if visit.place is :browsing(_, _) { return none }
-  if visit.items == 0 { return :found_nothing }
+  if visit.cart.items == 0 { return :found_nothing }
   @next_ticket += 1
   @join_best_line(at)
   none

@@ -247,9 +247,9 @@ fn Day.scan(edit self, at: Size, pace: Pace) -> crowd.Outcome? {
     @crowd.inside[at].visit.place is :paying(next)
       and next == Checkout { ..begun, effort: next.effort, stall: next.stall }
       and next.effort == begun.effort + pace
-      and result == (if next.is_paid(was.items) { some(crowd.Outcome.served) } else { none })
-      and if next.is_half_done(was.items)
-          and not begun.is_half_done(was.items)
+      and result == (if next.is_paid(was.cart.items) { some(crowd.Outcome.served) } else { none })
+      and if next.is_half_done(was.cart.items)
+          and not begun.is_half_done(was.cart.items)
           and (old self).delay_of(at) is some(delay) {
             next.stall == Stall { trouble: delay.trouble, since: @now }
           } else {
@@ -260,7 +260,7 @@ fn Day.scan(edit self, at: Size, pace: Pace) -> crowd.Outcome? {
   claim @crowd.is_same_but_for(at, old @crowd)
   claim result is not none or @has_moved_only(at, old self)
 
-  items = @crowd.inside[at].visit.items
+  items = @crowd.inside[at].visit.cart.items
   before = @checkout_of(at)
   var after = Checkout { ..before, effort: before.effort + pace }
   if after.is_half_done(items) and not before.is_half_done(items) and @delay_of(at) is some(delay) {

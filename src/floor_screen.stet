@@ -178,5 +178,5 @@ fn paint_losses(edit frame: Frame, today: Day) {
 
 fn loss_text(gone: crowd.Departure) -> Text {
   if gone.outcome is :found_nothing { return "found nothing" }
-  "left {gone.visit.items.with_noun("item", "items")}"
+  "left {gone.visit.cart.items.with_noun("item", "items")}"
 }

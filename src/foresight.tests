@@ -138,9 +138,9 @@ fn plain_sights(played: Day, viewer: Visit) -> List<Sight> {
           true
         }
 
-        if is_ahead { sight.baskets.push(visit.items) }
+        if is_ahead { sight.baskets.push(visit.cart.items) }
       } else if visit.place is :paying(checkout) and reached.has(checkout.station) {
-        sight.baskets.push(max(visit.items - checkout.effort / 10, 0))
+        sight.baskets.push(max(visit.cart.items - checkout.effort / 10, 0))
         sight.stalled_for += played.now - (checkout.stall?.since else played.now)
       }
     }

@@ -22,7 +22,7 @@ test "a shopper walks into a delay that they can't foresee, and switches once it
   play_until(edit today, 1035)
   expect where_is(today, 14) == "register 1" and where_is(today, 3) == "lane 1"
   play_until(edit today, 1200)
-  expect today.crowd.departed.map(gone => (gone.visit.items, gone.visit.switches))
+  expect today.crowd.departed.map(gone => (gone.visit.cart.items, gone.visit.switches))
     == [(14, 0), (3, 1)]
 }
 
@@ -67,7 +67,7 @@ test "shoppers who are left with no line keep their order until one opens" {
   play_until(edit today, 1020)
   today.obey(:toggle_register(0))
   today.advance(1)
-  expect today.standing_in(:lane(0)).map(visit => visit.items) == [2, 20, 9]
+  expect today.standing_in(:lane(0)).map(visit => visit.cart.items) == [2, 20, 9]
 }
 
 test "merging keeps people in the order that they lined up, and splitting shares them out" {
@@ -75,7 +75,7 @@ test "merging keeps people in the order that they lined up, and splitting shares
   var today = day_of(all, two_registers)
   play_until(edit today, 1019)
   today.obey(:rearrange(Layout { ..today.layout, is_merged: true }))
-  expect today.standing_in(:merged).map(visit => visit.items) == [9, 7, 4, 2]
+  expect today.standing_in(:merged).map(visit => visit.cart.items) == [9, 7, 4, 2]
   expect [20, 19].all(items => where_is(today, items).starts_with("register"))
   today.obey(:rearrange(no_kiosks))
   expect [9, 7, 4, 2].map(items => where_is(today, items))
@@ -141,7 +141,7 @@ test "whoever has to find a new line stays ahead of those who lost a later place
 fn has_line_for(played: Day, visit: Visit) -> Bool {
   played.open_stations().any(station => match station {
     :register(number) =>
-      number < 4 - played.layout.express_lanes or visit.items <= played.layout.express_limit
+      number < 4 - played.layout.express_lanes or visit.cart.items <= played.layout.express_limit
     :kiosk(_) => visit.habits.uses_kiosks
   })
 }

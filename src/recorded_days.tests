@@ -15,7 +15,7 @@ fn fingerprint(played: Day) -> Text {
       gone.id,
       gone.outcome,
       gone.time,
-      gone.visit.items,
+      gone.visit.cart.items,
       gone.visit.waited,
       gone.visit.switches,
     )

@@ -56,8 +56,8 @@ pub fn Report.of(played: Day) -> Report {
 
   // What each shopper had in hand was either sold or left in a cart.
   claim result.items_sold
-    == left.filter(gone => gone.outcome is :served).sum(gone => gone.visit.items)
-  claim result.items_sold + result.items_left_in_carts == left.sum(gone => gone.visit.items)
+    == left.filter(gone => gone.outcome is :served).sum(gone => gone.visit.cart.items)
+  claim result.items_sold + result.items_left_in_carts == left.sum(gone => gone.visit.cart.items)
 
   // With those that were missed, that's just what they came for.
   claim result.items_sold + result.items_left_in_carts + result.shelves.sum(shelf => shelf.missed)
@@ -86,11 +86,15 @@ pub fn Report.of(played: Day) -> Report {
     ),
     longest: longest_waits(departed),
     shelves: played.shelves,
-    items_sold: departed.sum(gone => if gone.outcome is :served { gone.visit.items } else { 0 }),
+    items_sold: departed.sum(gone => if gone.outcome is :served {
+      gone.visit.cart.items
+    } else {
+      0
+    }),
     items_left_in_carts: departed.sum(gone => if gone.outcome is :served {
       0
     } else {
-      gone.visit.items
+      gone.visit.cart.items
     }),
     paid_minutes: paid,
   }

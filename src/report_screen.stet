@@ -77,7 +77,7 @@ fn paint_longest(edit frame: Frame, shown: Report) {
       frame.append("  left", draw.bad)
     }
 
-    frame.append(" {gone.visit.items.with_noun("item", "items")} ", draw.plain)
+    frame.append(" {gone.visit.cart.items.with_noun("item", "items")} ", draw.plain)
     frame.append("at {clock.time_of_day(gone.time)}", draw.faint)
   }
 }

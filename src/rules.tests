@@ -42,12 +42,12 @@ fn check_stock(before: Day, after: Day) {
     gone = leavers.first_where(other => other.id == customer.id)
     stayed = after.crowd.inside.first_where(other => other.id == customer.id)
     visit = gone?.visit else stayed?.visit else panic("nobody vanishes")
-    expect visit.items == visit.cart.sum()
-    for at, taken in visit.cart { stock[at] -= taken - customer.visit.cart[at] }
+    expect visit.cart.items == visit.cart.by_aisle.sum()
+    for at, taken in visit.cart.by_aisle { stock[at] -= taken - customer.visit.cart.by_aisle[at] }
     if gone?.outcome != :gave_up { continue }
     for aisle in [Aisle.produce, Aisle.bakery, Aisle.pantry, Aisle.drinks] {
       coming = before.workers.count(one => one.job is :stocking(taken, _) and taken == aisle)
-      for _ in 0..visit.cart[Int(aisle)] {
+      for _ in 0..visit.cart.by_aisle[Int(aisle)] {
         if stock[Int(aisle)] + coming * shelves.case_size >= aisle.capacity { break }
         stock[Int(aisle)] += 1
         returned[Int(aisle)] += 1
@@ -70,7 +70,7 @@ fn check_second(before: Day, after: Day) {
   for (id, checkout) in paying {
     expect paying.count(other => other.1.station == checkout.station) == 1
     earlier = checkouts(before).first_where(other => other.0 == id)?.1
-    items = after.crowd.inside.first_where(customer => customer.id == id)?.visit.items else 0
+    items = after.crowd.inside.first_where(customer => customer.id == id)?.visit.cart.items else 0
     match checkout.station {
       :register(number) => {
         expect staff_at(checkout.station, before, after) >= 1
@@ -112,20 +112,21 @@ fn check_ending(played: Day, all: [Shopper]) {
   for gone in played.crowd.departed {
     shopper = all[gone.id]
     expect gone.visit.waited <= min(gone.time - shopper.arrival, shopper.habits.patience)
-    expect gone.visit.items <= shopper.wants.sum() and gone.visit.items == gone.visit.cart.sum()
-    expect (gone.outcome is :found_nothing) == (gone.visit.items == 0)
+    expect gone.visit.cart.items <= shopper.wants.sum()
+      and gone.visit.cart.items == gone.visit.cart.by_aisle.sum()
+    expect (gone.outcome is :found_nothing) == (gone.visit.cart.items == 0)
     if gone.outcome is :served {
-      expect gone.visit.place is :paying(checkout) and checkout.is_paid(gone.visit.items)
+      expect gone.visit.place is :paying(checkout) and checkout.is_paid(gone.visit.cart.items)
     }
 
     if gone.outcome is :gave_up { expect gone.visit.waited == shopper.habits.patience }
   }
 
-  found = played.crowd.departed.sum(gone => gone.visit.items)
+  found = played.crowd.departed.sum(gone => gone.visit.cart.items)
   expect found + played.shelves.sum(shelf => shelf.missed)
     == all.sum(shopper => shopper.wants.sum())
   for aisle, shelf in played.shelves {
-    expect played.crowd.departed.sum(gone => gone.visit.cart[aisle]) + shelf.missed
+    expect played.crowd.departed.sum(gone => gone.visit.cart.by_aisle[aisle]) + shelf.missed
       == all.sum(shopper => shopper.wants[aisle])
   }
 
@@ -158,7 +159,7 @@ test "the rules hold in every second of the inherited plan, whose shelves can't 
   }
 
   abandoned = today.crowd.departed.filter(gone => gone.outcome is :gave_up)
-  expect abandoned.sum(gone => gone.visit.cart[..4].sum()) == 1193
+  expect abandoned.sum(gone => gone.visit.cart.by_aisle[..4].sum()) == 1193
   expect Report.of(today).items_returned() == 1184
 }
 

@@ -94,12 +94,12 @@ pub fn report_of(take today: Day) -> Report {
 
 // Where the shopper with a basket of this size is, in a word or two.
 pub fn where_is(played: Day, items: Int) -> Text {
-  if played.crowd.departed.first_where(gone => gone.visit.items == items) is some(gone) {
+  if played.crowd.departed.first_where(gone => gone.visit.cart.items == items) is some(gone) {
     return gone.outcome.name
   }
 
   customer =
-    played.crowd.inside.first_where(inside => inside.visit.items == items) else return "absent"
+    played.crowd.inside.first_where(inside => inside.visit.cart.items == items) else return "absent"
   match customer.visit.place {
     :browsing(_, _) => "browsing"
     :stranded(_) => "stranded"
@@ -113,7 +113,7 @@ pub fn where_is(played: Day, items: Int) -> Text {
 
 // The items, the wait and the time of leaving of each who has left.
 pub fn exits(played: Day) -> List<(Int, Int, Int)> {
-  played.crowd.departed.map(gone => (gone.visit.items, gone.visit.waited, gone.time))
+  played.crowd.departed.map(gone => (gone.visit.cart.items, gone.visit.waited, gone.time))
 }
 
 pub fn pantry(played: Day) -> Shelf { played.shelves[Int(Aisle.pantry)] }
