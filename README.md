@@ -1,13 +1,32 @@
 # Open Another Register
-A shop floor in the terminal, on which a grocery's manager tries line layouts, express lanes and
-staff breaks against the same stream of shoppers.
+This program helps the manager of a small grocery decide how to run her checkouts. She enters how
+many customers she expects, and watches the day unfold in her terminal. Then she tries other lines,
+express lanes, shifts and breaks against the same shoppers, and compares the waits, the empty
+shelves and the money.
+
+## Running it
+It needs a terminal of at least 80 by 24, and it saves nothing. Build it and start it from this
+folder:
 
     stet build
     tmp/main
 
-It needs a terminal of at least 80 by 24, and saves nothing.
+It opens on a weekday's forecast, with a plan that you inherit. To find out whether one merged line
+would do better than separate ones:
 
-## A day
+1. Press `r` to run the day, and `z` to skip to its end. The report says that 150 of the 1,130
+   shoppers went without buying.
+2. Press `p` for the plan and `m` to merge the lines, and then `r` and `z` again.
+
+The table at the foot of the report now shows that merging saves only eight shoppers:
+
+    Run  Planned lines             Orders  Served    Gone    Mean Longest  Missed
+      1  separate, 3 self               0     980     150   3m32s  17m45s       0
+      2  merged, 3 self                 0     988     142   3m30s  17m52s       0
+
+The rest is up to the roster. Press `q` and `y` to quit.
+
+## The four screens
 Each screen lists its keys at the bottom, and `?` explains the floor, shifts and money.
 
 1. **Forecast.** Type each hour's customers and typical basket, or keep the weekday that's there.
@@ -27,9 +46,6 @@ Each screen lists its keys at the bottom, and `?` explains the floor, shifts and
 
 In the plan and on the floor, `e` goes round the express lanes, `l` their limit and `k` the number
 of self-checkouts. `E`, `L` and `K` go round the same choices the other way.
-
-For a first look, press `r` and `z`: the plan that you inherit loses 150 of 1,130 shoppers. Press
-`p`, `m`, `r` and `z`, and a merged line saves only eight of them. The rest is up to the roster.
 
 ## Abandoned carts
 When a shopper gives up, their produce, bakery, pantry and drinks go straight back to their aisles,
@@ -69,123 +85,125 @@ The plan that you inherit makes 14,457.80, and has Fay off all day. Putting Cleo
 for that register from 16:00 makes 15,448.50.
 
 ## What's proved
-The day is played a second at a time, and in each second every shopper and worker has a turn. Many
-of these rules are proved of one step, such as joining a line or leaving the shop. Unless a rule says
-so, it's only tested that the step is taken at the right moment. What the screens show, and what the
-keys do, is only tested too.
+`stet prove` proves everything in this list, for every input. The day is played a second at a time,
+and most of these rules are about one step of it, such as joining a line or leaving the shop.
 
 **Shoppers**
 - Everyone who entered is counted exactly once: inside, served or gone without buying.
 - A day's shoppers depend only on the forecast and the day's number, and there are as many as were
-  forecast. Nothing that happens in the day changes them or the plan. Their baskets, patience and
-  luck, and how many come in each hour, are only tested.
-- Shoppers consider every open line, and no other. Of those that they'd use, they join the one that
-  they guess is quickest, and switch only to one that they guess is quicker. What they see of a
-  line, which lines they'd use and that they do switch are only tested. So is the order in which a
-  line forms and is served.
-- A shopper expects no wait exactly when they see fewer baskets than a line has checkouts. Otherwise
-  a stall adds its time so far, divided among those checkouts. The rest of the guess is only tested.
-- A delay shows nothing until half of the basket is scanned, and then only its kind and when it
-  began. Its length decides only when it ends. That's proved of the only code that may look a delay
-  up. That nothing finds out another way, and that nobody reacts to a shopper who's still to come,
-  is only tested.
-- In a shopper's turn, their wait grows by a second if they're waiting, and not otherwise. They give
-  up exactly when they're waiting with no patience left. That nothing else changes their wait, and
-  that the right reason for leaving is recorded, is only tested.
+  forecast. Nothing that happens in the day changes them or the plan.
+- A shopper who chooses a line considers every open one. Of those that they'd use, they join the one
+  that they guess is quickest, and they switch only to one that they guess is quicker.
+- They expect no wait exactly when they see fewer baskets than a line has checkouts. Otherwise a
+  stall adds its time so far, divided among those checkouts.
+- The only code that may look up a delay shows nothing until half of the basket is scanned, and then
+  only the delay's kind and when it began. Its length decides only when it ends.
+- In a shopper's turn, they give up exactly when they're waiting with no patience left. Otherwise
+  their wait grows by a second if they're waiting, and not if they aren't.
+- Nobody stands in a closed line, or in an express lane with too many items, and whoever is called
+  to an express lane is within its limit.
 
-**Workers and checkouts**
-- Each worker gets one turn a second, and does at most one job in it: running a register, helping at
-  a self-checkout or restocking. That they go where they're sent, and how fast they work, is only
-  tested.
-- A second off or in the break room makes up for ten of work, and any other second counts as work,
-  even on a walk. When they tire is only tested.
-- A worker who's due to go off leaves with no walk, unless they're with a shopper. Once they've left,
-  they change no shelf and serve no shopper. No order brings them in, and whoever is sent home stays
-  off for the day. It's only tested that shifts keep to the roster, that an idle worker is never
-  taken to be with a shopper, and that a sent-home worker's roster displaces nobody.
+**Workers**
+- Each worker gets one turn a second, and in it does at most one of running a register, helping at a
+  self-checkout and restocking.
 - No register is given to two workers, two never stand at one, and nobody pays at one that has no
   cashier. A checkout has one shopper at a time, and a self-checkout has at most one helper.
+- A second off or in the break room makes up for ten of work, and any other second counts as work.
+- A worker who's due to go off leaves with no walk, unless they're with a shopper. Then they change
+  no shelf and serve nobody, and no order brings them in. Whoever is sent home stays off for the day.
 - When a call is a minute old and some restocker isn't finishing at a register, a worker who isn't
-  finishing at one is either posted at the self-checkouts or picked to answer. In their turn, such a
-  worker is there or on the way. It's only tested that the turn goes by that pick, which restocker
-  it is, and that none is picked too soon.
+  finishing at one is posted at the self-checkouts or is picked to answer.
 - Nobody who's back from an ordered break takes a register from the cashier whom the roster names
-  for it. If the break was that cashier's own, they get the register back. Where the others then go,
-  and that a new post ends a break, is only tested.
+  for it. If the break was that cashier's own, they get the register back.
 - When breaks end and the roster makes its moves, a register stays open unless its own cashier is
-  due to move. That the right worker then has it is only tested.
-- Nobody stands in a closed line, or in an express lane with too many items, and whoever is called
-  to an express lane is within its limit. Which lanes are express is only tested.
-- A shopper gets what they want from a shelf or what's left, whichever is less. No shelf holds more
-  than it has room for, and a case that has been fetched always fits.
-- A case is fetched only for a shelf that has room for it, and that nobody else is filling. Of the
-  shelves that are found to need one, the emptiest is picked. That none is overlooked, and that the
-  restocker then fills the one that was picked, is only tested.
+  due to move.
 
-**Abandoned carts**
-- A cart keeps count of what was taken from each aisle, and those counts add up to its items. That
-  no item later moves to another aisle's count is only tested.
-- When a shopper gives up and leaves, the produce, bakery, pantry and drinks shelves each get what
-  the cart had from them, as far as it fits beside any case that's on its way. Just that is counted
-  as having gone back, and the time at which a shelf first ran out stays. Dairy and frozen get
-  nothing back, and nothing comes back from a shopper who leaves in any other way.
-- Goods go back only as their shopper leaves, which takes no worker and no time. No shelf gets back
-  more in a day than was abandoned of its own goods. Their total is only tested.
+**Shelves and carts**
+- A shopper gets what they want from a shelf or what's left, whichever is less. Their cart counts it
+  under that aisle, and its aisles add up to its items.
+- No shelf holds more than it has room for. A case is fetched only for a shelf that it fits, and
+  that nobody else is filling. Of the shelves that are found to need one, the emptiest is picked.
+- When a shopper gives up and leaves, each shelf but dairy and frozen gets what the cart had from it,
+  as far as that fits beside any case that's on its way. Just that is counted as having gone back,
+  and the time at which the shelf first ran out stays.
+- Nothing goes back in any other way, and it takes no worker and no time. No shelf gets back more in
+  a day than was abandoned of its own goods.
 
-**The day and its report**
-- No day goes on for ever, whatever its shoppers, its plan and the orders that are given. How long a
-  day takes, and that it doesn't crash, is only tested.
+**The report and the money**
+- No day goes on for ever, whatever its shoppers, its plan and the orders that are given.
 - The report's counts and mean waits are those of the shoppers who left, for the day and for each
-  hour, and the means leave out those who found nothing. Its shelves are as the day left them. When
-  a shelf first ran out, and how long it stood empty, is only tested.
+  hour, and the means leave out those who found nothing. Its shelves are as the day left them.
 - The longest waits are six different shoppers, or all who waited if they're fewer. They're in
   order, and leave out nobody who waited longer than someone on the list.
-
-**Typing a number**
-- A digit or a point that's refused brings back the forecast or the prices from before that number
-  was typed or erased. Which keys are refused, where a number ends and how long its warning shows
-  are only tested.
-
-**Money**
 - The items sold, left in carts and missed add up to those on the lists of all who entered. The
   items sold are those that the served shoppers had.
 - A worker's paid time is every second in which they weren't off, rounded up to a minute, and at
   least three hours if they were in at all.
 - Each worker's pay, and the refill, is the wage for its minutes to the nearest cent, with halves
-  going up. The result is the margin on the items sold, less those. A shelf's cases to refill are
-  the whole ones that fit, and adding them up over the shelves is only tested.
+  going up. A shelf's cases to refill are the whole ones that fit. The result is the margin on the
+  items sold, less the pay and the refill.
 - The best run has the highest result, and is the earliest in a tie.
 
-## What's only tested
-- Whole days with random plans and orders are watched second by second. Each shelf's stock follows
-  from its cases and the carts, each second of waiting is counted, and a plan gives the same day at
-  any speed. Those who lose their line keep their order, and nobody is without a line while one that
-  they'd use is open. Only an order takes a cashier off the register that the roster names them for,
-  and a worker's row names each new post until they set off for it.
-- On such days, no call that's over a minute old is ignored while a restocker is in the aisles, and
-  who answers is compared with a plain version.
-- Those days are played with shifts and without. Twelve of each, with shoppers who'll wait all day,
-  must end with the waits, counts and shelves that were recorded. They're played again with no
-  calls, and must then end as they did before goods went back on sale.
-- Days are played beside twins in which every stall lasts longer, or in which no more delays or
-  shoppers are to come. The two must be alike until a stall ends or begins, or someone arrives.
-- What shoppers see of the lines is compared with a plain version.
-- The timings in NOTES.md, the orders, the keys and what the screens show have examples, and
-  test/run.stet runs the largest forecast and prices through the built program.
+**Typing**
+- A digit or a point that's refused brings back the forecast and the prices from before that number
+  was typed or erased. A point in an hour's number is always refused.
 
-Some things are checked as the program runs, and would panic: that every shopper wants something,
-that a stall has a delay behind it, that what's been typed of a price can be read, and that no
+## What's only tested
+Nothing in this list is proved. `stet test --scripts` runs its tests.
+
+- **Steps.** It's only tested that each step above is taken at the right moment, how long a day
+  takes, and that it doesn't crash.
+- **Shoppers.** The tests cover their baskets, patience and luck, and how many come in each hour.
+  They also check that nothing else changes a wait, and that the right reason for leaving is kept.
+- **Lines.** The tests cover what shoppers see, the rest of their guess, which lines they'd use and
+  that they do switch. They also cover which lanes are express, and the order in which a line forms
+  and is served.
+- **Foresight.** It's only tested that nobody learns of a delay in another way, or reacts to a
+  shopper who's still to come.
+- **Workers.** The tests check that they keep to the roster and go where they're sent, how fast they
+  work and when they tire. They also check that an idle worker is never taken to be with a shopper,
+  and that a sent-home worker's roster displaces nobody.
+- **Calls and breaks.** The tests check which restocker answers a call, and that they go neither too
+  soon nor too late. They also check that a new post ends a break, and where everyone goes when one
+  ends.
+- **Shelves.** The tests check that none is overlooked, that the one that was picked is filled, and
+  that no item moves to another aisle's count. They also cover when a shelf first ran out, how long
+  it stood empty, and the totals of the items that went back and of the cases to refill.
+- **The interface.** Everything that the screens show and the keys do is only tested. That includes
+  which other keys are refused, where a number ends, how long its warning shows and which runs share
+  a table.
+
+Besides examples, the tests watch whole days with random plans and orders, second by second. They
+play days beside twins that differ only in what's to come, and compare what shoppers see and who
+answers a call with plain versions. Another 48 days must end as they were recorded, and
+test/run.stet runs the largest forecast and prices through the built program.
+
+A few things are checked as the program runs, and would panic: that every shopper wants something,
+that a stall has a delay behind it, that what's been typed of a number can be read, and that no
 counter overflows.
 
 ## The code
+SPEC.md is the owner's brief, and NOTES.md has the rules that neither it nor this page gives.
+
 | In src/ | What it has |
 |-|-|
-| forecast, shoppers | What she expects, and the stream of shoppers that's drawn from it |
+| forecast, shoppers, clock | What she expects, the shoppers that are drawn from it, and the shop's hours |
 | layout, posts, plan | The lines, the workers' posts and the roster |
-| crowd, choice, shelves, worker | Who's inside, how they pick a line, the stock and the jobs |
-| day and its parts | One second in the shop, the manager's orders, and why a day ends |
-| report, money | What a day came to, and what that's worth |
-| app, price_entry, view and the screens | The interface |
-| rules.tests, recorded_days.tests, random_days.tests | The whole-day checks, and the days that they play |
+| crowd, cart, choice | Who's inside, what they've taken and how they pick a line |
+| shelves, worker | The stock and the jobs |
+| day, with its parts day_shopping, day_lines, day_work, day_orders and day_ending | One second in the shop, the manager's orders, and why a day ends |
+| report, money, runs | What a day came to, what that's worth, and the runs that are compared |
+| app, form, cell | The state of the interface, typing a number, and how the numbers differ |
+| main, view, the screens, money_page, runs_table, checkouts_panel, layout_bar, draw | The terminal, the keys and the drawing |
+
+A module's tests are at its end, or in the .tests file of its name. The day's are kept by rule:
+
+| .tests files in src/ | What they test |
+|-|-|
+| lines, checkouts, foresight | Choosing a line, paying, and what shoppers can't know |
+| restocking, carts | The shelves, and the goods in an abandoned cart |
+| orders, breaks, shifts, fatigue, calls | Where the workers are, and who answers a self-checkout |
+| rules, recorded_days | Many rules together on whole days, and how the recorded days end |
+| sample, random_days, desk, day | Nothing. They're the helpers that the others share |
 
 proofs/found/ keeps the proofs that took a long search. `stet prove` writes it, and it's committed.

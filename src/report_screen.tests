@@ -151,10 +151,15 @@ test "looking back at the report keeps changes to the plan" {
   expect screen_after("pc").contains("There's no report until a day has been run.")
 }
 
-test "the first look that README.md describes" {
+test "the example in README.md" {
   runs = after_typing("rzpmrz").reports()
   expect runs.map(run => (run.tally.entered, run.tally.gone_without_buying))
     == [(1130, 150), (1130, 142)]
+  expect rows_of(screen_after("rzpmrz"))[15..18].join("\n") == """
+    Run Planned lines Orders Served Gone Mean Longest Missed
+    1 separate, 3 self 0 980 150 3m32s 17m45s 0
+    2 merged, 3 self 0 988 142 3m30s 17m52s 0
+    """
 }
 
 // Two wait behind a price check, and one of them gives up. Later the bakery and the pantry run out,
