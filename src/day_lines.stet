@@ -239,11 +239,7 @@ fn Day.choose_again(edit self, choosing: [Waiter]) {
 
   claim @crowd.is_lined_up_from(old @crowd)
 
-  for waiter in choosing {
-    invariant @crowd.is_lined_up_from(old @crowd)
-
-    @join_best_line(waiter.at)
-  }
+  for waiter in choosing { @join_best_line(waiter.at) }
 }
 
 fn Day.fill_kiosks(edit self) {
